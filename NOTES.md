@@ -1,0 +1,39 @@
+# Notes
+
+## Open questions
+- **Does a solve of an earlier revision count toward acceptance?** Here it does. Solving shows you the answer, so a small club could otherwise run out of testers for a repaired puzzle. The teacher is told when nobody has solved the latest revision.
+- **May a repair change the answer?** Here it may not, since the brief has authors repair their clues. Otherwise an author could escape a challenge by adopting it.
+- **Has a challenger "solved it"?** Here they haven't. They go on until they find the author's answer, or give up.
+- **What if a second solution turns up after acceptance?** Here the puzzle loses its acceptance, and goes back to its author.
+- **Are totals part of "other people's attempts"?** Here they aren't. Everyone sees how many solves and challenges each puzzle and each pupil has, but not what was entered, and nothing about wrong attempts.
+
+## Rules that always hold
+Who may do what:
+- A pupil writes puzzles, repairs or withdraws their own, and tests their classmates'.
+- A teacher sees every answer and attempt, accepts or withdraws puzzles, and invites pupils. Teachers don't write or test puzzles.
+- A lead teacher is a teacher who also gives out roles.
+- Someone who isn't signed in sees nothing of the club.
+
+Puzzles:
+- Nobody publishes in someone else's name, and only its author changes a puzzle's words or clues.
+- The author's answer fits every clue, and never changes.
+- Authors never count as their own testers.
+- An attempt that fits every clue but differs from the author's answer is a successful challenge.
+- No revision, attempt, challenge, solve or giving up is ever changed or forgotten.
+- You've only solved a puzzle if you entered its answer before you were shown it.
+- Only a teacher accepts a puzzle, and never one that they wrote as a pupil.
+- A puzzle is only accepted if a classmate has solved it, and no challenge to any revision fits its clues.
+- Classmates can't see the answer or other people's attempts until they solve the puzzle or give up.
+
+## Other rules that you'd notice
+- People join by invitation only, since a second account would let an author test their own puzzle.
+- A street has 3 to 5 houses, each with one neighbor and one pet. Their colors are always in the same order.
+- Neighbors and pets are listed alphabetically, so their order is no hint.
+- A puzzle has 1 to 15 clues, with none repeated, and they only mention what's on its street.
+- Changing the clues makes a new revision. Changing only the title or the story doesn't.
+- A repair that still lets a challenge through is saved, and the puzzle stays challenged.
+- An attempt has to fill every house. It's refused if the clues have changed since they were shown, or if you've already tried it on this revision.
+- Once you've seen the answer, you can still challenge the puzzle, but entering the answer is refused.
+- An accepted puzzle can still be played. Its author can't change or withdraw it.
+- Withdrawing is final. Only its author and the teachers see a withdrawn puzzle, and it counts for nothing on the club board.
+- Only teachers are told how many solutions a puzzle really has. One that nobody has found doesn't block acceptance.
