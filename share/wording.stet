@@ -1,0 +1,33 @@
+// The part of a puzzle that its author may change, and that classmates read.
+import ./clues { Clue }
+import ./streets { Street }
+
+pub const max_clues = 15
+
+// A form shows the message that follows each `where`.
+pub type Title = Text
+  where not it.is_blank() and it.char_count() <= 60, "Enter a title of up to 60 characters."
+
+pub type Story = Text where it.char_count() <= 400, "Keep the story to 400 characters."
+
+pub data Wording { title: Title, story: Story, clues: List<Clue> }
+
+// Says why these clues can't be published with this answer, if they can't.
+pub fn problem_with(clues: [Clue], answer: Street) -> Text? {
+  claim if result is none {
+    1 <= clues.size <= max_clues and clues.all(it => it.holds(answer))
+  }
+
+  if clues.is_empty() { return "Add at least one clue." }
+  if clues.size > max_clues { return "A puzzle can have up to {max_clues} clues." }
+  if clues.first_where(it => not it.makes_sense()) is some(clue) {
+    return "“{clue.sentence()}” isn't one of the club's kinds of clue."
+  }
+
+  if clues.first_where(it => not it.holds(answer)) is some(clue) {
+    return "“{clue.sentence()}” isn't true of your answer."
+  }
+
+  repeated = try clues.first_where(it => clues.count(other => other == it) > 1)
+  "“{repeated.sentence()}” is there twice."
+}

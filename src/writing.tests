@@ -1,0 +1,50 @@
+import server/scenarios { TestClient, anonymous }
+import ../share/clues { clue }
+import ../share/streets { street }
+import ./account { joined, signed_in }
+import ./main { play }
+
+// The tests' usual puzzle. Its loose clues have two solutions, `answer` and `rival`, and its tight
+// ones only the first. `wrong` breaks just the second clue.
+pub fn answer() -> Street { street("ben dog, ada fish, cleo cat") }
+pub fn rival() -> Street { street("ben cat, ada fish, cleo dog") }
+pub fn wrong() -> Street { street("ben dog, ada cat, cleo fish") }
+pub const loose: [Str] = ["ben lives_in red", "ada owns fish", "ada left_of cleo"]
+
+pub const tight: [Str] = [
+  "ben lives_in red", "ada owns fish", "ada left_of cleo", "dog left_of cat",
+]
+
+pub fn worded(clues: [Str], title: Str = "Pet Parade") -> Wording {
+  Wording { title, story: "", clues: clues.map(clue) }
+}
+
+pub fn published(author: TestClient, title: Str = "Pet Parade") -> Text {
+  author.send(Server.writing.publish(worded(loose, title: title), answer()))
+}
+
+test "clues that can't be published are refused, with the reason" with scenarios {
+  play(() => {
+    ann = joined("Ann")
+    cases: List<(List<Str>, Str)> = [
+      ([], "Add at least one clue."),
+      (["ada owns fish", "ben owns cat"], "“Ben owns the cat.” isn't true of your answer."),
+      (["gus does_not_own cat"], "“Gus doesn't own the cat.” isn't true of your answer."),
+      (["dog owns ben"], "“The dog owns Ben.” isn't one of the club's kinds of clue."),
+      (["ada owns fish", "ada owns fish"], "“Ada owns the fish.” is there twice."),
+      (List.filled(16, "ada owns fish"), "A puzzle can have up to 15 clues."),
+    ]
+    for (clues, reason) in cases {
+      expect ann.send(Server.writing.publish(worded(clues), answer())) fails e
+        and e.message == reason
+    }
+  })
+}
+
+test "only a pupil can publish" with scenarios {
+  play(() => {
+    _ = published(joined("Ann"))
+    expect published(signed_in("admin")) fails e and e.message == "Only pupils write puzzles."
+    expect published(anonymous()) fails e and e.kind is :signed_out
+  })
+}
