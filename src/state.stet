@@ -34,14 +34,14 @@ pub const store_options: saved_state.Options = saved_state.Options {
     names: :confirmed_emails,
     // So that an admin who leaves can be removed by another. Any admin can then demote or disable
     // the rest, so say that in your README.
-    top_role: Role.admin.rank(),
+    top_role: Role.lead_teacher.rank(),
   },
 }
 
 pub State is saved_state.Stored {
   keeps_members = true
   keeps_jobs = true
-  staff_role = Role.staff.rank()  // The lowest rank for an export that takes `Staff`.
+  staff_role = Role.teacher.rank()  // The lowest rank for an export that takes `Staff`.
 
   // This runs after every change, whichever mutation, job or sign-up made it. If a rule is broken,
   // nothing is saved. To add a rule, copy one of these, and test it in state.tests.
@@ -50,7 +50,10 @@ pub State is saved_state.Stored {
     State { names, puzzles } = after
 
     only_own_name = names.all_changes(before.names, (member_id, _, _) => member_id == tx.user_id)
-    tx.guard_rule("only staff can set someone else's name", only_own_name or is_teacher(tx.role))
+    tx.guard_rule(
+      "only a teacher can set someone else's name",
+      only_own_name or is_teacher(tx.role),
+    )
 
     is_author = puzzles.all_new_values(before.puzzles, row => row.owner, id => id == tx.user_id)
     kept_authors = tx.keeps_rule("nobody publishes in someone else's name", is_author)

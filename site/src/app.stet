@@ -17,6 +17,10 @@ const config = site.Config {}
 view ErrorPage(error: CallError) at else in Porch {
   // If a session has just ended, the layout is already offering a sign-in.
   if error.kind is :signed_out and not Server.session_ended {
+    <hgroup class="sign-in">
+      <h1>"Puzzle Club"</h1>
+      <p>"Write a logic puzzle, and see if your classmates can find a second solution."</p>
+    </hgroup>
     <SignInForm/>
   } else {
     <h1>{error.message}</h1>

@@ -23,7 +23,7 @@ pub view Porch(children: view()) in Layout { <main class="flow narrow">children(
 // Goes around the club's own screens.
 pub view Shell(children: view()) in Layout {
   live name = await Server.account.my_name()
-  live is_teacher = await Server.account.is_staff()
+  live is_teacher = await Server.account.is_teacher()
 
   task live { await Server.follow_changes() }
 

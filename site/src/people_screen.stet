@@ -1,19 +1,80 @@
-// The staff's list of accounts. For anyone else the query is refused, and they get the error page.
+// The teachers' list of accounts. For a pupil the query is refused, and they get the error page.
+import icons { Icon }
+import extra/data_table { column }
+import widgets/menus
 import ../../src/account
 import ../../src/people { Person }
 import ../../src/roles { Role }
 import ./layout { Field, Shell }
 
+table role_words(role: Role) -> Str {
+  :pupil        => "pupil"
+  :teacher      => "teacher"
+  :lead_teacher => "lead teacher"
+}
+
 view PeopleScreen() at "/people" in Shell {
   live everyone = await Server.people.list()
-  live is_admin = await Server.account.is_admin()
+  live may_give_roles = await Server.account.is_lead_teacher()
+  live columns = [
+    column("name", "Name"),
+    column("email", "Email"),
+    column("role", "Role"),
+    data_table.actions_column("Manage"),
+  ]
+  live table = data_table.table(@everyone, person => person.id, @columns, default_sort: "name")
 
   <title>"People"</title>
-  <h1>"People"</h1>
-  <ul class="list">
-    for person in @everyone { <PersonRow person={person} is_admin={@is_admin}/> }
-  </ul>
-  <h2>"Invite someone"</h2>
+  <header>
+    <hgroup><h1>"People"</h1><p>"Only those whom you invite can join the club."</p></hgroup>
+  </header>
+  <div class="with-aside">
+    <div class="stack">
+      <data_table.Table table={@table} label="People">
+        view cell(person, field) {
+          match field {
+            "role" => <RoleCell person={person}/>
+            "actions" => <PersonMenu person={person} may_give_roles={@may_give_roles}/>
+            else => "{@table.cell_text(person, field)}"
+          }
+        }
+      </data_table.Table>
+      <data_table.Footer table={@table}/>
+    </div>
+    <InvitationForm may_give_roles={@may_give_roles}/>
+  </div>
+}
+
+view RoleCell(person: Person) {
+  {role_words(person.role)}
+  if person.is_invited { ", invited" }
+  if person.is_disabled { ", disabled" }
+}
+
+view PersonMenu(person: Person, may_give_roles: Bool) {
+  if person.may_change {
+    <menus.Menu class="ghost icon" aria-label="Manage {person.email}">
+      view label() { <Icon name={icons.ellipsis}/> }
+      for role in Role.all.filter(it => may_give_roles and it != person.role) key role {
+        <menus.MenuItem on.click={await Server.people.set_role(person.id, role)}>
+          "Make {role_words(role)}"
+        </menus.MenuItem>
+      }
+      <menus.MenuItem
+        on.click={await Server.people.set_disabled(person.id, not person.is_disabled)}
+      >
+        if person.is_disabled { "Enable" } else { "Disable" }
+      </menus.MenuItem>
+      if person.is_invited {
+        <menus.MenuItem on.click={await Server.people.withdraw(person.id)}>
+          "Cancel the invitation"
+        </menus.MenuItem>
+      }
+    </menus.Menu>
+  }
+}
+
+view InvitationForm(may_give_roles: Bool) {
   <form
     class="card"
     on.submit={
@@ -21,56 +82,20 @@ view PeopleScreen() at "/people" in Shell {
       form.reset()
     }
   >
+    <h2>"Invite someone"</h2>
     <Field label="Their name" name="name" required autocomplete="off"/>
     <Field label="Their email" name="email" type="email" required autocomplete="off"/>
     <label>
       "Their role"
       <select name="role">
-        for role in Role.all.filter(it => @is_admin or it is :member) key role {
-          <option value={role}>{role.name}</option>
+        for role in Role.all.filter(it => may_give_roles or it is :pupil) key role {
+          <option value={role}>{role_words(role)}</option>
         }
       </select>
     </label>
-    if @is_admin {
-      <p class="muted">"An admin can demote or disable any other admin, including you."</p>
+    if may_give_roles {
+      <p class="muted">"A lead teacher can demote or disable any other, including you."</p>
     }
     <button class="primary">"Invite"</button>
   </form>
-}
-
-view PersonRow(person: Person, is_admin: Bool) {
-  <li tabindex="-1">
-    <div>
-      "{person.name} ({person.email})"
-      <small>
-        {person.role.name}
-        if person.is_invited { ", invited" }
-      </small>
-    </div>
-    if person.may_change {
-      for role in Role.all.filter(it => is_admin and it != person.role) key role {
-        <button
-          aria-label="Make {person.email} {role.name}"
-          on.click={await Server.people.set_role(person.id, role)}
-        >
-          "Make {role.name}"
-        </button>
-      }
-      verb = if person.is_disabled { "Enable" } else { "Disable" }
-      <button
-        aria-label="{verb} {person.email}"
-        on.click={await Server.people.set_disabled(person.id, not person.is_disabled)}
-      >
-        {verb}
-      </button>
-      if person.is_invited {
-        <button
-          aria-label="Delete {person.email}"
-          on.click={await Server.people.withdraw(person.id)}
-        >
-          "Delete"
-        </button>
-      }
-    }
-  </li>
 }
