@@ -1,9 +1,168 @@
-// A puzzle as it's saved.
+// A puzzle as it's saved, and each thing that can happen to it. access.stet says who may do these.
+must not panic
+
+import calls
+import server/store
 import ../share/clues { Clue, fits }
-import ../share/streets { Street }
-import ../share/wording { Story, Title }
+import ../share/streets { cast_of, Street }
+import ../share/wording { problem_with, Story, Title, Wording }
 
 pub data Revision { clues: List<Clue>, at: Moment }
 
-pub data Puzzle { author_id: Text, title: Title, story: Story, answer: Street, latest: Revision }
-  where fits(answer, latest.clues)
+// A second solution to the revision with this number.
+pub data Challenge { tester_id: Text, street: Street, revision: Int }
+
+// How a tester came to see the answer.
+pub type Ending = solved | gave_up
+pub data Finish { ending: Ending, revision: Int }
+
+pub type Stage = open | accepted | withdrawn
+
+pub type Puzzle {
+  pub readonly author_id: Text,
+  pub readonly title: Title,
+  pub readonly story: Story,
+  pub readonly answer: Street,
+  pub readonly latest: Revision,
+  pub readonly earlier: List<Revision> = [],         // oldest first
+  pub readonly challenges: List<Challenge> = [],     // to every revision
+  pub readonly finishes: Map<Text, Finish> = Map(),  // by tester's id
+  pub readonly stage: Stage = :open,
+}
+  claim fits(@answer, @latest.clues)
+  claim every challenge in @challenges { challenge.street != @answer }
+  // Authors never count as their own testers.
+  claim not @finishes.has(@author_id)
+  claim every challenge in @challenges { challenge.tester_id != @author_id }
+  // An accepted puzzle has been solved, and no challenge still fits it.
+  claim if @stage == :accepted {
+    any _, finish in @finishes { finish.ending == :solved }
+  }
+  claim if @stage == :accepted {
+    every challenge in @challenges { not fits(challenge.street, @latest.clues) }
+  }
+
+pub Puzzle is store.Row
+
+pub fn Puzzle.new(author_id: Str, wording: Wording, answer: Street, now: Moment) -> Puzzle {
+  Wording { title, story, clues } = wording
+  if problem_with(clues, answer) is some(problem) { fail calls.invalid(problem) }
+  Puzzle { author_id, title, story, answer, latest: Revision { clues, at: now } }
+}
+
+// Revisions are numbered from 1.
+pub fn Puzzle.revision(self) -> Int { @earlier.size + 1 }
+
+pub fn Puzzle.wording(self) -> Wording {
+  Wording { title: @title, story: @story, clues: @latest.clues }
+}
+
+// No verdict on a challenge is saved, so every revision is tested against all of them afresh.
+pub fn Puzzle.is_challenged(self) -> Bool { @challenges.any(it => fits(it.street, @latest.clues)) }
+
+pub fn Puzzle.is_solved(self) -> Bool { @finishes.any((_, finish) => finish.ending == :solved) }
+
+fn Puzzle.check_not_withdrawn(self) {
+  if @stage == :withdrawn { fail calls.invalid("This puzzle has been withdrawn.") }
+}
+
+// ## Testing
+
+pub type Outcome = missed | solved | challenged
+
+pub fn judge(attempt: Street, clues: [Clue], answer: Street) -> Outcome {
+  if not fits(attempt, clues) { :missed } else if attempt == answer { :solved } else { :challenged }
+}
+
+fn Puzzle.check_tester(self, tester_id: Str) {
+  if tester_id == @author_id { fail calls.forbidden("You can't test your own puzzle.") }
+  @check_not_withdrawn()
+}
+
+pub fn Puzzle.attempt(edit self, tester_id: Str, street: Street) -> Outcome {
+  claim if succeeds {
+    (result == :challenged) == (fits(street, @latest.clues) and street != @answer)
+  }
+
+  claim if succeeds and result == :challenged { @is_challenged() and @stage == :open }
+  claim if succeeds and result == :solved {
+    street == @answer and not (old @finishes).has(tester_id)
+  }
+
+  claim if fails or result == :missed { identical(self, old self) }
+
+  @check_tester(tester_id)
+  if cast_of(street) != cast_of(@answer) {
+    fail calls.invalid("Use each of this puzzle's neighbors and pets once.")
+  }
+
+  outcome = judge(street, @latest.clues, @answer)
+  match outcome {
+    :missed => {}
+    :solved => @finish(tester_id, :solved)
+    :challenged => {
+      @stage = :open
+
+      // Sending it again to a revision that it still fits earns no second credit.
+      if not @challenges.any(it => it.tester_id == tester_id and it.street == street) {
+        @challenges.push(Challenge { tester_id, street, revision: @revision() })
+      }
+    }
+  }
+
+  outcome
+}
+
+pub fn Puzzle.give_up(edit self, tester_id: Str) {
+  @check_tester(tester_id)
+  @finish(tester_id, :gave_up)
+}
+
+fn Puzzle.finish(edit self, tester_id: Str, ending: Ending) {
+  require tester_id != @author_id
+
+  if @finishes.has(tester_id) {
+    fail calls.invalid("You've already seen the author's answer. Can you find a different one?")
+  }
+
+  @finishes[tester_id] = Finish { ending, revision: @revision() }
+}
+
+// ## Repairing
+
+pub fn Puzzle.reword(edit self, wording: Wording, now: Moment) {
+  claim if succeeds { @wording() == wording }
+
+  @check_not_withdrawn()
+  if @stage == :accepted {
+    fail calls.invalid("This puzzle has been accepted, so it can't change.")
+  }
+
+  if problem_with(wording.clues, @answer) is some(problem) { fail calls.invalid(problem) }
+
+  @title = wording.title
+  @story = wording.story
+  if wording.clues != @latest.clues {
+    @earlier.push(@latest)
+    @latest = Revision { clues: wording.clues, at: now }
+  }
+}
+
+// ## Accepting
+
+pub fn Puzzle.accept(edit self) {
+  claim succeeds
+    == (old @stage == :open
+      and (any id, finish in @finishes { id != @author_id and finish.ending == :solved })
+      and every challenge in @challenges { not fits(challenge.street, @latest.clues) })
+  claim if succeeds { @stage == :accepted }
+
+  @check_not_withdrawn()
+  if @stage == :accepted { fail calls.invalid("This puzzle has already been accepted.") }
+  if @is_challenged() {
+    fail calls.invalid("A challenge still fits, so the clues need repairing.")
+  }
+
+  if not @is_solved() { fail calls.invalid("Nobody has solved this puzzle yet.") }
+  @stage = :accepted
+}

@@ -1,7 +1,72 @@
-import ../share/clues { clue }
-import ./writing { answer, loose }
+import ../share/streets { street }
+import ./writing { answer, loose, rival, tight, worded, wrong }
 
-pub fn anns_puzzle() -> Puzzle {
-  latest = Revision { clues: loose.map(clue), at: Moment.epoch() }
-  Puzzle { author_id: "ann", title: "Pet Parade", story: "", answer: answer(), latest }
+pub fn anns_puzzle() -> Puzzle { Puzzle("ann", worded(loose), answer(), Moment.epoch()) }
+
+test "an attempt misses, challenges or solves, and only solving ends the tester's turn" {
+  var puzzle = anns_puzzle()
+  expect puzzle.attempt("bo", wrong()) == :missed
+  expect puzzle.attempt("bo", rival()) == :challenged
+  expect puzzle.finishes.is_empty() and not puzzle.is_solved()
+  expect puzzle.attempt("bo", answer()) == :solved
+  expect puzzle.is_solved() and puzzle.is_challenged()
+}
+
+test "bringing in another pet or another house isn't a challenge, though every clue holds" {
+  var puzzle = anns_puzzle()
+  cheat = street(each("ben rat, ada fish, cleo cat", "ben dog, ada fish, cleo cat, gus rat"))
+  expect fits(cheat, puzzle.latest.clues)
+  expect puzzle.attempt("bo", cheat) fails e and e.message.starts_with("Use each of")
+}
+
+test "an author can't test their own puzzle" {
+  var puzzle = anns_puzzle()
+  expect puzzle.attempt("ann", each(answer(), rival(), wrong())) fails e and e.kind is :forbidden
+  expect puzzle.give_up("ann") fails e and e.kind is :forbidden
+}
+
+test "someone who gave up can challenge, but can't copy the answer" {
+  var puzzle = anns_puzzle()
+  puzzle.give_up("bo")
+  expect puzzle.attempt("bo", answer()) fails e and e.message.contains("already seen")
+  expect puzzle.attempt("bo", rival()) == :challenged
+  expect not puzzle.is_solved()
+}
+
+test "a later revision that lets an old challenge back in can't be accepted" {
+  var puzzle = anns_puzzle()
+  _ = puzzle.attempt("bo", rival())
+  _ = puzzle.attempt("bo", answer())
+  puzzle.reword(worded(tight), Moment.epoch())
+  expect not puzzle.is_challenged()
+  puzzle.reword(worded(["ada owns fish"]), Moment.epoch())
+  expect puzzle.revision() == 3
+  expect puzzle.accept() fails e and e.message.starts_with("A challenge still fits")
+
+  expect puzzle.attempt("bo", rival()) == :challenged
+  expect puzzle.challenges.size == 1
+}
+
+test "neither giving up nor challenging counts as the solve that acceptance needs" {
+  var puzzle = anns_puzzle()
+  puzzle.give_up("bo")
+  _ = puzzle.attempt("cy", rival())
+  puzzle.reword(worded(tight), Moment.epoch())
+  expect puzzle.accept() fails e and e.message == "Nobody has solved this puzzle yet."
+}
+
+test "an accepted puzzle can't change until a challenge reopens it" {
+  var puzzle = anns_puzzle()
+  _ = puzzle.attempt("bo", answer())
+  puzzle.accept()
+  expect puzzle.reword(worded(tight), Moment.epoch()) fails e and e.message.contains("accepted")
+  _ = puzzle.attempt("cy", rival())
+  puzzle.reword(worded(tight), Moment.epoch())
+  expect puzzle.stage == :open
+}
+
+test "a new title isn't a new revision" {
+  var puzzle = anns_puzzle()
+  puzzle.reword(worded(loose, title: "Fish Tale"), Moment.epoch())
+  expect puzzle.title == "Fish Tale" and puzzle.revision() == 1
 }

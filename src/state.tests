@@ -1,10 +1,11 @@
 // These tests break each rule in `State.rules` on purpose. The mutations never do, so nothing else
 // would notice if a rule were weakened or removed.
+import calls { CallError }
 import ./puzzle { anns_puzzle }
 
 // Returns whether the rules let `user_id` make this edit, starting from a State in which Ann has
 // one puzzle.
-fn is_allowed(user_id: Str, role: Int = 0, make_edit: fn(edit State)) -> Bool {
+fn is_allowed(user_id: Str, role: Int = 0, make_edit: fn(edit State) fails CallError) -> Bool {
   var before = State {}
   before.save_puzzle("1", anns_puzzle())
   var after = copy before, tx = saved_state.fake_tx(user_id, Moment.epoch(), role)
