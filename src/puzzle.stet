@@ -70,7 +70,9 @@ fn Puzzle.check_not_withdrawn(self) {
 
 pub type Outcome = missed | solved | challenged
 
-pub fn judge(attempt: Street, clues: [Clue], answer: Street) -> Outcome {
+pub data Attempt { street: Street, revision: Int, outcome: Outcome, at: Moment }
+
+fn judge(attempt: Street, clues: [Clue], answer: Street) -> Outcome {
   if not fits(attempt, clues) { :missed } else if attempt == answer { :solved } else { :challenged }
 }
 
@@ -89,6 +91,7 @@ pub fn Puzzle.attempt(edit self, tester_id: Str, street: Street) -> Outcome {
     street == @answer and not (old @finishes).has(tester_id)
   }
 
+  claim if succeeds and result != :solved { identical(@finishes, old @finishes) }
   claim if fails or result == :missed { identical(self, old self) }
 
   @check_tester(tester_id)
@@ -114,6 +117,8 @@ pub fn Puzzle.attempt(edit self, tester_id: Str, street: Street) -> Outcome {
 }
 
 pub fn Puzzle.give_up(edit self, tester_id: Str) {
+  claim @is_solved() == old @is_solved()
+
   @check_tester(tester_id)
   @finish(tester_id, :gave_up)
 }

@@ -4,7 +4,8 @@ import server/members
 import server/private_rows { Private }
 import server/saved_state
 import server/store
-import ./puzzle { Puzzle }
+import ./changes
+import ./puzzle { Attempt, Puzzle }
 import ./roles { is_teacher, Role }
 
 // A form shows the message that follows each `where`.
@@ -17,6 +18,9 @@ pub type State {
 
   // By id. A puzzle holds its answer, so only access.stet and the rules can look inside one.
   pub puzzles: store.Table<Text, Private<Puzzle>> = store.Table(),
+
+  // By the puzzle's id, the tester's and its own.
+  pub attempts: store.Table<(Text, Text, Text), Private<Attempt>> = store.Table(),
 }
 
 pub fn State.save_puzzle(edit self, id: Str, puzzle: Puzzle) {
@@ -44,19 +48,59 @@ pub State is saved_state.Stored {
   staff_role = Role.teacher.rank()  // The lowest rank for an export that takes `Staff`.
 
   // This runs after every change, whichever mutation, job or sign-up made it. If a rule is broken,
-  // nothing is saved. To add a rule, copy one of these, and test it in state.tests.
+  // nothing is saved. What's true of each puzzle by itself is claimed on its type.
   fn rules(before: State, after: State, edit tx: saved_state.Tx) {
-    // A new table won't compile until it's listed here. Give it a rule, or write `name: _`.
-    State { names, puzzles } = after
+    State { names, puzzles: _, attempts } = after
+    (user_id, is_pupil) = (tx.user_id, not is_teacher(tx.role))
 
-    only_own_name = names.all_changes(before.names, (member_id, _, _) => member_id == tx.user_id)
-    tx.guard_rule(
-      "only a teacher can set someone else's name",
-      only_own_name or is_teacher(tx.role),
-    )
+    only_own_name = names.all_changes(before.names, (member_id, _, _) => member_id == user_id)
+    tx.guard_rule("only a teacher can set someone else's name", only_own_name or not is_pupil)
 
-    is_author = puzzles.all_new_values(before.puzzles, row => row.owner, id => id == tx.user_id)
+    is_author =
+      all_puzzle_changes(before, after, (was, now) => was is not none or now.author_id == user_id)
     kept_authors = tx.keeps_rule("nobody publishes in someone else's name", is_author)
     proved require kept_authors
+
+    has_history = all_puzzle_changes(before, after, changes.keeps_history)
+    kept_history = tx.keeps_rule("a puzzle's answer and history never change", has_history)
+    proved require kept_history
+
+    is_fair = all_puzzle_changes(before, after, (was, now) => {
+      changes.is_tested_fairly(was, now, user_id, is_pupil)
+    })
+
+    kept_fair = tx.keeps_rule("only pupils test, and each in their own name", is_fair)
+    proved require kept_fair
+
+    is_on_record = attempts.all_changes(before.attempts, ((id, tester_id, _), old_row, new_row) => {
+      old_row is none
+        and tester_id == user_id
+        and opened(new_row) is some(attempt)
+        and opened(after.puzzles.get(id)) is some(puzzle)
+        and tester_id != puzzle.author_id
+        and changes.records_any_challenge(puzzle, tester_id, attempt)
+    })
+
+    kept_on_record = tx.keeps_rule(
+      "an attempt is a classmate's own, is kept, and is a challenge if it's a second solution",
+      is_on_record,
+    )
+    proved require kept_on_record
   }
+}
+
+// Removing a puzzle is never allowed.
+fn all_puzzle_changes(
+  before: State,
+  after: State,
+  is_allowed: fn(Puzzle?, Puzzle) -> Bool,
+) -> Bool {
+  after.puzzles.all_changes(before.puzzles, (_, old_row, new_row) => {
+    opened(new_row) is some(now) and is_allowed(opened(old_row), now)
+  })
+}
+
+fn opened<T: Copy + Owned>(row: Private<T>?) -> T? {
+  stored = try row
+  stored.read(private_rows.read_as(stored.owner))
 }

@@ -1,26 +1,72 @@
 // These tests break each rule in `State.rules` on purpose. The mutations never do, so nothing else
 // would notice if a rule were weakened or removed.
 import calls { CallError }
+import ../share/streets { Street }
 import ./puzzle { anns_puzzle }
+import ./writing { answer, loose, rival, tight, worded, wrong }
 
-// Returns whether the rules let `user_id` make this edit, starting from a State in which Ann has
-// one puzzle.
-fn is_allowed(user_id: Str, role: Int = 0, make_edit: fn(edit State) fails CallError) -> Bool {
-  var before = State {}
-  before.save_puzzle("1", anns_puzzle())
-  var after = copy before, tx = saved_state.fake_tx(user_id, Moment.epoch(), role)
-  make_edit(edit after)
+const teacher = Role.teacher.rank()
+
+fn is_allowed(user_id: Str, before: State, after: State, role: Int = 0) -> Bool {
+  var tx = saved_state.fake_tx(user_id, Moment.epoch(), role)
   saved_state.run_rules(before, after, edit tx)
-  tx.broken_rule is none  // It's an Error, whose text() is the rule's message, or else its name.
+  tx.broken_rule is none
+}
+
+// A State that has Ann's puzzle, after these events.
+fn having(events: fn(edit Puzzle) fails CallError) -> State {
+  var sample = State {}, puzzle = anns_puzzle()
+  events(edit puzzle)
+  sample.save_puzzle("1", puzzle)
+  sample
+}
+
+fn untested() -> State {
+  having(_ => {})
+}
+
+fn with_attempt(tester_id: Str, street: Street) -> State {
+  var sample = untested()
+  attempt = Attempt { street, revision: 1, outcome: :missed, at: Moment.epoch() }
+  sample.attempts.put(("1", tester_id, "a"), Private(tester_id, attempt))
+  sample
 }
 
 test "only a teacher can set someone else's name" {
-  expect is_allowed("ann", current => current.names.put("ann", "Ann"))
-  expect not is_allowed("bo", current => current.names.put("ann", "Ann"))
-  expect is_allowed("bo", Role.teacher.rank(), current => current.names.put("ann", "Ann"))
+  var named = State {}
+  named.names.put("ann", "Ann")
+  expect is_allowed("ann", State {}, named)
+  expect not is_allowed("bo", State {}, named)
+  expect is_allowed("bo", State {}, named, role: teacher)
 }
 
 test "nobody publishes in someone else's name" {
-  expect is_allowed("ann", current => current.save_puzzle("2", anns_puzzle()))
-  expect not is_allowed("bo", current => current.save_puzzle("2", anns_puzzle()))
+  expect is_allowed("ann", State {}, untested())
+  expect not is_allowed("bo", State {}, untested())
+}
+
+test "a puzzle's answer and history never change" {
+  expect not is_allowed("ann", untested(), State {})
+  expect not is_allowed("ann", having(it => { _ = it.attempt("bo", rival()) }), untested())
+  expect not is_allowed("bo", having(it => it.give_up("bo")), untested())
+  expect not is_allowed("ann", having(it => it.reword(worded(tight), Moment.epoch())), untested())
+
+  new_answer = having(it => { it = Puzzle("ann", worded(loose), rival(), Moment.epoch()) })
+  expect not is_allowed("ann", untested(), new_answer)
+}
+
+test "only pupils test, and each in their own name" {
+  street = each(answer(), rival())
+  tested = having(it => { _ = it.attempt("bo", street) })
+  expect is_allowed("bo", untested(), tested)
+  expect not is_allowed("ann", untested(), tested)
+  expect not is_allowed("ann", State {}, tested)
+  expect not is_allowed("bo", untested(), tested, role: teacher)
+}
+
+test "an attempt is a classmate's own, is kept, and is a challenge if it's a second solution" {
+  expect is_allowed("bo", untested(), with_attempt("bo", wrong()))
+  expect not is_allowed("ann", untested(), with_attempt(each("ann", "bo"), wrong()))
+  expect not is_allowed("bo", with_attempt("bo", wrong()), untested())
+  expect not is_allowed("bo", untested(), with_attempt("bo", rival()))
 }

@@ -1,5 +1,6 @@
 // What an author does with their puzzle.
 import server/backend { Tx }
+import server/private_rows { Private }
 import ../share/streets { Street }
 import ../share/wording { Wording }
 import ./access
@@ -10,6 +11,6 @@ import ./state { State }
 export mutation publish(edit db: State, edit tx: Tx, wording: Wording, answer: Street) -> Text {
   access.check_may_write(tx)
   id = tx.new_id()
-  db.save_puzzle(id, Puzzle(tx.user_id, wording, answer, tx.now))
+  db.puzzles.insert(id, Private(tx.user_id, Puzzle(tx.user_id, wording, answer, tx.now)))
   id
 }

@@ -1,0 +1,27 @@
+// How a puzzle may change, for `State.rules`. `was` is none for one that's being published. These
+// don't call the code that makes the changes, so that they don't share its mistakes.
+import ../share/clues { fits }
+import ./puzzle { Attempt, Puzzle }
+
+pub fn keeps_history(was: Puzzle?, now: Puzzle) -> Bool {
+  old_puzzle = was else return true
+  now.author_id == old_puzzle.author_id
+    and now.answer == old_puzzle.answer
+    and old_puzzle.challenges.all(it => now.challenges.has(it))
+    and old_puzzle.finishes.all((id, finish) => now.finishes.get(id) == finish)
+    and old_puzzle.earlier.all(it => now.earlier.has(it))
+    and (now.latest == old_puzzle.latest or now.earlier.has(old_puzzle.latest))
+}
+
+// Any new challenge or finish is this user's, and they're a pupil.
+pub fn is_tested_fairly(was: Puzzle?, now: Puzzle, user_id: Str, is_pupil: Bool) -> Bool {
+  old_puzzle = was else return now.challenges.is_empty() and now.finishes.is_empty()
+  now.challenges.all(it => old_puzzle.challenges.has(it) or (is_pupil and it.tester_id == user_id))
+    and now.finishes.all((id, _) => old_puzzle.finishes.has(id) or (is_pupil and id == user_id))
+}
+
+pub fn records_any_challenge(puzzle: Puzzle, tester_id: Str, attempt: Attempt) -> Bool {
+  attempt.street == puzzle.answer
+    or not fits(attempt.street, puzzle.latest.clues)
+    or puzzle.challenges.any(it => it.tester_id == tester_id and it.street == attempt.street)
+}

@@ -1,0 +1,40 @@
+// What a classmate does with a puzzle.
+import calls
+import server/backend { Tx }
+import server/private_rows { Private }
+import ../share/streets { Street }
+import ./access
+import ./puzzle { Attempt, Outcome }
+import ./state { State }
+
+// `revision` is the one whose clues the tester was shown.
+export mutation attempt(
+  edit db: State,
+  edit tx: Tx,
+  id: Text,
+  revision: Int,
+  street: Street,
+) -> Outcome {
+  var puzzle = access.puzzle_to(db, tx, :test, id)
+  if revision != puzzle.revision() {
+    fail calls.invalid("The author has just changed the clues. Read them again, and then check.")
+  }
+
+  tried = access.own_attempts(db, tx, id)
+  if tried.any(it => it.revision == revision and it.street == street) {
+    fail calls.invalid("You've already tried that with these clues.")
+  }
+
+  outcome = puzzle.attempt(tx.user_id, street)
+  if outcome != :missed { db.save_puzzle(id, puzzle) }
+  made = Attempt { street, revision, outcome, at: tx.now }
+  attempt_id = tx.new_id()
+  db.attempts.insert((id, tx.user_id, attempt_id), Private(tx.user_id, made))
+  outcome
+}
+
+export mutation give_up(edit db: State, edit tx: Tx, id: Text) {
+  var puzzle = access.puzzle_to(db, tx, :test, id)
+  puzzle.give_up(tx.user_id)
+  db.save_puzzle(id, puzzle)
+}

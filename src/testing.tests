@@ -1,0 +1,33 @@
+import server/scenarios { TestClient, anonymous }
+import ./account { joined, signed_in }
+import ./main { play }
+import ./writing { answer, published, rival, wrong }
+
+pub fn tried(tester: TestClient, id: Str, street: Street, revision: Int = 1) -> Outcome {
+  tester.send(Server.testing.attempt(id, revision, street))
+}
+
+test "a classmate misses, challenges and solves, but can't repeat an attempt" with scenarios {
+  play(() => {
+    (id, bo) = (published(joined("Ann")), joined("Bo"))
+    expect tried(bo, id, wrong()) == :missed
+    expect tried(bo, id, rival()) == :challenged
+    expect tried(bo, id, rival()) fails e and e.message.contains("already tried")
+    expect tried(joined("Cy"), id, rival()) == :challenged
+    expect tried(bo, id, answer()) == :solved
+    expect bo.send(Server.testing.give_up(id)) fails e and e.message.contains("already seen")
+  })
+}
+
+test "authors, teachers and strangers can't test" with scenarios {
+  play(() => {
+    ann = joined("Ann")
+    id = published(ann)
+    expect tried(ann, "no-such-id", answer()) fails e and e.kind is :not_found
+    expect tried(anonymous(), id, answer()) fails e and e.kind is :signed_out
+    for insider in [ann, signed_in("admin")] {
+      expect tried(insider, id, answer()) fails e and e.kind is :forbidden
+      expect insider.send(Server.testing.give_up(id)) fails e and e.kind is :forbidden
+    }
+  })
+}
