@@ -153,7 +153,7 @@ pub fn Puzzle.reword(edit self, wording: Wording, now: Moment) {
   }
 }
 
-// ## Accepting
+// ## Accepting and withdrawing
 
 pub fn Puzzle.accept(edit self) {
   claim succeeds
@@ -171,3 +171,5 @@ pub fn Puzzle.accept(edit self) {
   if not @is_solved() { fail calls.invalid("Nobody has solved this puzzle yet.") }
   @stage = :accepted
 }
+
+pub fn Puzzle.withdraw(edit self) { @stage = :withdrawn }

@@ -56,10 +56,21 @@ pub State is saved_state.Stored {
     only_own_name = names.all_changes(before.names, (member_id, _, _) => member_id == user_id)
     tx.guard_rule("only a teacher can set someone else's name", only_own_name or not is_pupil)
 
-    is_author =
-      all_puzzle_changes(before, after, (was, now) => was is not none or now.author_id == user_id)
-    kept_authors = tx.keeps_rule("nobody publishes in someone else's name", is_author)
+    is_author = all_puzzle_changes(before, after, (was, now) => {
+      was?.wording() == now.wording() or now.author_id == user_id
+    })
+
+    kept_authors = tx.keeps_rule("only its author publishes or rewords a puzzle", is_author)
     proved require kept_authors
+
+    is_vetted = all_puzzle_changes(before, after, (was, now) => {
+      now.stage != :accepted
+        or (was?.stage == :accepted and was?.wording() == now.wording())
+        or (not is_pupil and user_id != now.author_id)
+    })
+
+    kept_vetted = tx.keeps_rule("only a teacher accepts a wording, and never their own", is_vetted)
+    proved require kept_vetted
 
     has_history = all_puzzle_changes(before, after, changes.keeps_history)
     kept_history = tx.keeps_rule("a puzzle's answer and history never change", has_history)

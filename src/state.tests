@@ -40,9 +40,29 @@ test "only a teacher can set someone else's name" {
   expect is_allowed("bo", State {}, named, role: teacher)
 }
 
-test "nobody publishes in someone else's name" {
+test "only its author publishes or rewords a puzzle" {
   expect is_allowed("ann", State {}, untested())
   expect not is_allowed("bo", State {}, untested())
+
+  repaired = having(it => it.reword(worded(tight), Moment.epoch()))
+  expect is_allowed("ann", untested(), repaired)
+  expect not is_allowed("bo", untested(), repaired, role: each(0, teacher))
+}
+
+fn solved(clues: [Str], is_accepted: Bool) -> State {
+  having(it => {
+    _ = it.attempt("bo", answer())
+    it.reword(worded(clues), Moment.epoch())
+    if is_accepted { it.accept() }
+  })
+}
+
+test "only a teacher accepts a wording, and never their own" {
+  (ready, accepted) = (solved(loose, is_accepted: false), solved(loose, is_accepted: true))
+  expect is_allowed("tess", ready, accepted, role: teacher)
+  expect not is_allowed("bo", ready, accepted)
+  expect not is_allowed("ann", ready, accepted, role: teacher)
+  expect not is_allowed("ann", accepted, solved(tight, is_accepted: true))
 }
 
 test "a puzzle's answer and history never change" {

@@ -3,6 +3,7 @@ import ../share/clues { clue }
 import ../share/streets { street }
 import ./account { joined, signed_in }
 import ./main { play }
+import ./testing { tried }
 
 // The tests' usual puzzle. Its loose clues have two solutions, `answer` and `rival`, and its tight
 // ones only the first. `wrong` breaks just the second clue.
@@ -21,6 +22,10 @@ pub fn worded(clues: [Str], title: Str = "Pet Parade") -> Wording {
 
 pub fn published(author: TestClient, title: Str = "Pet Parade") -> Text {
   author.send(Server.writing.publish(worded(loose, title: title), answer()))
+}
+
+pub fn repair_clues(author: TestClient, id: Str, was: [Str], now: [Str]) {
+  _ = author.send(Server.writing.repair(id, Edit.of(worded(was), worded(now))))
 }
 
 test "clues that can't be published are refused, with the reason" with scenarios {
@@ -46,5 +51,29 @@ test "only a pupil can publish" with scenarios {
     _ = published(joined("Ann"))
     expect published(signed_in("admin")) fails e and e.message == "Only pupils write puzzles."
     expect published(anonymous()) fails e and e.kind is :signed_out
+  })
+}
+
+test "only its author can repair a puzzle, and only with true clues" with scenarios {
+  play(() => {
+    ann = joined("Ann")
+    id = published(ann)
+    for other in [joined("Bo"), signed_in("admin")] {
+      expect repair_clues(other, id, loose, tight) fails e and e.kind is :forbidden
+    }
+
+    expect repair_clues(ann, id, loose, ["ben owns cat"]) fails e
+      and e.message.contains("isn't true")
+  })
+}
+
+test "a repair or an attempt from a screen that's out of date is refused" with scenarios {
+  play(() => {
+    (ann, bo) = (joined("Ann"), joined("Bo"))
+    id = published(ann)
+    repair_clues(ann, id, loose, tight)
+    expect repair_clues(ann, id, loose, ["ada owns fish"]) fails e and e.code == "changed_elsewhere"
+    expect tried(bo, id, rival()) fails e and e.message.contains("just changed the clues")
+    expect tried(bo, id, rival(), revision: 2) == :missed
   })
 }

@@ -1,0 +1,21 @@
+// Accepting a puzzle, or withdrawing it.
+import calls { Seen }
+import server/backend { Staff, Tx }
+import ../share/wording { Wording }
+import ./access
+import ./state { State }
+
+// `seen` is what the teacher read, so they can't accept a change that they haven't been shown.
+export mutation accept(_: Staff, edit db: State, edit tx: Tx, id: Text, seen: Seen<Wording>) {
+  var puzzle = access.puzzle_to(db, tx, :accept, id)
+  seen.check_unchanged(puzzle.wording())
+  puzzle.accept()
+  db.save_puzzle(id, puzzle)
+}
+
+export mutation withdraw(edit db: State, edit tx: Tx, id: Text, seen: Seen<Wording>) {
+  var puzzle = access.puzzle_to(db, tx, :withdraw, id)
+  seen.check_unchanged(puzzle.wording())
+  puzzle.withdraw()
+  db.save_puzzle(id, puzzle)
+}
