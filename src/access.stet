@@ -1,9 +1,12 @@
 // Who may see and do what. Queries and mutations get their rows from these functions, and don't
 // test the user themselves.
 import calls
-import server/backend { Tx }
+import server/backend { Tx, User }
 import server/private_rows { Private }
-import ./puzzle { Attempt, Puzzle, Stage }
+import ../share/clues { fits }
+import ../share/streets { Cast, cast_of, Street }
+import ../share/wording { Wording }
+import ./puzzle { Attempt, Challenge, Finish, Puzzle, Revision, Stage, Status }
 import ./roles { is_teacher }
 import ./state { State }
 
@@ -20,7 +23,7 @@ fn opened<T: Copy + Owned>(row: Private<T>) -> T {
   row.read(private_rows.read_as(row.owner)) else never
 }
 
-const no_such_puzzle = "There's no such puzzle. It may have been withdrawn."
+pub const no_such_puzzle = "There's no such puzzle. It may have been withdrawn."
 
 // ## Changing
 
@@ -55,4 +58,84 @@ pub fn puzzle_to(db: State, tx: Tx, action: Action, id: Str) -> Puzzle {
 
 pub fn own_attempts(db: State, tx: Tx, id: Str) -> List<Attempt> {
   db.attempts.all().under((id, tx.user_id)).map(row => opened(row.value()))
+}
+
+// ## Seeing
+
+// As much of a puzzle as one user may see.
+pub data Visible {
+  relation: Relation,
+  allowed: List<Action>,
+
+  // The whole club sees these.
+  author_id: Text,
+  wording: Wording,
+  cast: Cast,
+  revisions: List<Revision>,
+  status: Status,
+  solver_ids: List<Text>,
+  challenger_ids: List<Text>,  // one for each challenge
+  standing_count: Int,
+
+  // A classmate who is still trying gets no answer, and only their own challenges.
+  answer: Street?,
+  challenges: List<Challenge>,
+  finishes: Map<Text, Finish>,
+}
+
+fn may_see_answer(user: User, puzzle: Puzzle) -> Bool {
+  claim result == (user.role >= 1 or user.id == puzzle.author_id or puzzle.finishes.has(user.id))
+
+  relation(user.id, user.role, puzzle) != :classmate or puzzle.finishes.has(user.id)
+}
+
+pub fn visible_puzzle(db: State, user: User, id: Str) -> Visible? {
+  visible = visible_part(user, opened(try db.puzzles.get(id)))
+  if visible.status == :withdrawn and visible.relation == :classmate { none } else { visible }
+}
+
+fn visible_part(user: User, puzzle: Puzzle) -> Visible {
+  claim if may_see_answer(user, puzzle) {
+    result.answer == puzzle.answer
+  } else {
+    result.answer is none
+      and result.finishes.is_empty()
+      and every challenge in result.challenges { challenge.tester_id == user.id }
+  }
+
+  (who, sees_all) = (relation(user.id, user.role, puzzle), may_see_answer(user, puzzle))
+  Visible {
+    relation: who,
+    allowed: Action.all.filter(
+      it => puzzle.stage != :withdrawn and refusal(it, who, puzzle.stage) is none
+    ),
+    author_id: puzzle.author_id,
+    wording: puzzle.wording(),
+    cast: cast_of(puzzle.answer),
+    revisions: puzzle.earlier + [puzzle.latest],
+    status: puzzle.status(),
+    solver_ids: puzzle.finishes.filter((_, finish) => finish.ending == :solved).keys(),
+    challenger_ids: puzzle.challenges.map(it => it.tester_id),
+    standing_count: puzzle.challenges.count(it => fits(it.street, puzzle.latest.clues)),
+    answer: if sees_all { puzzle.answer } else { none },
+    challenges: puzzle.challenges.filter(it => sees_all or it.tester_id == user.id),
+    finishes: if sees_all { puzzle.finishes } else { Map() },
+  }
+}
+
+pub data VisibleAttempt { id: Text, tester_id: Text, attempt: Attempt }
+
+pub fn visible_attempts(db: State, user: User, id: Str) -> List<VisibleAttempt> {
+  claim every made in result {
+    made.tester_id == user.id
+      or (db.puzzles.get(id) is some(row) and may_see_answer(user, opened(row)))
+  }
+
+  sees_all = may_see_answer(user, opened(db.puzzles.get(id) else return []))
+  everyones = db.attempts.all().under(id).map(row => {
+    (_, tester_id, attempt_id) = row.key()
+    VisibleAttempt { id: attempt_id, tester_id, attempt: opened(row.value()) }
+  })
+
+  everyones.filter(it => sees_all or it.tester_id == user.id)
 }

@@ -4,7 +4,9 @@ import server/two_worlds
 import ./account { joined, signed_in }
 import ./main { play }
 import ./people { invited }
-import ./writing { published }
+import ./testing { tried }
+import ./vetting { accept_clues, withdraw_puzzle }
+import ./writing { answer, loose, published, repair_clues, tight }
 
 // This fails if a user can see or change what's another's, or use what's only for staff. It finds
 // each export by itself, so keep it when you replace the example. If the app is meant to share
@@ -14,6 +16,10 @@ test "each route keeps users apart" with scenarios {
   access_test.run(play, set_up_users, [
     :shared("/_calls/account/join"),
     :shared("/_calls/reset/*"),
+
+    // The whole club reads and tests each other's puzzles.
+    :shared("/_calls/catalog/*"),
+    :shared("/_calls/testing/*"),
   ])
 }
 
@@ -48,10 +54,16 @@ fn set_up_users(name: Str) -> Customer {
   ((clerk, _), (leaver, leaver_id)) =
     (invited("clerk-{name}", :teacher), invited("left-{name}", :teacher))
   _ = published(user, title: "By {name}")
+  withdraw_puzzle(user, published(user))
+  (id, tester, quitter) = (published(user), joined("tester-{name}"), joined("quitter-{name}"))
+  _ = tried(tester, id, answer())
+  quitter.send(Server.testing.give_up(id))
+  repair_clues(user, id, loose, tight)
+  accept_clues(clerk, id, tight)
   Customer {
-    people: [user],
+    people: [user, tester, quitter],
     staff: [copy admin, copy clerk],  // They may see every user's data.
-    staff_only: ["/_calls/people/*"],
+    staff_only: ["/_calls/people/*", "/_calls/vetting/accept"],
     refused: [(signed_out, "/_calls/account/my_name"), (clerk, only_for_admins)],
     leavers: [(leaver, admin.new_call(Server.people.set_disabled(leaver_id, true)))],
   }

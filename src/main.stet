@@ -21,6 +21,8 @@ import ./state { database }
 claim never uses private_rows.read_as except [
   access.own_attempts,
   access.puzzle_to,
+  access.visible_attempts,
+  access.visible_puzzle,
   state.State.rules,
 ]
 

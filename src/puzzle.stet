@@ -62,6 +62,17 @@ pub fn Puzzle.is_challenged(self) -> Bool { @challenges.any(it => fits(it.street
 
 pub fn Puzzle.is_solved(self) -> Bool { @finishes.any((_, finish) => finish.ending == :solved) }
 
+pub type Status = testing | challenged | ready | accepted | withdrawn
+
+pub fn Puzzle.status(self) -> Status {
+  match @stage {
+    :accepted => :accepted
+    :withdrawn => :withdrawn
+    :open if @is_challenged() => :challenged
+    :open => if @is_solved() { :ready } else { :testing }
+  }
+}
+
 fn Puzzle.check_not_withdrawn(self) {
   if @stage == :withdrawn { fail calls.invalid("This puzzle has been withdrawn.") }
 }

@@ -1,0 +1,103 @@
+// What the page reads about puzzles. access.stet has already left out what the user may not see.
+import calls
+import server/backend { User }
+import ../share/clues { Clue }
+import ../share/streets { Cast, Street }
+import ../share/wording { Wording }
+import ./access { Action, Relation, Visible }
+import ./account { name_of }
+import ./puzzle { Ending, Outcome, Status }
+import ./state { State }
+
+pub data Summary {
+  key id: Text,
+  wording: Wording,
+  author: Text,
+  cast: Cast,
+  revision: Int,
+  revised_at: Moment,
+  status: Status,
+  solve_count: Int,
+  challenge_count: Int,
+  standing_count: Int,  // the challenges that still fit
+  my_relation: Relation,
+  my_ending: Ending?,
+}
+
+pub data ShownAttempt {
+  tester: Text,
+  is_mine: Bool,
+  street: Street,
+  revision: Int,
+  outcome: Outcome,
+  at: Moment,
+}
+
+pub data ShownRevision { key number: Int, clues: List<Clue>, at: Moment }
+pub data ShownChallenge { tester: Text, street: Street, revision: Int }
+pub data ShownFinish { tester: Text, ending: Ending, revision: Int }
+
+// Each list has the oldest first. While `answer` is none, the last three have only the user's own.
+pub data Sheet {
+  summary: Summary,
+  allowed: List<Action>,
+  answer: Street?,
+  revisions: List<ShownRevision>,
+  attempts: List<ShownAttempt>,
+  challenges: List<ShownChallenge>,
+  finishes: List<ShownFinish>,
+}
+
+// Gives the newest first.
+export query list(user: User, db: State) -> List<Summary> {
+  db.puzzles.all().reversed().keys().filter_map(id => {
+    summary(db, user, id, try access.visible_puzzle(db, user, id))
+  })
+}
+
+export query sheet(user: User, db: State, id: Text) -> Sheet {
+  puzzle = access.visible_puzzle(db, user, id) else fail calls.not_found(access.no_such_puzzle)
+  Sheet {
+    summary: summary(db, user, id, puzzle),
+    allowed: puzzle.allowed,
+    answer: puzzle.answer,
+    revisions: List.filled_by(puzzle.revisions.size, i => {
+      ShownRevision { number: i + 1, clues: puzzle.revisions[i].clues, at: puzzle.revisions[i].at }
+    }),
+    attempts: attempts(db, user, id),
+    challenges: puzzle.challenges.map(it => {
+      ShownChallenge { tester: name_of(db, it.tester_id), street: it.street, revision: it.revision }
+    }),
+    finishes: puzzle.finishes.map((tester_id, it) => {
+      ShownFinish { tester: name_of(db, tester_id), ending: it.ending, revision: it.revision }
+    }),
+  }
+}
+
+fn summary(db: State, user: User, id: Str, puzzle: Visible) -> Summary {
+  Summary {
+    id,
+    wording: puzzle.wording,
+    author: name_of(db, puzzle.author_id),
+    cast: puzzle.cast,
+    revision: puzzle.revisions.size,
+    revised_at: puzzle.revisions.last()?.at else panic("publishing makes a revision"),
+    status: puzzle.status,
+    solve_count: puzzle.solver_ids.size,
+    challenge_count: puzzle.challenger_ids.size,
+    standing_count: puzzle.standing_count,
+    my_relation: puzzle.relation,
+    my_ending: puzzle.finishes.get(user.id)?.ending,
+  }
+}
+
+fn attempts(db: State, user: User, id: Str) -> List<ShownAttempt> {
+  access.visible_attempts(db, user, id).sorted_by(it => it.id[..]).map(it => ShownAttempt {
+    tester: name_of(db, it.tester_id),
+    is_mine: it.tester_id == user.id,
+    street: it.attempt.street,
+    revision: it.attempt.revision,
+    outcome: it.attempt.outcome,
+    at: it.attempt.at,
+  })
+}

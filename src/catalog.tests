@@ -1,0 +1,64 @@
+import server/scenarios { TestClient, anonymous }
+import ./account { joined, signed_in }
+import ./main { play }
+import ./testing { tried }
+import ./vetting { accept_clues, withdraw_puzzle }
+import ./writing { answer, loose, published, repair_clues, rival, tight, wrong }
+
+pub fn sheet_for(person: TestClient, id: Str) -> Sheet { person.send(Server.catalog.sheet(id)) }
+
+test "a classmate sees only their own attempts until they solve it or give up" with scenarios {
+  play(() => {
+    (ann, bo, cy) = (joined("Ann"), joined("Bo"), joined("Cy"))
+    (id, other_id) = (published(ann), published(ann))
+    _ = (tried(bo, id, wrong()), tried(cy, id, rival()), tried(bo, id, rival()))
+    _ = tried(bo, id, answer())
+
+    locked = sheet_for(cy, id)
+    expect locked.answer is none and locked.finishes.is_empty()
+    expect locked.attempts.map(it => it.tester) == ["Cy"]
+    expect locked.challenges.map(it => it.tester) == ["Cy"]
+
+    if each(true, false) {
+      _ = tried(cy, id, answer())
+    } else {
+      cy.send(Server.testing.give_up(id))
+    }
+
+    expect sheet_for(cy, other_id).answer is none
+    for insider in [cy, ann, signed_in("admin")] {
+      whole = sheet_for(insider, id)
+      expect whole.answer == answer() and whole.challenges.size == 2
+      expect whole.attempts[..4].map(it => it.tester) == ["Bo", "Cy", "Bo", "Bo"]
+    }
+  })
+}
+
+test "a puzzle's status follows what happens to it" with scenarios {
+  play(() => {
+    (ann, bo) = (joined("Ann"), joined("Bo"))
+    id = published(ann)
+    expect sheet_for(bo, id).summary.status == :testing
+    _ = tried(bo, id, answer())
+    expect sheet_for(bo, id).summary.status == :ready
+    accept_clues(signed_in("admin"), id, loose)
+    expect sheet_for(bo, id).summary.status == :accepted
+    _ = tried(bo, id, rival())
+    expect sheet_for(bo, id).summary.status == :challenged
+    repair_clues(ann, id, loose, tight)
+    expect sheet_for(bo, id).summary.status == :ready
+  })
+}
+
+test "classmates don't see a withdrawn puzzle, and strangers see none" with scenarios {
+  play(() => {
+    (ann, bo) = (joined("Ann"), joined("Bo"))
+    id = published(ann)
+    expect sheet_for(anonymous(), id) fails e and e.kind is :signed_out
+    expect anonymous().send(Server.catalog.list()) fails e and e.kind is :signed_out
+    withdraw_puzzle(ann, id)
+    expect sheet_for(bo, id) fails e and e.kind is :not_found
+    expect bo.send(Server.catalog.list()).is_empty()
+    expect sheet_for(ann, id).allowed.is_empty()
+  })
+}
