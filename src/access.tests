@@ -1,16 +1,18 @@
+import calls { Edit, Seen }
 import server/access_test { Customer }
-import server/scenarios { anonymous }
+import server/scenarios { TestClient, anonymous }
 import server/two_worlds
+import ../share/streets { street }
 import ./account { joined, signed_in }
 import ./main { play }
 import ./people { invited }
 import ./testing { tried }
 import ./vetting { accept_clues, withdraw_puzzle }
-import ./writing { answer, loose, published, repair_clues, tight }
+import ./writing { answer, loose, published, repair_clues, rival, tight, worded, wrong }
+import ./catalog
 
 // This fails if a user can see or change what's another's, or use what's only for staff. It finds
-// each export by itself, so keep it when you replace the example. If the app is meant to share
-// something, list that here.
+// each export by itself.
 test "each route keeps users apart" with scenarios {
   set_time_limit(5m)
   access_test.run(play, set_up_users, [
@@ -23,10 +25,9 @@ test "each route keeps users apart" with scenarios {
   ])
 }
 
-// The test above lets a `:shared` route send anything. This one plays a scene twice, changing only
-// a secret, and fails if any route then sends an outsider something different. Copy it for each
-// thing that your app hides, such as a private title or a bid.
-test "only staff can tell what a member's email address is" with scenarios {
+// The test above lets a `:shared` route send anything. The next four play a scene twice, changing
+// only a secret, and fail if any route then sends an outsider something different.
+test "only teachers can tell what a member's email address is" with scenarios {
   set_time_limit(5m)
   two_worlds.run(play, worlds => {
     (admin, (bo, _)) = (signed_in("admin"), invited("bo"))
@@ -38,6 +39,55 @@ test "only staff can tell what a member's email address is" with scenarios {
       () => admin.post_call(Server.people.invite("Ann", "amy@example.com", :pupil)),
     )
   })
+}
+
+test "a classmate who is still trying can't tell which solution is the author's" with scenarios {
+  set_time_limit(5m)
+  two_worlds.run(play, worlds => {
+    (ann, bo) = (joined("Ann"), joined("Bo"))
+    _ = worlds.secretly_either(
+      owner: ann,
+      outsiders: [bo, anonymous()],
+      () => ann.post_call(Server.writing.publish(worded(loose), answer())),
+      () => ann.post_call(Server.writing.publish(worded(loose), rival())),
+    )
+    pry(bo)
+  })
+}
+
+test "a classmate who is still trying can't tell what another's challenge was" with scenarios {
+  set_time_limit(5m)
+  two_worlds.run(play, worlds => {
+    (bo, cy) = (joined("Bo"), joined("Cy"))
+    id = joined("Ann").send(Server.writing.publish(worded(["ada owns fish"]), answer()))
+    _ = worlds.secretly_either(
+      owner: cy,
+      outsiders: [bo],
+      () => cy.post_call(Server.testing.attempt(id, 1, rival())),
+      () => cy.post_call(Server.testing.attempt(id, 1, street("ada fish, ben dog, cleo cat"))),
+    )
+    pry(bo)
+    _ = tried(bo, id, rival())
+  })
+}
+
+test "a classmate who is still trying can't tell that another has missed" with scenarios {
+  set_time_limit(5m)
+  two_worlds.run(play, worlds => {
+    (id, bo, cy) = (published(joined("Ann")), joined("Bo"), joined("Cy"))
+    missing = Server.testing.attempt(id, 1, wrong())
+    _ = worlds.secretly(owner: cy, outsiders: [bo], () => cy.post_call(missing))
+    pry(bo)
+  })
+}
+
+// Makes the calls that two_worlds can't make up. The repair is true of one solution only.
+fn pry(classmate: TestClient) {
+  puzzle = classmate.send(Server.catalog.list())[0]
+  _ = tried(classmate, puzzle.id, wrong())
+  _ = classmate.post_call(Server.writing.repair(puzzle.id, Edit.of(puzzle.wording, worded(tight))))
+  _ = classmate.post_call(Server.vetting.accept(puzzle.id, Seen.of(puzzle.wording)))
+  _ = classmate.post_call(Server.vetting.withdraw(puzzle.id, Seen.of(puzzle.wording)))
 }
 
 // List what a lower role may use after `except`, so that a route that's added later is refused too.
