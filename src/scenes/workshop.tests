@@ -1,0 +1,48 @@
+import test_tabs { css }
+import server/scenarios { becomes_true }
+import ../account { joined, signed_in }
+import ../main { play }
+import ../testing { tried }
+import ../vetting { withdraw_puzzle }
+import ../writing { answer, published, rival, wrong }
+
+test "the workshop counts solves and challenges, and sorts puzzles onto shelves"
+    with scenarios, test_tabs {
+  play(() => {
+    (ann, bo, cy) = (joined("Ann"), joined("Bo"), joined("Cy"))
+    (first, second) = (published(ann, title: "First"), published(ann, title: "Second"))
+    _ = published(bo, title: "Third")
+    withdraw_puzzle(bo, published(bo))
+    _ = (tried(bo, first, wrong()), tried(bo, first, answer()))
+    cy.send(Server.testing.give_up(first))
+    _ = (tried(bo, second, rival()), tried(cy, second, rival()))
+
+    tab = bo.open_tab("/")
+    expect tab.texts(css(".puzzle h2")) == ["Third", "Second", "First"]
+    expect tab.texts(css(".puzzle .badge")) == ["Needs testers", "Challenged", "Ready to accept"]
+    expect tab.texts(css(".tally")) == [
+      "3 clues · 0 solves · 0 challenges",
+      "3 clues · 0 solves · 2 challenges",
+      "3 clues · 1 solve · 0 challenges",
+    ]
+    expect tab.texts(css(".puzzle small")) == ["You solved it"]
+    tab.click("To try (1)")
+    expect tab.texts(css(".puzzle h2")) == ["Second"]
+    tab.click("Mine (2)")
+    expect tab.texts(css(".puzzle h2")) == ["Pet Parade", "Third"]
+
+    desk = signed_in("admin").open_tab("/?shelf=ready")
+    expect desk.texts(css("[role=tab]"))
+      == ["All (3)", "Ready (1)", "Challenged (1)", "Withdrawn (1)"]
+    expect desk.texts(css(".puzzle h2")) == ["First"]
+  })
+}
+
+test "an empty workshop says so, and shows a puzzle once it's published" with scenarios, test_tabs {
+  play(() => {
+    tab = joined("Bo").open_tab("/")
+    expect tab.is_visible("There are no puzzles yet.")
+    _ = published(joined("Ann"))
+    expect becomes_true(15s, () => tab.is_visible("Pet Parade"))
+  })
+}
