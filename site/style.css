@@ -8,8 +8,37 @@
   --font-heading: ui-rounded, "Nunito", "Trebuchet MS", var(--font-sans);
 }
 
-.with-aside { display: grid; gap: 1.5rem; align-items: start; grid-template-columns: minmax(0, 1fr) }
-@media (width >= 60rem) { .with-aside { grid-template-columns: minmax(0, 1fr) 23rem } }
+h1, h2, h3 { overflow-wrap: anywhere }
+
+/* A bench has a puzzle's clues beside its street. */
+.with-aside, .bench { display: grid; gap: 1.25rem; align-items: start; grid-template-columns: minmax(0, 1fr) }
+@media (width >= 60rem) {
+  .with-aside { grid-template-columns: minmax(0, 1fr) 23rem }
+  .bench { grid-template-columns: minmax(0, 2fr) minmax(0, 3fr) }
+}
+@media (width < 40rem) { .bench .card { padding-inline: .6rem } }
+
+.cards { display: grid; gap: 1rem; align-items: start; grid-template-columns: repeat(auto-fill, minmax(min(20rem, 100%), 1fr)) }
+.cards hgroup p { font-size: .875rem }
+.story { max-width: 46rem; font-size: 1.05rem; white-space: pre-line; overflow-wrap: anywhere }
+
+.clues { display: grid; gap: .6rem; margin: 0; padding: 0; list-style: none; counter-reset: clue }
+.clues > li { display: flex; align-items: center; gap: .6rem; margin: 0; counter-increment: clue }
+.clues > li > span:first-of-type { flex: 1 }
+.clues > li::before {
+  content: counter(clue);
+  flex: none;
+  display: grid;
+  place-items: center;
+  width: 1.6rem;
+  height: 1.6rem;
+  border-radius: 50%;
+  font-size: .8rem;
+  font-weight: 700;
+  color: var(--primary-text);
+  background: color-mix(in oklab, var(--primary) 12%, var(--card));
+}
+
 .short-form { max-width: 28rem }
 
 .sign-in { width: 100%; max-width: 24rem; margin-inline: auto }

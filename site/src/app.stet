@@ -5,6 +5,7 @@ import site
 import ./layout { Porch }
 import ./account_screen
 import ./people_screen
+import ./puzzle_screen
 import ./reset_screens
 import ./sign_in { SignInForm }
 import ./workshop_screen

@@ -1,0 +1,37 @@
+// One puzzle, for its author, a classmate or a teacher.
+import ../../share/streets { Street }
+import ../../src/catalog { Sheet }
+import ./clue_list { ClueList }
+import ./history { History }
+import ./houses { StreetPicture }
+import ./layout { Shell }
+import ./status { StatusBadge }
+
+view PuzzleScreen(id: Text) at "/puzzles/{id}" in Shell {
+  live sheet = await Server.catalog.sheet(id)
+  live puzzle = @sheet.summary
+
+  <title>{@puzzle.wording.title}</title>
+  <header>
+    <hgroup>
+      <h1>{@puzzle.wording.title}</h1>
+      <p class="row">
+        <StatusBadge status={@puzzle.status}/>
+        <span>"By {@puzzle.author} · Revision {@puzzle.revision}"</span>
+      </p>
+    </hgroup>
+  </header>
+  if not @puzzle.wording.story.is_blank() { <p class="story">{@puzzle.wording.story}</p> }
+  <div class="bench">
+    <div class="card stack"><h2>"Clues"</h2><ClueList clues={@puzzle.wording.clues}/></div>
+    if @sheet.answer is some(answer) { <Answer answer={answer}/> }
+  </div>
+  <History sheet={@sheet}/>
+}
+
+view Answer(answer: Street) {
+  <div class="card stack answer">
+    <h2>"The author's answer"</h2>
+    <StreetPicture homes={answer} label="Answer"/>
+  </div>
+}

@@ -1,0 +1,54 @@
+import test_tabs { BrowserTab, css }
+import server/scenarios
+import ../account { joined }
+import ../main { play }
+import ../testing { tried }
+import ../writing { loose, published, repair_clues, rival, wrong }
+
+// Reads the streets that are drawn in part of the page, as in "red Ben dog".
+pub fn drawn(tab: BrowserTab, within: Str) -> List<Text> {
+  parts = tab.texts(css("{within} .roof, {within} .house strong, {within} .house .pet"))
+  parts.chunks(3).map(house => house.join(" "))
+}
+
+test "an author sees each attempt against its own revision, and challenges against the latest"
+    with scenarios, test_tabs {
+  play(() => {
+    (ann, bo, cy) = (joined("Ann"), joined("Bo"), joined("Cy"))
+    id = published(ann)
+    _ = tried(bo, id, rival())
+    repair_clues(ann, id, loose, ["ada owns fish", "ben owns dog"])
+    _ = tried(cy, id, wrong(), revision: 2)
+    cy.send(Server.testing.give_up(id))
+
+    tab = ann.open_tab("/")
+    tab.click("Pet Parade")
+    expect tab.is_visible("By Ann · Revision 2") and tab.is_visible("Gave up: Cy")
+    expect drawn(tab, ".answer") == ["red Ben dog", "yellow Ada fish", "green Cleo cat"]
+    expect tab.texts(css(".attempt h3")) == ["Cy", "Bo"]
+    expect tab.texts(css(".attempt header .badge")) == ["Not quite", "Challenge"]
+    expect tab.texts(css(".attempt summary")) == ["Fits 1 of 2 clues", "Fits 3 of 3 clues"]
+
+    tab.click("Challenges (1)")
+    expect drawn(tab, ".challenge") == ["red Ben cat", "yellow Ada fish", "green Cleo dog"]
+    expect tab.is_visible("Ruled out") and tab.is_visible("It breaks “Ben owns the dog.”")
+
+    tab.click("Revisions (2)")
+    expect tab.texts(css(".revision li:has(.badge) span")) == ["Ben owns the dog.", "New"]
+    expect tab.texts(css("del"))
+      == ["Ben lives in the red house.", "Ada lives somewhere left of Cleo."]
+  })
+}
+
+test "a classmate who is still trying sees neither the answer nor a challenge"
+    with scenarios, test_tabs {
+  play(() => {
+    id = published(joined("Ann"))
+    _ = tried(joined("Bo"), id, rival())
+    tab = joined("Cy").open_tab("/puzzles/{id}")
+    expect tab.is_visible("Challenged") and tab.is_visible("Ada owns the fish.")
+    expect not tab.is_visible("The author's answer") and tab.is_visible("No attempts to show yet.")
+    tab.click("Challenges (0)")
+    expect tab.is_visible("No challenges to show yet.")
+  })
+}
