@@ -8,6 +8,12 @@
   --font-heading: ui-rounded, "Nunito", "Trebuchet MS", var(--font-sans);
 }
 
+.paint-red { --paint: #c8392f }
+.paint-yellow { --paint: #f2c234; --on-paint: #3d2f00 }
+.paint-green { --paint: #2b7f45 }
+.paint-blue { --paint: #2a6bc9 }
+.paint-purple { --paint: #8348bd }
+
 h1, h2, h3 { overflow-wrap: anywhere }
 
 /* A bench has a puzzle's clues beside its street. */

@@ -7,20 +7,14 @@
   padding: 1.5rem clamp(2px, 1%, 1rem) 0;
   list-style: none;
   border-radius: var(--radius);
-  border-bottom: .75rem solid light-dark(#9ccb86, #35523a);
-  background: light-dark(#e6f2fc, #1b2436);
+  border-bottom: .75rem solid color-mix(in oklab, #4c9a3a 55%, var(--card));
+  background: color-mix(in oklab, #4aa3ee 13%, var(--card));
   print-color-adjust: exact;
 }
 .street.mini { --window: 2.25rem; padding-top: .75rem; border-bottom-width: .4rem; font-size: .85rem }
 
 .house { flex: 1 1 0; min-width: 0; max-width: 9.5rem; margin: 0; text-align: center }
 .mini .house { max-width: 5.5rem }
-
-.paint-red { --paint: #c8392f }
-.paint-yellow { --paint: #f2c234; --on-paint: #3d2f00 }
-.paint-green { --paint: #2b7f45 }
-.paint-blue { --paint: #2a6bc9 }
-.paint-purple { --paint: #8348bd }
 
 .roof {
   display: grid;
@@ -58,3 +52,8 @@
 }
 .window span { font-size: 1.4em; color: var(--muted-foreground) }
 .window :global(svg) { width: 64%; height: 64% }
+
+select { width: 100%; min-width: 0; margin-top: .3rem }
+@media (width < 40rem) {
+  select { appearance: none; padding-inline: 0; text-align: center; background-image: none }
+}

@@ -1,6 +1,7 @@
 // Draws a street.
-import ../../share/streets { Home, House, Pet }
+import ../../share/streets { Cast, Home, House, Neighbor, Pet }
 import ./pets { PetIcon }
+import ./slots { placed, Slot }
 
 pub view StreetPicture(homes: [Home], label: Str, is_small: Bool = false) {
   <ol class="street" class.mini={is_small} aria-label={label}>
@@ -8,6 +9,37 @@ pub view StreetPicture(homes: [Home], label: Str, is_small: Bool = false) {
       <Building house={House.all[i]} pet={home.pet}>
         <strong>{home.neighbor.label}</strong>
         <span class="pet">{home.pet.name}</span>
+      </Building>
+    }
+  </ol>
+}
+
+pub view StreetPicker(slots: [Slot], choices: Cast, on.change: List<Slot>) {
+  <ol class="street" aria-label="Houses, from left to right">
+    for i, slot in slots key i {
+      house = House.all[i]
+      <Building house={house} pet={slot.pet}>
+        <select
+          aria-label="Neighbor in the {house.name} house"
+          value={Text(slot.neighbor?.name else "")}
+          on.change={on.change(placed(slots, i, Slot {
+            ..slot,
+            neighbor: Neighbor.from_name(value),
+          }))}
+        >
+          <option value="">"Who?"</option>
+          for neighbor in choices.neighbors {
+            <option value={neighbor.name}>{neighbor.label}</option>
+          }
+        </select>
+        <select
+          aria-label="Pet in the {house.name} house"
+          value={Text(slot.pet?.name else "")}
+          on.change={on.change(placed(slots, i, Slot { ..slot, pet: Pet.from_name(value) }))}
+        >
+          <option value="">"Pet?"</option>
+          for pet in choices.pets { <option value={pet.name}>{pet.name}</option> }
+        </select>
       </Building>
     }
   </ol>

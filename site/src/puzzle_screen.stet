@@ -5,6 +5,7 @@ import ./clue_list { ClueList }
 import ./history { History }
 import ./houses { StreetPicture }
 import ./layout { Shell }
+import ./solver { Solver }
 import ./status { StatusBadge }
 
 view PuzzleScreen(id: Text) at "/puzzles/{id}" in Shell {
@@ -22,16 +23,22 @@ view PuzzleScreen(id: Text) at "/puzzles/{id}" in Shell {
     </hgroup>
   </header>
   if not @puzzle.wording.story.is_blank() { <p class="story">{@puzzle.wording.story}</p> }
-  <div class="bench">
-    <div class="card stack"><h2>"Clues"</h2><ClueList clues={@puzzle.wording.clues}/></div>
-    if @sheet.answer is some(answer) { <Answer answer={answer}/> }
-  </div>
+  if @sheet.allowed.has(:test) {
+    <Solver sheet={@sheet}>
+      if @sheet.answer is some(answer) { <Answer answer={answer} is_small={true}/> }
+    </Solver>
+  } else {
+    <div class="bench">
+      <div class="card stack"><h2>"Clues"</h2><ClueList clues={@puzzle.wording.clues}/></div>
+      if @sheet.answer is some(answer) { <Answer answer={answer} is_small={false}/> }
+    </div>
+  }
   <History sheet={@sheet}/>
 }
 
-view Answer(answer: Street) {
+view Answer(answer: Street, is_small: Bool) {
   <div class="card stack answer">
     <h2>"The author's answer"</h2>
-    <StreetPicture homes={answer} label="Answer"/>
+    <StreetPicture homes={answer} label="Answer" is_small={is_small}/>
   </div>
 }

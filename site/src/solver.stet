@@ -1,0 +1,94 @@
+// Where a classmate works on a puzzle.
+import calls
+import widgets/dialog
+import ../../share/clues { Clue }
+import ../../src/catalog { Sheet, ShownAttempt }
+import ../../src/testing
+import ./clue_list { ClueList }
+import ./houses { StreetPicker }
+import ./scratchpad { Scratchpad }
+import ./slots
+
+// `children` goes under the clues.
+pub view Solver(sheet: Sheet, children: view()) {
+  live puzzle = sheet.summary
+  live mine = sheet.attempts.filter(it => it.is_mine)
+  var chosen = @mine.last().map(it => slots.of(it.street)) else slots.empty(@puzzle.cast.pets.size)
+
+  // The marks are only shown while they're about both the street and the clues on the screen.
+  live checked = @mine.last_where(it => {
+    it.revision == @puzzle.revision and slots.of(it.street) == @chosen
+  })
+
+  fn check() {
+    street = slots.street(@chosen)
+      else fail calls.invalid("Put a neighbor and a pet in every house first.")
+    _ = await Server.testing.attempt(@puzzle.id, @puzzle.revision, street)
+  }
+
+  <div class="bench">
+    <div class="stack">
+      <div class="card stack">
+        <h2>"Clues"</h2>
+        <ClueList clues={@puzzle.wording.clues} checked_against={@checked?.street}/>
+      </div>
+      children()
+    </div>
+    <div class="card stack">
+      <form on.submit={await check()}>
+        <h2>
+          if sheet.answer is none { "Who lives where?" } else { "Can you find a second solution?" }
+        </h2>
+        <StreetPicker slots={@chosen} choices={@puzzle.cast} on.change={@chosen = value}/>
+        <div role="status">
+          if @checked is some(attempt) {
+            <Verdict attempt={attempt} clues={@puzzle.wording.clues}/>
+          } else {
+            <p class="muted">
+              "Neighbors: {@puzzle.cast.neighbors.map(it => it.label).join(", ")}. "
+              "Pets: {@puzzle.cast.pets.map(it => it.name).join(", ")}."
+            </p>
+          }
+        </div>
+        <div class="row">
+          <button class="primary" disabled={@checked is not none}>"Check my answer"</button>
+          <button type="button" class="ghost" on.click={@chosen = slots.empty(@chosen.size)}>
+            "Clear"
+          </button>
+          if sheet.answer is none { <GiveUpButton id={@puzzle.id}/> }
+        </div>
+      </form>
+      <Scratchpad cast={@puzzle.cast}/>
+    </div>
+  </div>
+}
+
+view Verdict(attempt: ShownAttempt, clues: [Clue]) {
+  live broken = clues.count(it => not it.holds(attempt.street))
+
+  match attempt.outcome {
+    :missed => <p class="alert danger">
+      "Not quite. That breaks {@broken.with_noun("clue", "clues")}."
+    </p>
+    :solved => <p class="alert success">"Solved! That's the author's answer."</p>
+    :challenged => <p class="alert warning">
+      "A successful challenge! That fits every clue, but it isn't the author's answer."
+    </p>
+  }
+}
+
+view GiveUpButton(id: Str) {
+  fn give_up() {
+    detail = "You'll see the answer and everyone's attempts. You can still challenge the puzzle, but you can't solve it."
+    if await dialog.confirm(
+      "Give up?",
+      detail: detail,
+      accept: "Show the answer",
+      decline: "Keep trying",
+    ) {
+      await Server.testing.give_up(id)
+    }
+  }
+
+  <button type="button" class="ghost end" on.click={await give_up()}>"Give up"</button>
+}

@@ -1,0 +1,100 @@
+import test_tabs { BrowserTab, css }
+import server/scenarios { becomes_true, wait }
+import ../../share/streets { House, Street }
+import ../account { joined }
+import ../catalog { sheet_for }
+import ../main { play }
+import ../testing { tried }
+import ../writing { answer, loose, published, repair_clues, rival, tight, wrong }
+import ./reading { drawn }
+
+pub fn fill_in(tab: BrowserTab, street: Street) {
+  for i, home in street {
+    tab.type("Neighbor in the {House.all[i].name} house", home.neighbor.name)
+    tab.type("Pet in the {House.all[i].name} house", home.pet.name)
+  }
+}
+
+fn check_answer(tab: BrowserTab, street: Street) {
+  fill_in(tab, street)
+  tab.click("Check my answer")
+}
+
+fn marks(tab: BrowserTab) -> List<Text> { tab.texts(css(".bench .clues .badge")) }
+
+test "each attempt is marked clue by clue, and solving shows everyone's" with scenarios, test_tabs {
+  play(() => {
+    id = published(joined("Ann"))
+    _ = tried(joined("Cy"), id, wrong())
+    tab = joined("Bo").open_tab("/puzzles/{id}")
+    expect tab.is_visible("Neighbors: Ada, Ben, Cleo. Pets: cat, dog, fish.")
+    tab.click("Check my answer")
+    expect tab.is_visible("Put a neighbor and a pet in every house first.")
+
+    check_answer(tab, wrong())
+    expect marks(tab) == ["Fits", "Broken", "Fits"]
+    expect tab.is_visible("Not quite. That breaks 1 clue.")
+    tab.reload()
+    expect marks(tab) == ["Fits", "Broken", "Fits"]
+
+    fill_in(tab, rival())
+    expect marks(tab).is_empty()
+    tab.click("Check my answer")
+    expect marks(tab) == ["Fits", "Fits", "Fits"]
+    expect tab.has_text(css(".bench .alert"), "A successful challenge!")
+    expect tab.texts(css(".attempt h3")) == ["You", "You"] and drawn(tab, ".answer").is_empty()
+
+    check_answer(tab, answer())
+    expect tab.is_visible("Solved! That's the author's answer.") and not tab.is_visible("Give up")
+    expect tab.texts(css(".attempt h3")) == ["You", "You", "You", "Cy"]
+  })
+}
+
+test "giving up asks first, and then shows the answer" with scenarios, test_tabs {
+  play(() => {
+    tab = joined("Bo").open_tab("/puzzles/{published(joined("Ann"))}")
+    tab.click("Give up")
+    tab.click("Keep trying")
+    expect drawn(tab, ".answer").is_empty()
+    tab.click("Give up")
+    tab.click("Show the answer")
+    expect drawn(tab, ".answer") == ["red Ben dog", "yellow Ada fish", "green Cleo cat"]
+  })
+}
+
+test "an attempt is saved once, whatever the network does" with scenarios, test_tabs {
+  play(() => {
+    (id, bo) = (published(joined("Ann")), joined("Bo"))
+    tab = bo.open_tab("/puzzles/{id}")
+    tab.set_network(each(:lost_request(1), :lost_reply(1), :repeat(5s)))
+    check_answer(tab, rival())
+    wait(45s)
+    expect sheet_for(bo, id).attempts.size == 1 and marks(tab) == ["Fits", "Fits", "Fits"]
+  })
+}
+
+test "a tester is told if a repair overtakes their attempt, and keeps their street"
+    with scenarios, test_tabs {
+  play(() => {
+    ann = joined("Ann")
+    id = published(ann)
+    tab = joined("Bo").open_tab("/puzzles/{id}")
+    tab.set_network(:late_request(2s))
+    check_answer(tab, rival())
+    repair_clues(ann, id, loose, tight)
+    tab.set_network(:ok)
+    expect becomes_true(15s, () => tab.has_text(css("body"), "has just changed the clues"))
+    expect becomes_true(15s, () => tab.is_visible("By Ann · Revision 2"))
+    tab.click("Check my answer")
+    expect marks(tab) == ["Fits", "Fits", "Fits", "Broken"]
+  })
+}
+
+test "the scratchpad crosses out a pet in just one house" with scenarios, test_tabs {
+  play(() => {
+    tab = joined("Bo").open_tab("/puzzles/{published(joined("Ann"))}")
+    tab.click("Scratchpad: cross out what can't be true")
+    tab.click(css(".pad .paint-red button", text: "fish"))
+    expect tab.texts(css(".pad [aria-pressed=true]")) == ["fish"]
+  })
+}
