@@ -9,6 +9,7 @@ import ./puzzle_screen
 import ./reset_screens
 import ./sign_in { SignInForm }
 import ./workshop_screen
+import ./write_screen
 
 // The page's settings, which an ordinary app leaves as they are.
 const config = site.Config {}

@@ -43,6 +43,9 @@ view WorkshopScreen(edit shelf: Shelf = :everything) at "/" in Shell {
       <h1>"Workshop"</h1>
       <p>"A good puzzle has exactly one answer. Do these?"</p>
     </hgroup>
+    if not @is_teacher {
+      <a class="button primary" href="/write"><Icon name={icons.plus}/>"Write a puzzle"</a>
+    }
   </header>
   <tabs.Tabs
     id="shelves"

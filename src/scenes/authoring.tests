@@ -1,0 +1,78 @@
+import test_tabs { BrowserTab, css }
+import server/scenarios { wait }
+import ../../share/clues { clue }
+import ../account { joined }
+import ../catalog
+import ../main { play }
+import ../writing { answer, loose, worded, wrong }
+import ./reading { drawn }
+import ./solving { fill_in }
+
+fn compose(tab: BrowserTab, text: Str) {
+  wanted = clue(text)
+  tab.type("Who or what", wanted.subject.words())
+  tab.type("Kind of clue", wanted.kind.name)
+  tab.type("Of whom or what", wanted.object.words())
+}
+
+fn add_clue(tab: BrowserTab, text: Str) {
+  compose(tab, text)
+  tab.click("Add clue")
+}
+
+fn write_puzzle(tab: BrowserTab) {
+  tab.type("Title", "Pet Parade")
+  fill_in(tab, answer())
+  for text in loose { add_clue(tab, text) }
+}
+
+test "a pupil's draft lasts through a reload, and is published once though the reply is lost"
+    with scenarios, test_tabs {
+  play(() => {
+    ann = joined("Ann")
+    tab = ann.open_tab("/")
+    tab.click("Write a puzzle")
+    write_puzzle(tab)
+    wait(2s)
+    tab.reload()
+    tab.set_network(:lost_reply(1))
+    tab.click("Publish for testing")
+    wait(45s)
+    expect drawn(tab, ".answer") == ["red Ben dog", "yellow Ada fish", "green Cleo cat"]
+    expect ann.send(Server.catalog.list()).map(it => it.wording) == [worded(loose)]
+    tab.visit("/write")
+    expect tab.value("Title") == ""
+  })
+}
+
+test "an author is stopped from giving a false clue, or making one false"
+    with scenarios, test_tabs {
+  play(() => {
+    tab = joined("Ann").open_tab("/write")
+    write_puzzle(tab)
+    expect tab.is_disabled("Add clue") and tab.is_visible("You have that clue.")
+    compose(tab, "ben owns cat")
+    expect tab.is_disabled("Add clue") and tab.is_visible("That isn't true of your answer.")
+
+    fill_in(tab, wrong())
+    expect tab.texts(css(".clues li:has(.badge) span")) == ["Ada owns the fish.", "No longer true"]
+    tab.click("Publish for testing")
+    expect tab.is_visible("“Ada owns the fish.” isn't true of your answer.")
+    tab.click("Remove clue 2")
+    tab.click("Publish for testing")
+    expect tab.is_visible("By Ann · Revision 1")
+  })
+}
+
+test "a bigger street has to be filled in, which Shuffle does" with scenarios, test_tabs {
+  play(() => {
+    tab = joined("Ann").open_tab("/write")
+    write_puzzle(tab)
+    tab.click("5 houses")
+    expect tab.value("Neighbor in the red house") == "ben"
+    tab.click("Publish for testing")
+    expect tab.is_visible("Put a neighbor and a pet in every house first.")
+    tab.click("Shuffle")
+    expect tab.value("Pet in the purple house") != "" and tab.is_visible("Add clue")
+  })
+}
