@@ -6,6 +6,7 @@ import ./layout { Porch }
 import ./account_screen
 import ./people_screen
 import ./puzzle_screen
+import ./repair_screen
 import ./reset_screens
 import ./sign_in { SignInForm }
 import ./workshop_screen

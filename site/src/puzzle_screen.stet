@@ -1,4 +1,5 @@
 // One puzzle, for its author, a classmate or a teacher.
+import icons { Icon }
 import ../../share/streets { Street }
 import ../../src/catalog { Sheet }
 import ./clue_list { ClueList }
@@ -21,6 +22,11 @@ view PuzzleScreen(id: Text) at "/puzzles/{id}" in Shell {
         <span>"By {@puzzle.author} · Revision {@puzzle.revision}"</span>
       </p>
     </hgroup>
+    if @sheet.allowed.has(:repair) and @puzzle.status != :accepted {
+      <a class="button" class.primary={@puzzle.status == :challenged} href="/puzzles/{id}/repair">
+        <Icon name={icons.wrench}/>"Repair clues"
+      </a>
+    }
   </header>
   if not @puzzle.wording.story.is_blank() { <p class="story">{@puzzle.wording.story}</p> }
   if @sheet.allowed.has(:test) {

@@ -1,10 +1,12 @@
 import test_tabs { BrowserTab, css }
 import server/scenarios { wait }
 import ../../share/clues { clue }
+import ../../share/streets { street }
 import ../account { joined }
 import ../catalog
 import ../main { play }
-import ../writing { answer, loose, worded, wrong }
+import ../testing { tried }
+import ../writing { answer, loose, published, rival, worded, wrong }
 import ./reading { drawn }
 import ./solving { fill_in }
 
@@ -74,5 +76,29 @@ test "a bigger street has to be filled in, which Shuffle does" with scenarios, t
     expect tab.is_visible("Put a neighbor and a pet in every house first.")
     tab.click("Shuffle")
     expect tab.value("Pet in the purple house") != "" and tab.is_visible("Add clue")
+  })
+}
+
+test "a repair is retested against every challenge before it's saved" with scenarios, test_tabs {
+  play(() => {
+    (ann, bo) = (joined("Ann"), joined("Bo"))
+    id = ann.send(Server.writing.publish(worded(["ada owns fish"]), answer()))
+    _ = (tried(bo, id, rival()), tried(bo, id, street("ada fish, ben dog, cleo cat")))
+    tab = ann.open_tab("/puzzles/{id}")
+    tab.click("Repair clues")
+    expect tab.is_visible("Challenges ruled out: 0 of 2")
+    add_clue(tab, "ben owns dog")
+    expect tab.texts(css(".challenge .badge")) == ["Still fits", "Ruled out"]
+    tab.click("Save changes")
+    expect tab.is_visible("By Ann · Revision 2") and tab.is_visible("Challenged")
+
+    tab.click("Repair clues")
+    add_clue(tab, "fish next_door red")
+    expect tab.is_visible("Challenges ruled out: 2 of 2")
+    tab.click("Save changes")
+    expect tab.is_visible("By Ann · Revision 3") and tab.is_visible("Needs testers")
+
+    expect not bo.open_tab("/puzzles/{id}").is_visible("Repair clues")
+    expect bo.open_tab("/puzzles/{id}/repair").is_visible("Only its author can change a puzzle.")
   })
 }
