@@ -7,6 +7,7 @@ import ../share/wording { Wording }
 import ./access { Action, Relation, Visible }
 import ./account { name_of }
 import ./puzzle { Ending, Outcome, Status }
+import ./solutions
 import ./state { State }
 
 pub data Summary {
@@ -42,6 +43,7 @@ pub data Sheet {
   summary: Summary,
   allowed: List<Action>,
   answer: Street?,
+  solution_count: Int?,  // only for those who may accept it, since finding out is the game
   revisions: List<ShownRevision>,
   attempts: List<ShownAttempt>,
   challenges: List<ShownChallenge>,
@@ -61,6 +63,7 @@ export query sheet(user: User, db: State, id: Text) -> Sheet {
     summary: summary(db, user, id, puzzle),
     allowed: puzzle.allowed,
     answer: puzzle.answer,
+    solution_count: solution_count(puzzle),
     revisions: List.filled_by(puzzle.revisions.size, i => {
       ShownRevision { number: i + 1, clues: puzzle.revisions[i].clues, at: puzzle.revisions[i].at }
     }),
@@ -89,6 +92,11 @@ fn summary(db: State, user: User, id: Str, puzzle: Visible) -> Summary {
     my_relation: puzzle.relation,
     my_ending: puzzle.finishes.get(user.id)?.ending,
   }
+}
+
+fn solution_count(puzzle: Visible) -> Int? {
+  if not puzzle.allowed.has(:accept) { return none }
+  solutions.count(puzzle.cast, puzzle.wording.clues)
 }
 
 fn attempts(db: State, user: User, id: Str) -> List<ShownAttempt> {

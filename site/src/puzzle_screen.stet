@@ -1,8 +1,8 @@
 // One puzzle, for its author, a classmate or a teacher.
-import icons { Icon }
 import ../../share/streets { Street }
-import ../../src/catalog { Sheet }
+import ../../src/catalog
 import ./clue_list { ClueList }
+import ./decisions { Checklist, Decisions, TeachersAdvice }
 import ./history { History }
 import ./houses { StreetPicture }
 import ./layout { Shell }
@@ -22,13 +22,11 @@ view PuzzleScreen(id: Text) at "/puzzles/{id}" in Shell {
         <span>"By {@puzzle.author} · Revision {@puzzle.revision}"</span>
       </p>
     </hgroup>
-    if @sheet.allowed.has(:repair) and @puzzle.status != :accepted {
-      <a class="button" class.primary={@puzzle.status == :challenged} href="/puzzles/{id}/repair">
-        <Icon name={icons.wrench}/>"Repair clues"
-      </a>
-    }
+    <Decisions sheet={@sheet}/>
   </header>
   if not @puzzle.wording.story.is_blank() { <p class="story">{@puzzle.wording.story}</p> }
+  if @puzzle.status != :withdrawn { <Checklist puzzle={@puzzle}/> }
+  <TeachersAdvice sheet={@sheet}/>
   if @sheet.allowed.has(:test) {
     <Solver sheet={@sheet}>
       if @sheet.answer is some(answer) { <Answer answer={answer} is_small={true}/> }

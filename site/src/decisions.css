@@ -1,0 +1,2 @@
+.checklist { gap: .25rem 1.25rem; padding: 0; list-style: none; font-weight: 500 }
+.checklist li { display: flex; align-items: center; gap: .4rem; margin: 0 }

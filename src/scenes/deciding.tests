@@ -1,0 +1,67 @@
+import test_tabs { BrowserTab, css }
+import server/scenarios { becomes_true }
+import ../account { joined, signed_in }
+import ../catalog { sheet_for }
+import ../main { play }
+import ../testing { tried }
+import ../writing { answer, loose, published, repair_clues, rival, tight }
+
+fn checklist_becomes(tab: BrowserTab, expected: List<Text>) -> Bool {
+  becomes_true(15s, () => tab.texts(css(".checklist li")) == expected)
+}
+
+fn buttons(tab: BrowserTab) -> List<Text> { tab.texts(css(".decisions > *")) }
+
+test "a teacher watches a puzzle become ready, and accepts it" with scenarios, test_tabs {
+  play(() => {
+    (ann, bo) = (joined("Ann"), joined("Bo"))
+    id = published(ann)
+    tab = signed_in("admin").open_tab("/puzzles/{id}")
+    expect checklist_becomes(tab, ["Nobody has solved it yet", "No challenges so far"])
+    expect tab.is_disabled("Accept")
+
+    _ = (tried(bo, id, answer()), tried(bo, id, rival()), tried(joined("Cy"), id, rival()))
+    expect checklist_becomes(tab, ["Solved by 1 classmate", "2 challenges still fit"])
+    expect tab.is_disabled("Accept")
+    expect tab.texts(css(".advice")) == ["For teachers only: these clues have 2 solutions."]
+
+    repair_clues(ann, id, loose, tight)
+    expect checklist_becomes(tab, ["Solved by 1 classmate", "Every challenge is ruled out"])
+    expect tab.has_text(css(".advice"), "1 solution. Only an earlier revision has been solved.")
+    tab.reload()  // The next test has a teacher who doesn't.
+    tab.click("Accept")
+    expect tab.is_visible("Accepted") and buttons(tab) == ["Withdraw"]
+    expect buttons(ann.open_tab("/puzzles/{id}")).is_empty()
+    expect [ann, bo].all(pupil => sheet_for(pupil, id).solution_count is none)
+  })
+}
+
+test "Accept is refused once if the clues changed while the screen was open"
+    with scenarios, test_tabs {
+  play(() => {
+    ann = joined("Ann")
+    id = published(ann)
+    _ = tried(joined("Bo"), id, answer())
+    tab = signed_in("admin").open_tab("/puzzles/{id}")
+    repair_clues(ann, id, loose, ["ada owns fish"])
+    expect becomes_true(15s, () => tab.is_visible("By Ann · Revision 2"))
+    tab.click("Accept")
+    expect tab.has_text(css("body"), "has changed since")
+    expect sheet_for(ann, id).summary.status == :ready
+    tab.click("Accept")
+    expect tab.is_visible("Accepted")
+  })
+}
+
+test "an author withdraws a puzzle, which a classmate isn't offered" with scenarios, test_tabs {
+  play(() => {
+    ann = joined("Ann")
+    address: Text = "/puzzles/{published(ann)}"
+    (mine, theirs) = (ann.open_tab(address), joined("Bo").open_tab(address))
+    expect buttons(mine) == ["Withdraw", "Repair clues"] and buttons(theirs).is_empty()
+    mine.click("Withdraw")
+    mine.click("Withdraw it")
+    expect mine.is_visible("Withdrawn") and buttons(mine).is_empty()
+    expect becomes_true(15s, () => theirs.has_text(css("body"), "It may have been withdrawn."))
+  })
+}
