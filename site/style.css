@@ -26,6 +26,7 @@ h1, h2, h3 { overflow-wrap: anywhere }
 
 .cards { display: grid; gap: 1rem; align-items: start; grid-template-columns: repeat(auto-fill, minmax(min(20rem, 100%), 1fr)) }
 .cards hgroup p { font-size: .875rem }
+.book-page { break-inside: avoid }
 .story { max-width: 46rem; font-size: 1.05rem; white-space: pre-line; overflow-wrap: anywhere }
 
 .clues { display: grid; gap: .6rem; margin: 0; padding: 0; list-style: none; counter-reset: clue }

@@ -20,6 +20,7 @@ test "each route keeps users apart" with scenarios {
     :shared("/_calls/reset/*"),
 
     // The whole club reads and tests each other's puzzles.
+    :shared("/_calls/board/*"),
     :shared("/_calls/catalog/*"),
     :shared("/_calls/testing/*"),
   ])

@@ -4,6 +4,8 @@ import calls { CallError }
 import site
 import ./layout { Porch }
 import ./account_screen
+import ./board_screen
+import ./book_screen
 import ./people_screen
 import ./puzzle_screen
 import ./repair_screen

@@ -57,3 +57,5 @@ select { width: 100%; min-width: 0; margin-top: .3rem }
 @media (width < 40rem) {
   select { appearance: none; padding-inline: 0; text-align: center; background-image: none }
 }
+
+.line { width: 85%; height: 1.6rem; border-bottom: 1px dashed var(--muted-foreground) }

@@ -14,6 +14,24 @@ pub view StreetPicture(homes: [Home], label: Str, is_small: Bool = false) {
   </ol>
 }
 
+// To fill in with a pencil.
+pub view BlankStreet(size: Size) {
+  <ol class="street" aria-label="Houses, from left to right">
+    for house in House.all[..size] {
+      <Building house={house} pet={none}>
+        <span class="line"></span><span class="line"></span>
+      </Building>
+    }
+  </ol>
+}
+
+pub view CastList(cast: Cast) {
+  <p class="muted">
+    "Neighbors: {cast.neighbors.map(it => it.label).join(", ")}. "
+    "Pets: {cast.pets.map(it => it.name).join(", ")}."
+  </p>
+}
+
 pub view StreetPicker(slots: [Slot], choices: Cast, on.change: List<Slot>) {
   <ol class="street" aria-label="Houses, from left to right">
     for i, slot in slots key i {

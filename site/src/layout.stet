@@ -35,6 +35,8 @@ pub view Shell(children: view()) in Layout {
       <a class="brand" href="/"><Icon name={icons.puzzle}/>"Puzzle Club"</a>
       <nav>
         <a href="/" aria-current={current("")}><Icon name={icons.hammer}/>"Workshop"</a>
+        <a href="/book" aria-current={current("book")}><Icon name={icons.book_open}/>"Book"</a>
+        <a href="/board" aria-current={current("board")}><Icon name={icons.trophy}/>"Board"</a>
         if @is_teacher {
           <a href="/people" aria-current={current("people")}><Icon name={icons.users}/>"People"</a>
         }

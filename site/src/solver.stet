@@ -5,7 +5,7 @@ import ../../share/clues { Clue }
 import ../../src/catalog { Sheet, ShownAttempt }
 import ../../src/testing
 import ./clue_list { ClueList }
-import ./houses { StreetPicker }
+import ./houses { CastList, StreetPicker }
 import ./scratchpad { Scratchpad }
 import ./slots
 
@@ -44,10 +44,7 @@ pub view Solver(sheet: Sheet, children: view()) {
           if @checked is some(attempt) {
             <Verdict attempt={attempt} clues={@puzzle.wording.clues}/>
           } else {
-            <p class="muted">
-              "Neighbors: {@puzzle.cast.neighbors.map(it => it.label).join(", ")}. "
-              "Pets: {@puzzle.cast.pets.map(it => it.name).join(", ")}."
-            </p>
+            <CastList cast={@puzzle.cast}/>
           }
         </div>
         <div class="row">

@@ -1,0 +1,47 @@
+import test_tabs { css }
+import server/scenarios { becomes_true }
+import ../../share/streets { street }
+import ../account { joined, signed_in }
+import ../main { play }
+import ../testing { tried }
+import ../vetting { accept_clues, withdraw_puzzle }
+import ../writing { answer, loose, published, rival, worded, wrong }
+
+test "the book has an accepted puzzle until it's challenged" with scenarios, test_tabs {
+  play(() => {
+    (ann, bo) = (joined("Ann"), joined("Bo"))
+    id = published(ann)
+    _ = (tried(bo, id, answer()), tried(bo, published(ann, title: "Only Ready"), answer()))
+    accept_clues(signed_in("admin"), id, loose)
+    tab = ann.open_tab("/book")
+    expect tab.texts(css("article h2")) == ["Pet Parade"]
+    expect tab.texts(css(".roof")) == ["red", "yellow", "green"]
+      and tab.count(css(".clues li")) == 3
+
+    _ = tried(bo, id, rival())
+    expect becomes_true(
+      15s,
+      () => tab.is_visible("Puzzles appear here once a teacher accepts them."),
+    )
+  })
+}
+
+test "the board counts puzzles, leaving out misses, giving up and withdrawals"
+    with scenarios, test_tabs {
+  play(() => {
+    (ann, bo, cy) = (joined("Ann"), joined("Bo"), joined("Cy"))
+    (in_book, gone) = (published(ann), published(ann))
+    vague = ann.send(Server.writing.publish(worded(["ada owns fish"]), answer()))
+    for id in [in_book, gone, vague] { _ = tried(bo, id, answer()) }
+    _ = (tried(bo, vague, rival()), tried(bo, vague, street("ada fish, ben dog, cleo cat")))
+    _ = tried(cy, in_book, wrong())
+    cy.send(Server.testing.give_up(in_book))
+    accept_clues(signed_in("admin"), in_book, loose)
+    withdraw_puzzle(ann, gone)
+
+    tab = ann.open_tab("/board")
+    expect tab.texts(css("thead th")) == ["Pupil", "Solved", "Challenged", "Written", "In the book"]
+    rows = tab.texts(css("tbody th, tbody td")).chunks(5).map(row => row.join(" "))
+    expect rows == ["Ann 0 0 2 1", "Bo 2 1 0 0"]
+  })
+}
