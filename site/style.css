@@ -15,6 +15,10 @@
 .paint-purple { --paint: #8348bd }
 
 h1, h2, h3 { overflow-wrap: anywhere }
+article.card > * { margin-block: 0 }
+.card > details { border: 0; padding-block: 0 }
+.card > details > summary { padding-block: .25rem }
+.full-width { max-width: none }
 
 /* A bench has a puzzle's clues beside its street. */
 .with-aside, .bench { display: grid; gap: 1.25rem; align-items: start; grid-template-columns: minmax(0, 1fr) }
@@ -25,6 +29,8 @@ h1, h2, h3 { overflow-wrap: anywhere }
 @media (width < 40rem) { .bench .card { padding-inline: .6rem } }
 
 .cards { display: grid; gap: 1rem; align-items: start; grid-template-columns: repeat(auto-fill, minmax(min(20rem, 100%), 1fr)) }
+.cards header { flex-wrap: nowrap; align-items: start }
+.cards header .badge { flex: none }
 .cards hgroup p { font-size: .875rem }
 .book-page { break-inside: avoid }
 .story { max-width: 46rem; font-size: 1.05rem; white-space: pre-line; overflow-wrap: anywhere }
@@ -48,6 +54,7 @@ h1, h2, h3 { overflow-wrap: anywhere }
 
 .short-form { max-width: 28rem }
 
+.porch { max-width: 28rem; margin-inline: auto; padding: clamp(1.5rem, 7vh, 4rem) 1rem }
 .sign-in { width: 100%; max-width: 24rem; margin-inline: auto }
 .signed-out { visibility: hidden }
 .sign-in-again { width: 26rem; border: 0; background: none; box-shadow: none }

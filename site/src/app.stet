@@ -2,6 +2,8 @@
 // import that file here.
 import calls { CallError }
 import site
+import ../../share/streets { Home }
+import ./houses { StreetPicture }
 import ./layout { Porch }
 import ./account_screen
 import ./board_screen
@@ -22,13 +24,27 @@ const config = site.Config {}
 view ErrorPage(error: CallError) at else in Porch {
   // If a session has just ended, the layout is already offering a sign-in.
   if error.kind is :signed_out and not Server.session_ended {
-    <hgroup class="sign-in">
-      <h1>"Puzzle Club"</h1>
-      <p>"Write a logic puzzle, and see if your classmates can find a second solution."</p>
-    </hgroup>
+    <Greeting/>
     <SignInForm/>
   } else {
     <h1>{error.message}</h1>
     <a href="/">"Go to the workshop"</a>
   }
+}
+
+const welcome_street: List<Home> = [
+  Home { neighbor: :ada, pet: :cat },
+  Home { neighbor: :femi, pet: :rabbit },
+  Home { neighbor: :hana, pet: :turtle },
+  Home { neighbor: :gus, pet: :bird },
+]
+
+view Greeting() {
+  <div class="stack sign-in">
+    <hgroup>
+      <h1>"Puzzle Club"</h1>
+      <p>"Write a logic puzzle, and see if your classmates can find a second solution."</p>
+    </hgroup>
+    <StreetPicture homes={welcome_street} label="A puzzle's street" is_small={true}/>
+  </div>
 }

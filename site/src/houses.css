@@ -54,7 +54,9 @@
 .window :global(svg) { width: 64%; height: 64% }
 
 select { width: 100%; min-width: 0; margin-top: .3rem }
-@media (width < 40rem) {
+
+/* Five houses leave no room for the arrows on a smaller screen. */
+@media (width < 75rem) {
   select { appearance: none; padding-inline: 0; text-align: center; background-image: none }
 }
 

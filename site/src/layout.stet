@@ -21,7 +21,7 @@ pub view Layout(children: view()) {
 }
 
 // Goes around the screens that need no account.
-pub view Porch(children: view()) in Layout { <main class="flow narrow">children()</main> }
+pub view Porch(children: view()) in Layout { <main class="stack porch">children()</main> }
 
 // Goes around the club's own screens.
 pub view Shell(children: view()) in Layout {

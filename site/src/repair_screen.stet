@@ -30,6 +30,7 @@ view RepairForm(sheet: Sheet, answer: Street) {
   live ruled_out = sheet.challenges.count(it => not fits(it.street, @clues))
 
   <form
+    class="full-width"
     edits={edit @draft}
     key={@id}
     on.submit={

@@ -2,6 +2,7 @@
 import icons { Icon }
 import widgets/relative_time { RelativeTime }
 import widgets/tabs
+import ../../share/streets { House }
 import ../../src/account
 import ../../src/catalog { Summary }
 import ./layout { Shell }
@@ -66,8 +67,11 @@ view WorkshopScreen(edit shelf: Shelf = :everything) at "/" in Shell {
 }
 
 view PuzzleCard(puzzle: Summary) {
+  // The color means nothing, but helps to tell the cards apart.
+  live paint = House.all[puzzle.id.bytes.sum(byte => Int(byte)) % House.all.size]
+
   <article class="card puzzle">
-    <div class="pets">
+    <div class="pets paint-{@paint.name}">
       for pet in puzzle.cast.pets { <PetIcon pet={pet}/> }
     </div>
     <h2><a href="/puzzles/{puzzle.id}">{puzzle.wording.title}</a></h2>

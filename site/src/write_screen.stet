@@ -36,6 +36,7 @@ view NewPuzzleForm() {
   live answer = @draft.answer.value() else []
 
   <form
+    class="full-width"
     edits={edit @draft}
     key={1}
     on.submit={

@@ -42,6 +42,6 @@ test "the board counts puzzles, leaving out misses, giving up and withdrawals"
     tab = ann.open_tab("/board")
     expect tab.texts(css("thead th")) == ["Pupil", "Solved", "Challenged", "Written", "In the book"]
     rows = tab.texts(css("tbody th, tbody td")).chunks(5).map(row => row.join(" "))
-    expect rows == ["Ann 0 0 2 1", "Bo 2 1 0 0"]
+    expect rows == ["A Ann 0 0 2 1", "B Bo 2 1 0 0"]  // Each begins with its avatar's initial.
   })
 }
