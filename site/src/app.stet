@@ -4,7 +4,7 @@ import calls { CallError }
 import site
 import ../../share/streets { Home }
 import ./houses { StreetPicture }
-import ./layout { Porch }
+import ./layout { Layout }
 import ./account_screen
 import ./board_screen
 import ./book_screen
@@ -21,15 +21,17 @@ const config = site.Config {}
 
 // This takes a screen's place if there's no such address, or if a query that the screen awaits is
 // refused.
-view ErrorPage(error: CallError) at else in Porch {
-  // If a session has just ended, the layout is already offering a sign-in.
-  if error.kind is :signed_out and not Server.session_ended {
-    <Greeting/>
-    <SignInForm/>
-  } else {
-    <h1>{error.message}</h1>
-    <a href="/">"Go to the workshop"</a>
-  }
+view ErrorPage(error: CallError) at else in Layout {
+  <div class="stack porch">
+    // If a session has just ended, the layout is already offering a sign-in.
+    if error.kind is :signed_out and not Server.session_ended {
+      <Greeting/>
+      <SignInForm/>
+    } else {
+      <h1>{error.message}</h1>
+      <a href="/">"Go to the workshop"</a>
+    }
+  </div>
 }
 
 const welcome_street: List<Home> = [
