@@ -92,22 +92,35 @@ fn Puzzle.check_tester(self, tester_id: Str) {
   @check_not_withdrawn()
 }
 
+// Whoever has finished can read everyone's challenges.
+fn Puzzle.is_copied(self, tester_id: Str, street: Street) -> Bool {
+  @finishes.has(tester_id)
+    and @challenges.any(it => it.tester_id != tester_id and it.street == street)
+}
+
 pub fn Puzzle.attempt(edit self, tester_id: Str, street: Street) -> Outcome {
+  spec is_still_trying = tester_id != (old @author_id) and not (old @finishes).has(tester_id)
+  claim if is_still_trying and old @stage != :withdrawn {
+    succeeds == (cast_of(street) == cast_of(@answer))
+  }
+
   claim if succeeds {
     (result == :challenged) == (fits(street, @latest.clues) and street != @answer)
   }
 
   claim if succeeds and result == :challenged { @is_challenged() and @stage == :open }
-  claim if succeeds and result == :solved {
-    street == @answer and not (old @finishes).has(tester_id)
-  }
-
+  claim if succeeds { (result == :solved) == (street == @answer) }
+  claim if succeeds and result == :solved { is_still_trying and @is_solved() }
   claim if succeeds and result != :solved { identical(@finishes, old @finishes) }
   claim if fails or result == :missed { identical(self, old self) }
 
   @check_tester(tester_id)
   if cast_of(street) != cast_of(@answer) {
     fail calls.invalid("Use each of this puzzle's neighbors and pets once.")
+  }
+
+  if @is_copied(tester_id, street) {
+    fail calls.invalid("A classmate has already found that one. Can you find another?")
   }
 
   outcome = judge(street, @latest.clues, @answer)

@@ -33,6 +33,15 @@ test "someone who gave up can challenge, but can't copy the answer" {
   expect not puzzle.is_solved()
 }
 
+test "a classmate's challenge counts for you only if you found it without seeing theirs" {
+  var puzzle = anns_puzzle()
+  _ = puzzle.attempt("bo", rival())
+  puzzle.give_up("cy")
+  expect puzzle.attempt("cy", rival()) fails e and e.message.contains("already found")
+  expect puzzle.attempt("di", rival()) == :challenged
+  expect puzzle.challenges.map(it => it.tester_id) == ["bo", "di"]
+}
+
 test "a later revision that lets an old challenge back in can't be accepted" {
   var puzzle = anns_puzzle()
   _ = puzzle.attempt("bo", rival())
