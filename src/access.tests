@@ -39,6 +39,8 @@ test "only teachers can tell what a member's email address is" with scenarios {
       () => admin.post_call(Server.people.invite("Ann", "ann@example.com", :pupil)),
       () => admin.post_call(Server.people.invite("Ann", "amy@example.com", :pupil)),
     )
+    _ = published(joined("cy"))
+    pry(bo)
   })
 }
 
