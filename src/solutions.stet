@@ -13,5 +13,7 @@ pub fn count(cast: Cast, clues: [Clue]) -> Int {
 
 fn orders<T: Equal + Copy + Owned>(items: [T]) -> List<List<T>> {
   if items.is_empty() { return [[]] }
+
+  // allow(may-not-terminate): Each call has one item fewer, and a street has at most five.
   items.flat_map(last => orders(items.filter(it => it != last)).map(rest => rest + [last]))
 }

@@ -78,7 +78,7 @@ view AttemptCard(attempt: ShownAttempt, clues: [Clue]) {
       <summary>
         "Fits {clues.count(it => it.holds(attempt.street))} of {clues.size.with_noun("clue", "clues")}"
       </summary>
-      <ClueList clues={clues} checked_against={attempt.street}/>
+      <ClueList clues={clues} checked_against={copy attempt.street}/>
     </details>
   </article>
 }

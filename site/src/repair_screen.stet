@@ -41,7 +41,7 @@ view RepairForm(sheet: Sheet, answer: Street) {
     <div class="with-aside">
       <div class="stack">
         <div class="card stack">
-          <h2>"Clues"</h2><ClueFields wording={edit @draft} answer={answer}/>
+          <h2>"Clues"</h2><ClueFields wording={edit @draft} answer={copy answer}/>
         </div>
         if not sheet.challenges.is_empty() {
           <h2 aria-live="polite">
