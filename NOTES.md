@@ -5,7 +5,7 @@
 - **May a repair change the answer?** Here it may not, since the brief has authors repair their clues. Otherwise an author could escape a challenge by adopting it.
 - **Has a challenger "solved it"?** Here they haven't. They go on until they find the author's answer, or give up.
 - **What if a second solution turns up after acceptance?** Here the puzzle loses its acceptance, and goes back to its author.
-- **Are totals part of "other people's attempts"?** Here they aren't. Everyone sees how many solves and challenges each puzzle and each pupil has, but not what was entered, and nothing about wrong attempts.
+- **Are totals part of "other people's attempts"?** Here they aren't. Everyone sees how many solves and challenges each puzzle and each pupil has, but not what was entered. Wrong attempts aren't counted.
 
 ## Rules that always hold
 Who may do what:
@@ -37,3 +37,6 @@ Puzzles:
 - An accepted puzzle can still be played. Its author can't change or withdraw it.
 - Withdrawing is final. Only its author and the teachers see a withdrawn puzzle, and it counts for nothing on the club board.
 - Only teachers are told how many solutions a puzzle really has. One that nobody has found doesn't block acceptance.
+- What you may do goes by your present role. A teacher who is made a pupil can test puzzles whose answers they've seen.
+- The club board counts puzzles, so several challenges to one puzzle count once.
+- An unpublished puzzle or an unsaved repair is kept on its author's device. Scratchpad marks aren't kept.
