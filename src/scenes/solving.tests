@@ -50,6 +50,22 @@ test "each attempt is marked clue by clue, and solving shows everyone's" with sc
   })
 }
 
+test "marks are only shown for your own attempt at the latest clues" with scenarios, test_tabs {
+  play(() => {
+    (ann, bo) = (joined("Ann"), joined("Bo"))
+    id = published(ann)
+    _ = tried(bo, id, rival())
+    bo.send(Server.testing.give_up(id))
+    repair_clues(ann, id, loose, tight)
+    _ = tried(joined("Cy"), id, rival(), revision: 2)
+
+    tab = bo.open_tab("/puzzles/{id}")
+    expect marks(tab).is_empty()
+    tab.click("Check my answer")
+    expect marks(tab) == ["Fits", "Fits", "Fits", "Broken"]
+  })
+}
+
 test "giving up asks first, and then shows the answer" with scenarios, test_tabs {
   play(() => {
     tab = joined("Bo").open_tab("/puzzles/{published(joined("Ann"))}")
