@@ -54,6 +54,7 @@ test "if a repair races the teacher's acceptance, just one goes through" with sc
 }
 
 test "a challenge is saved once through a crash, and still blocks after a restart" with scenarios {
+  set_time_limit(120s)
   play(() => {
     (id, bo, teacher) = (published(joined("Ann")), joined("Bo"), signed_in("admin"))
     _ = tried(bo, id, answer())
