@@ -1,92 +1,114 @@
 // These tests break each rule in `State.rules` on purpose. The mutations never do, so nothing else
-// would notice if a rule were weakened or removed.
+// would notice if a rule were weakened or removed. Each names the rule that has to object, so that
+// another can't cover for it.
 import calls { CallError }
 import ../share/streets { Street }
-import ./puzzle { anns_puzzle }
+import ./puzzle { anns_puzzle, Outcome }
 import ./writing { answer, loose, rival, tight, worded, wrong }
 
 const teacher = Role.teacher.rank()
 
-fn is_allowed(user_id: Str, before: State, after: State, role: Int = 0) -> Bool {
+// Returns the name of the first rule that the change breaks.
+fn broken(user_id: Str, before: State, after: State, role: Int = 0) -> Text? {
   var tx = saved_state.fake_tx(user_id, Moment.epoch(), role)
   saved_state.run_rules(before, after, edit tx)
-  tx.broken_rule is none
+  tx.broken_rule.map(it => Text(it.text()))
 }
 
-// A State that has Ann's puzzle, after these events.
-fn having(events: fn(edit Puzzle) fails CallError) -> State {
-  var sample = State {}, puzzle = anns_puzzle()
-  events(edit puzzle)
+// A State that has just Ann's puzzle.
+fn untested() -> State {
+  var sample = State {}
+  sample.save_puzzle("1", anns_puzzle())
+  sample
+}
+
+fn State.changed(self, change: fn(edit Puzzle) fails CallError) -> State {
+  var sample = copy self, puzzle = opened(@puzzles.get("1")) else panic("it has Ann's puzzle")
+  change(edit puzzle)
   sample.save_puzzle("1", puzzle)
   sample
 }
 
-fn untested() -> State {
-  having(_ => {})
-}
-
-fn with_attempt(tester_id: Str, street: Street) -> State {
-  var sample = untested()
-  attempt = Attempt { street, revision: 1, outcome: :missed, at: Moment.epoch() }
-  sample.attempts.put(("1", tester_id, "a"), Private(tester_id, attempt))
+// Saves the attempt as it's given, and leaves the puzzle alone.
+fn State.with_row(self, tester: Str, street: Street, outcome: Outcome, revision: Int = 1) -> State {
+  var sample = copy self
+  attempt = Attempt { street, revision, outcome, at: Moment.epoch() }
+  sample.attempts.put(("1", tester, "{@attempts.size()}"), Private(tester, attempt))
   sample
 }
 
-test "only a teacher can set someone else's name" {
+// Changes the puzzle as an attempt would, but doesn't save the attempt.
+fn State.with_effect(self, tester_id: Str, street: Street) -> State {
+  @changed(it => { _ = it.attempt(tester_id, street) })
+}
+
+fn State.solved_by(self, tester_id: Str) -> State {
+  @with_effect(tester_id, answer()).with_row(tester_id, answer(), :solved)
+}
+
+fn State.challenged_by(self, tester_id: Str) -> State {
+  @with_effect(tester_id, rival()).with_row(tester_id, rival(), :challenged)
+}
+
+fn State.reworded(self, clues: [Str]) -> State {
+  @changed(it => it.reword(worded(clues), Moment.epoch()))
+}
+
+fn State.accepted(self) -> State { @changed(it => it.accept()) }
+
+test "setting someone else's name" {
   var named = State {}
   named.names.put("ann", "Ann")
-  expect is_allowed("ann", State {}, named)
-  expect not is_allowed("bo", State {}, named)
-  expect is_allowed("bo", State {}, named, role: teacher)
+  expect broken("ann", State {}, named) is none
+  expect broken("bo", State {}, named) == "only a teacher can set someone else's name"
+  expect broken("bo", State {}, named, role: teacher) is none
 }
 
-test "only its author publishes or rewords a puzzle" {
-  expect is_allowed("ann", State {}, untested())
-  expect not is_allowed("bo", State {}, untested())
+test "publishing or rewording someone else's puzzle" {
+  rule = "only its author publishes or rewords a puzzle"
+  expect broken("ann", State {}, untested()) is none
+  expect broken("bo", State {}, untested()) == rule
 
-  repaired = having(it => it.reword(worded(tight), Moment.epoch()))
-  expect is_allowed("ann", untested(), repaired)
-  expect not is_allowed("bo", untested(), repaired, role: each(0, teacher))
+  repaired = untested().reworded(tight)
+  expect broken("ann", untested(), repaired) is none
+  expect broken("bo", untested(), repaired, role: each(0, teacher)) == rule
 }
 
-fn solved(clues: [Str], is_accepted: Bool) -> State {
-  having(it => {
-    _ = it.attempt("bo", answer())
-    it.reword(worded(clues), Moment.epoch())
-    if is_accepted { it.accept() }
-  })
+test "accepting as a pupil or the author, or rewording what's accepted" {
+  rule = "only a teacher accepts a wording, and never their own"
+  ready = untested().solved_by("bo")
+  expect broken("tess", ready, ready.accepted(), role: teacher) is none
+  expect broken("bo", ready, ready.accepted()) == rule
+  expect broken("ann", ready, ready.accepted(), role: teacher) == rule
+  expect broken("ann", ready.accepted(), ready.reworded(tight).accepted()) == rule
 }
 
-test "only a teacher accepts a wording, and never their own" {
-  (ready, accepted) = (solved(loose, is_accepted: false), solved(loose, is_accepted: true))
-  expect is_allowed("tess", ready, accepted, role: teacher)
-  expect not is_allowed("bo", ready, accepted)
-  expect not is_allowed("ann", ready, accepted, role: teacher)
-  expect not is_allowed("ann", accepted, solved(tight, is_accepted: true))
+const history_rule = "a puzzle's answer and history never change"
+
+test "changing a puzzle's answer, or forgetting some of its history" {
+  expect broken("ann", untested(), State {}) is not none  // Every puzzle rule refuses this.
+  expect broken("ann", untested().with_effect("bo", rival()), untested()) == history_rule
+  expect broken("bo", untested().changed(it => it.give_up("bo")), untested()) == history_rule
+  expect broken("ann", untested().reworded(tight), untested()) == history_rule
+
+  new_answer = Puzzle("ann", worded(loose), rival(), Moment.epoch())
+  expect broken("ann", untested(), untested().changed(it => { it = new_answer })) == history_rule
 }
 
-test "a puzzle's answer and history never change" {
-  expect not is_allowed("ann", untested(), State {})
-  expect not is_allowed("ann", having(it => { _ = it.attempt("bo", rival()) }), untested())
-  expect not is_allowed("bo", having(it => it.give_up("bo")), untested())
-  expect not is_allowed("ann", having(it => it.reword(worded(tight), Moment.epoch())), untested())
-
-  new_answer = having(it => { it = Puzzle("ann", worded(loose), rival(), Moment.epoch()) })
-  expect not is_allowed("ann", untested(), new_answer)
+test "testing as a teacher, or in someone else's name" {
+  rule = "only pupils test, and each in their own name"
+  tested = each(untested().solved_by("bo"), untested().challenged_by("bo"))
+  expect broken("bo", untested(), tested) is none
+  expect broken("ann", untested(), tested) == rule
+  expect broken("ann", State {}, tested) == rule
+  expect broken("bo", untested(), tested, role: teacher) == rule
 }
 
-test "only pupils test, and each in their own name" {
-  street = each(answer(), rival())
-  tested = having(it => { _ = it.attempt("bo", street) })
-  expect is_allowed("bo", untested(), tested)
-  expect not is_allowed("ann", untested(), tested)
-  expect not is_allowed("ann", State {}, tested)
-  expect not is_allowed("bo", untested(), tested, role: teacher)
-}
-
-test "an attempt is a classmate's own, is kept, and is a challenge if it's a second solution" {
-  expect is_allowed("bo", untested(), with_attempt("bo", wrong()))
-  expect not is_allowed("ann", untested(), with_attempt(each("ann", "bo"), wrong()))
-  expect not is_allowed("bo", with_attempt("bo", wrong()), untested())
-  expect not is_allowed("bo", untested(), with_attempt("bo", rival()))
+test "forging an attempt, or losing one" {
+  rule = "an attempt is a classmate's own, is kept, and is a challenge if it's a second solution"
+  missed = untested().with_row("bo", wrong(), :missed)
+  expect broken("bo", untested(), missed) is none
+  expect broken("ann", untested(), untested().with_row(each("ann", "bo"), wrong(), :missed)) == rule
+  expect broken("bo", missed, untested()) == rule
+  expect broken("bo", untested(), untested().with_row("bo", rival(), :missed)) == rule
 }
