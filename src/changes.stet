@@ -4,13 +4,21 @@ import ../share/clues { fits }
 import ./puzzle { Attempt, Puzzle }
 
 pub fn keeps_history(was: Puzzle?, now: Puzzle) -> Bool {
-  old_puzzle = was else return true
+  old_puzzle = was else return now.earlier.is_empty()
   now.author_id == old_puzzle.author_id
     and now.answer == old_puzzle.answer
-    and old_puzzle.challenges.all(it => now.challenges.has(it))
+    and now.challenges.starts_with(old_puzzle.challenges)
     and old_puzzle.finishes.all((id, finish) => now.finishes.get(id) == finish)
-    and old_puzzle.earlier.all(it => now.earlier.has(it))
-    and (now.latest == old_puzzle.latest or now.earlier.has(old_puzzle.latest))
+    and keeps_revisions(old_puzzle, now)
+}
+
+// Attempts, challenges and finishes name a revision by its number, so each has to keep its place.
+fn keeps_revisions(was: Puzzle, now: Puzzle) -> Bool {
+  if now.latest.clues == was.latest.clues {
+    now.latest == was.latest and now.earlier == was.earlier
+  } else {
+    now.earlier == was.earlier + [was.latest]
+  }
 }
 
 // Any new challenge or finish is this user's, and they're a pupil.

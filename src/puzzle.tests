@@ -3,6 +3,15 @@ import ./writing { answer, loose, rival, tight, worded, wrong }
 
 pub fn anns_puzzle() -> Puzzle { Puzzle("ann", worded(loose), answer(), Moment.epoch()) }
 
+// These make the changes that no mutation does, for the tests of `State.rules`.
+pub fn forge_revisions(edit puzzle: Puzzle, oldest_first: [[Str]]) {
+  puzzle.earlier = oldest_first.map(it => Revision { clues: worded(it).clues, at: Moment.epoch() })
+  puzzle.latest = puzzle.earlier.pop() else panic("a puzzle has a revision")
+}
+
+pub fn forge_challenges(edit puzzle: Puzzle, all: [Challenge]) { puzzle.challenges = all }
+pub fn forge_finish(edit puzzle: Puzzle, id: Str, finish: Finish) { puzzle.finishes[id] = finish }
+
 test "an attempt misses, challenges or solves, and only solving ends the tester's turn" {
   var puzzle = anns_puzzle()
   expect puzzle.attempt("bo", wrong()) == :missed

@@ -3,7 +3,7 @@
 // another can't cover for it.
 import calls { CallError }
 import ../share/streets { Street }
-import ./puzzle { anns_puzzle, Outcome }
+import ./puzzle { anns_puzzle, Finish, forge_challenges, forge_finish, forge_revisions, Outcome }
 import ./writing { answer, loose, rival, tight, worded, wrong }
 
 const teacher = Role.teacher.rank()
@@ -91,8 +91,40 @@ test "changing a puzzle's answer, or forgetting some of its history" {
   expect broken("bo", untested().changed(it => it.give_up("bo")), untested()) == history_rule
   expect broken("ann", untested().reworded(tight), untested()) == history_rule
 
-  new_answer = Puzzle("ann", worded(loose), rival(), Moment.epoch())
-  expect broken("ann", untested(), untested().changed(it => { it = new_answer })) == history_rule
+  (author, street) = each(("ann", rival()), ("bo", answer()))
+  replaced =
+    untested().changed(it => { it = Puzzle(author, worded(loose), street, Moment.epoch()) })
+  expect broken(author, untested(), replaced) == history_rule
+}
+
+test "moving, repeating or making up a revision" {
+  vague: [Str] = ["ada owns fish"]
+  third = untested().reworded(vague).reworded(tight)
+  restored = third.changed(it => forge_revisions(edit it, [loose, vague, tight, loose]))
+  expect broken("ann", third, restored) is none
+  expect broken("ann", State {}, third) == history_rule
+
+  forgeries: List<List<[Str]>> = [
+    [vague, loose, tight],
+    [tight, vague, loose],
+    [tight, loose, vague, loose],
+    [loose, loose, vague, tight],
+    [loose, vague, tight, tight],
+    [loose, vague, tight, vague, loose],
+  ]
+  for revisions in forgeries {
+    expect broken("ann", third, third.changed(it => forge_revisions(edit it, revisions)))
+      == history_rule
+  }
+}
+
+test "reordering challenges, or turning a giving up into a solve" {
+  tested = untested().challenged_by("bo").challenged_by("cy").changed(it => it.give_up("cy"))
+  forged = each(
+    tested.changed(it => forge_challenges(edit it, it.challenges.reversed())),
+    tested.changed(it => forge_finish(edit it, "cy", Finish { ending: :solved, revision: 1 })),
+  )
+  expect broken("cy", tested, forged) == history_rule
 }
 
 test "testing as a teacher, or in someone else's name" {
