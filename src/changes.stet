@@ -1,7 +1,8 @@
 // How a puzzle may change, for `State.rules`. `was` is none for one that's being published. These
 // don't call the code that makes the changes, so that they don't share its mistakes.
 import ../share/clues { fits }
-import ./puzzle { Attempt, Puzzle }
+import ../share/streets { cast_of }
+import ./puzzle { Attempt, Finish, Puzzle }
 
 pub fn keeps_history(was: Puzzle?, now: Puzzle) -> Bool {
   old_puzzle = was else return now.earlier.is_empty()
@@ -28,8 +29,23 @@ pub fn is_tested_fairly(was: Puzzle?, now: Puzzle, user_id: Str, is_pupil: Bool)
     and now.finishes.all((id, _) => old_puzzle.finishes.has(id) or (is_pupil and id == user_id))
 }
 
-pub fn records_any_challenge(puzzle: Puzzle, tester_id: Str, attempt: Attempt) -> Bool {
-  attempt.street == puzzle.answer
-    or not fits(attempt.street, puzzle.latest.clues)
-    or puzzle.challenges.any(it => it.tester_id == tester_id and it.street == attempt.street)
+// The attempt names the puzzle's revision, uses its cast, and has the outcome that its street earns.
+pub fn is_marked_rightly(attempt: Attempt, puzzle: Puzzle) -> Bool {
+  (street, clues) = (attempt.street, puzzle.latest.clues)
+  attempt.revision == puzzle.earlier.size + 1
+    and cast_of(street) == cast_of(puzzle.answer)
+    and match attempt.outcome {
+      :missed => not fits(street, clues)
+      :challenged => fits(street, clues) and street != puzzle.answer
+      :solved => street == puzzle.answer
+    }
+}
+
+// The puzzle has the solve or the challenge that this new attempt made.
+pub fn is_credited(was: Puzzle, now: Puzzle, tester_id: Str, attempt: Attempt) -> Bool {
+  match attempt.outcome {
+    :missed => true
+    :challenged => now.challenges.any(it => it.tester_id == tester_id and it.street == attempt.street)
+    :solved => not was.finishes.has(tester_id) and now.finishes.get(tester_id)?.ending == :solved
+  }
 }

@@ -50,7 +50,7 @@ pub State is saved_state.Stored {
   // This runs after every change, whichever mutation, job or sign-up made it. If a rule is broken,
   // nothing is saved. What's true of each puzzle by itself is claimed on its type.
   fn rules(before: State, after: State, edit tx: saved_state.Tx) {
-    State { names, puzzles: _, attempts } = after
+    State { names, puzzles: _, attempts: _ } = after
     (user_id, is_pupil) = (tx.user_id, not is_teacher(tx.role))
 
     only_own_name = names.all_changes(before.names, (member_id, _, _) => member_id == user_id)
@@ -83,20 +83,19 @@ pub State is saved_state.Stored {
     kept_fair = tx.keeps_rule("only pupils test, and each in their own name", is_fair)
     proved require kept_fair
 
-    is_on_record = attempts.all_changes(before.attempts, ((id, tester_id, _), old_row, new_row) => {
-      old_row is none
-        and tester_id == user_id
-        and opened(new_row) is some(attempt)
-        and opened(after.puzzles.get(id)) is some(puzzle)
-        and tester_id != puzzle.author_id
-        and changes.records_any_challenge(puzzle, tester_id, attempt)
+    is_own = all_attempt_changes(before, after, (was, _, tester_id, _) => {
+      is_pupil and tester_id == user_id and tester_id != was.author_id
     })
 
-    kept_on_record = tx.keeps_rule(
-      "an attempt is a classmate's own, is kept, and is a challenge if it's a second solution",
-      is_on_record,
-    )
-    proved require kept_on_record
+    kept_own = tx.keeps_rule("an attempt is a classmate's own, and never changes", is_own)
+    proved require kept_own
+
+    is_marked = all_attempt_changes(before, after, (was, now, tester_id, attempt) => {
+      changes.is_marked_rightly(attempt, now) and changes.is_credited(was, now, tester_id, attempt)
+    })
+
+    kept_marked = tx.keeps_rule("an attempt gets the mark and the credit that it earns", is_marked)
+    proved require kept_marked
   }
 }
 
@@ -108,6 +107,22 @@ fn all_puzzle_changes(
 ) -> Bool {
   after.puzzles.all_changes(before.puzzles, (_, old_row, new_row) => {
     opened(new_row) is some(now) and is_allowed(opened(old_row), now)
+  })
+}
+
+// An attempt can only be added, and only to a puzzle that was already there. `is_allowed` gets that
+// puzzle before and after the change, the tester's id and the attempt.
+fn all_attempt_changes(
+  before: State,
+  after: State,
+  is_allowed: fn(Puzzle, Puzzle, Str, Attempt) -> Bool,
+) -> Bool {
+  after.attempts.all_changes(before.attempts, ((id, tester_id, _), old_row, new_row) => {
+    old_row is none
+      and opened(new_row) is some(attempt)
+      and opened(before.puzzles.get(id)) is some(was)
+      and opened(after.puzzles.get(id)) is some(now)
+      and is_allowed(was, now, tester_id, attempt)
   })
 }
 

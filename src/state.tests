@@ -2,7 +2,7 @@
 // would notice if a rule were weakened or removed. Each names the rule that has to object, so that
 // another can't cover for it.
 import calls { CallError }
-import ../share/streets { Street }
+import ../share/streets { street, Street }
 import ./puzzle { anns_puzzle, Finish, forge_challenges, forge_finish, forge_revisions, Outcome }
 import ./writing { answer, loose, rival, tight, worded, wrong }
 
@@ -136,11 +136,43 @@ test "testing as a teacher, or in someone else's name" {
   expect broken("bo", untested(), tested, role: teacher) == rule
 }
 
-test "forging an attempt, or losing one" {
-  rule = "an attempt is a classmate's own, is kept, and is a challenge if it's a second solution"
+test "an attempt that isn't a classmate's own, or that's changed or lost" {
+  rule = "an attempt is a classmate's own, and never changes"
   missed = untested().with_row("bo", wrong(), :missed)
   expect broken("bo", untested(), missed) is none
+  expect broken("bo", untested(), missed, role: teacher) == rule
   expect broken("ann", untested(), untested().with_row(each("ann", "bo"), wrong(), :missed)) == rule
+  expect broken("bo", State {}, State {}.with_row("bo", wrong(), :missed)) == rule
   expect broken("bo", missed, untested()) == rule
-  expect broken("bo", untested(), untested().with_row("bo", rival(), :missed)) == rule
+
+  rewritten = untested().with_row("bo", street("ada cat, ben dog, cleo fish"), :missed)
+  expect broken("bo", missed, rewritten) == rule
+}
+
+const marking_rule = "an attempt gets the mark and the credit that it earns"
+
+test "saving an attempt with the wrong outcome or revision, or with a pet from elsewhere" {
+  tested = untested().challenged_by("bo").solved_by("bo")
+  (tried, earned) =
+    each<(Street, Outcome)>((wrong(), :missed), (rival(), :challenged), (answer(), :solved))
+  for outcome in Outcome.all {
+    for revision in 0..=2 {
+      found = broken("bo", untested(), tested.with_row("bo", tried, outcome, revision: revision))
+      expect if outcome == earned and revision == 1 { found is none } else { found == marking_rule }
+    }
+  }
+
+  stray = untested().with_row("bo", street("ben dog, ada rat, cleo cat"), :missed)
+  expect broken("bo", untested(), stray) == marking_rule
+}
+
+test "saving a solve or a challenge that the puzzle doesn't get" {
+  expect broken("bo", untested(), untested().with_row("bo", answer(), :solved)) == marking_rule
+  uncredited = untested().with_row("bo", rival(), each(:missed, :challenged))
+  expect broken("bo", untested(), uncredited) == marking_rule
+}
+
+test "saving a solve by someone who has seen the answer" {
+  finished = each(untested().solved_by("bo"), untested().changed(it => it.give_up("bo")))
+  expect broken("bo", finished, finished.with_row("bo", answer(), :solved)) == marking_rule
 }
