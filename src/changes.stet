@@ -1,8 +1,8 @@
 // How a puzzle may change, for `State.rules`. `was` is none for one that's being published. These
 // don't call the code that makes the changes, so that they don't share its mistakes.
 import ../share/clues { fits }
-import ../share/streets { cast_of }
-import ./puzzle { Attempt, Finish, Puzzle }
+import ../share/streets { cast_of, Street }
+import ./puzzle { Attempt, Challenge, Puzzle }
 
 pub fn keeps_history(was: Puzzle?, now: Puzzle) -> Bool {
   old_puzzle = was else return now.earlier.is_empty()
@@ -25,14 +25,45 @@ fn keeps_revisions(was: Puzzle, now: Puzzle) -> Bool {
 // Any new challenge or finish is this user's, and they're a pupil.
 pub fn is_tested_fairly(was: Puzzle?, now: Puzzle, user_id: Str, is_pupil: Bool) -> Bool {
   old_puzzle = was else return now.challenges.is_empty() and now.finishes.is_empty()
-  now.challenges.all(it => old_puzzle.challenges.has(it) or (is_pupil and it.tester_id == user_id))
+  new_challenges(old_puzzle, now).all(it => is_pupil and it.tester_id == user_id)
     and now.finishes.all((id, _) => old_puzzle.finishes.has(id) or (is_pupil and id == user_id))
 }
 
-// The attempt names the puzzle's revision, uses its cast, and has the outcome that its street earns.
+fn new_challenges(was: Puzzle, now: Puzzle) -> [Challenge] {
+  now.challenges[min(was.challenges.size, now.challenges.size)..]
+}
+
+// `tried` are the streets of the tester's saved attempts at the latest revision.
+pub fn are_finishes_earned(was: Puzzle, now: Puzzle, tried: [Street]) -> Bool {
+  now.finishes.all((id, finish) => {
+    was.finishes.has(id)
+      or (finish.revision == now.revision()
+        and (finish.ending == :gave_up or tried.has(now.answer)))
+  })
+}
+
+pub fn are_challenges_earned(was: Puzzle, now: Puzzle, tried: [Street]) -> Bool {
+  added = new_challenges(was, now)
+  [challenge] = added else return added.is_empty()
+  challenge.revision == now.revision()
+    and fits(challenge.street, now.latest.clues)
+    and tried.has(challenge.street)
+    and not was_known(challenge, was)
+}
+
+// A tester knows their own challenges, and everyone's once they've finished.
+fn was_known(challenge: Challenge, puzzle: Puzzle) -> Bool {
+  puzzle.challenges.any(it => {
+    it.street == challenge.street
+      and (it.tester_id == challenge.tester_id or puzzle.finishes.has(challenge.tester_id))
+  })
+}
+
+// The attempt names the puzzle's revision, uses its cast, and has the outcome that its street
+// earns.
 pub fn is_marked_rightly(attempt: Attempt, puzzle: Puzzle) -> Bool {
   (street, clues) = (attempt.street, puzzle.latest.clues)
-  attempt.revision == puzzle.earlier.size + 1
+  attempt.revision == puzzle.revision()
     and cast_of(street) == cast_of(puzzle.answer)
     and match attempt.outcome {
       :missed => not fits(street, clues)
@@ -45,7 +76,8 @@ pub fn is_marked_rightly(attempt: Attempt, puzzle: Puzzle) -> Bool {
 pub fn is_credited(was: Puzzle, now: Puzzle, tester_id: Str, attempt: Attempt) -> Bool {
   match attempt.outcome {
     :missed => true
-    :challenged => now.challenges.any(it => it.tester_id == tester_id and it.street == attempt.street)
+    :challenged =>
+      now.challenges.any(it => it.tester_id == tester_id and it.street == attempt.street)
     :solved => not was.finishes.has(tester_id) and now.finishes.get(tester_id)?.ending == :solved
   }
 }

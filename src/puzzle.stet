@@ -51,7 +51,11 @@ pub fn Puzzle.new(author_id: Str, wording: Wording, answer: Street, now: Moment)
 }
 
 // Revisions are numbered from 1.
-pub fn Puzzle.revision(self) -> Int { @earlier.size + 1 }
+pub fn Puzzle.revision(self) -> Int {
+  claim result == (@earlier + [@latest]).size
+
+  @earlier.size + 1
+}
 
 pub fn Puzzle.wording(self) -> Wording {
   Wording { title: @title, story: @story, clues: @latest.clues }
@@ -113,6 +117,21 @@ pub fn Puzzle.attempt(edit self, tester_id: Str, street: Street) -> Outcome {
   claim if succeeds and result == :solved { is_still_trying and @is_solved() }
   claim if succeeds and result != :solved { identical(@finishes, old @finishes) }
   claim if fails or result == :missed { identical(self, old self) }
+
+  // All that it can add is the tester's own finish or challenge, for the latest revision.
+  claim every id, finish in @finishes {
+    (old @finishes).has(id) or (id == tester_id and finish.revision == @revision())
+  }
+
+  spec made = Challenge { tester_id, street, revision: old @revision() }
+  claim identical(@challenges, old @challenges)
+    or (succeeds and result == :challenged and @challenges == (old @challenges) + [made])
+  claim identical(self, Puzzle {
+    ..old self,
+    stage: @stage,
+    challenges: @challenges,
+    finishes: @finishes,
+  })
 
   @check_tester(tester_id)
   if cast_of(street) != cast_of(@answer) {

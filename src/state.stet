@@ -4,6 +4,7 @@ import server/members
 import server/private_rows { Private }
 import server/saved_state
 import server/store
+import ../share/streets { Street }
 import ./changes
 import ./puzzle { Attempt, Puzzle }
 import ./roles { is_teacher, Role }
@@ -25,6 +26,12 @@ pub type State {
 
 pub fn State.save_puzzle(edit self, id: Str, puzzle: Puzzle) {
   @puzzles.put(id, Private(puzzle.author_id, puzzle))
+}
+
+pub fn State.save_attempt(edit self, id: Str, tester_id: Str, attempt_id: Str, made: Attempt) {
+  claim @streets_tried(id, tester_id, made.revision).has(made.street)
+
+  @attempts.insert((id, tester_id, attempt_id), Private(tester_id, made))
 }
 
 pub State is store.Tables
@@ -50,7 +57,7 @@ pub State is saved_state.Stored {
   // This runs after every change, whichever mutation, job or sign-up made it. If a rule is broken,
   // nothing is saved. What's true of each puzzle by itself is claimed on its type.
   fn rules(before: State, after: State, edit tx: saved_state.Tx) {
-    State { names, puzzles: _, attempts: _ } = after
+    State { names, puzzles, attempts: _ } = after
     (user_id, is_pupil) = (tx.user_id, not is_teacher(tx.role))
 
     only_own_name = names.all_changes(before.names, (member_id, _, _) => member_id == user_id)
@@ -96,6 +103,16 @@ pub State is saved_state.Stored {
 
     kept_marked = tx.keeps_rule("an attempt gets the mark and the credit that it earns", is_marked)
     proved require kept_marked
+
+    is_earned = puzzles.all_changes(before.puzzles, (id, old_row, new_row) => {
+      (some(was), some(now)) = (opened(old_row), opened(new_row)) else return true
+      tried = after.streets_tried(id, user_id, now.revision())
+      changes.are_finishes_earned(was, now, tried)
+        and changes.are_challenges_earned(was, now, tried)
+    })
+
+    kept_earned = tx.keeps_rule("a solve or a challenge is earned by a saved attempt", is_earned)
+    proved require kept_earned
   }
 }
 
@@ -124,6 +141,28 @@ fn all_attempt_changes(
       and opened(after.puzzles.get(id)) is some(now)
       and is_allowed(was, now, tester_id, attempt)
   })
+}
+
+fn State.streets_tried(self, id: Str, tester_id: Str, revision: Int) -> List<Street> {
+  claim every street: Street {
+    result.has(street) == any key, row in @attempts.contents() {
+      key.0 == id and key.1 == tester_id and street_at(row, revision) == street
+    }
+  }
+
+  rows = @attempts.all().under((id, tester_id)).values()
+  prove every row in rows {
+    any key, saved in @attempts.contents() {
+      key.0 == id and key.1 == tester_id and identical(saved, row)
+    }
+  }
+
+  rows.filter_map(row => street_at(row, revision))
+}
+
+fn street_at(row: Private<Attempt>, revision: Int) -> Street? {
+  made = try opened(row)
+  if made.revision == revision { made.street } else { none }
 }
 
 fn opened<T: Copy + Owned>(row: Private<T>?) -> T? {

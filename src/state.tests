@@ -3,7 +3,9 @@
 // another can't cover for it.
 import calls { CallError }
 import ../share/streets { street, Street }
-import ./puzzle { anns_puzzle, Finish, forge_challenges, forge_finish, forge_revisions, Outcome }
+import ./puzzle {
+  anns_puzzle, Challenge, Finish, forge_challenges, forge_finish, forge_revisions, Outcome,
+}
 import ./writing { answer, loose, rival, tight, worded, wrong }
 
 const teacher = Role.teacher.rank()
@@ -175,4 +177,46 @@ test "saving a solve or a challenge that the puzzle doesn't get" {
 test "saving a solve by someone who has seen the answer" {
   finished = each(untested().solved_by("bo"), untested().changed(it => it.give_up("bo")))
   expect broken("bo", finished, finished.with_row("bo", answer(), :solved)) == marking_rule
+}
+
+const earning_rule = "a solve or a challenge is earned by a saved attempt"
+
+test "adding a solve or a challenge without its tester's attempt at that puzzle" {
+  found = each(answer(), rival())
+  var before = untested().with_row("bo", wrong(), :missed).challenged_by("cy").solved_by("cy")
+  elsewhere = Attempt { street: found, revision: 1, outcome: :solved, at: Moment.epoch() }
+  before.attempts.put(("2", "bo", "a"), Private("bo", elsewhere))
+  expect broken("bo", before, before.with_effect("bo", found)) == earning_rule
+}
+
+test "finishing another revision than the latest" {
+  before = untested().reworded(tight)
+  expect broken("bo", before, before.changed(it => it.give_up("bo"))) is none
+  finish = Finish { ending: :gave_up, revision: each(1, 3) }
+  forged = before.changed(it => forge_finish(edit it, "bo", finish))
+  expect broken("bo", before, forged) == earning_rule
+}
+
+fn State.with_challenge(self, tester_id: Str, street: Street, revision: Int = 1) -> State {
+  challenge = Challenge { tester_id, street, revision }
+  @changed(it => forge_challenges(edit it, it.challenges + [challenge]))
+}
+
+test "adding a challenge that missed, that names another revision, or twice" {
+  tried = untested().with_row("bo", rival(), :challenged)
+  expect broken("bo", untested(), tried.with_challenge("bo", rival())) is none
+  forged = each(
+    untested().with_row("bo", wrong(), :missed).with_challenge("bo", wrong()),
+    tried.with_challenge("bo", rival(), revision: 2),
+    tried.with_challenge("bo", rival()).with_challenge("bo", rival()),
+  )
+  expect broken("bo", untested(), forged) == earning_rule
+}
+
+test "adding a challenge that its tester has already made, or been shown" {
+  before = untested().challenged_by("bo").changed(it => it.give_up("cy"))
+  for id in ["bo", "cy", "di"] {
+    after = before.with_row(id, rival(), :challenged).with_challenge(id, rival())
+    expect broken(id, before, after) == if id == "di" { none } else { earning_rule }
+  }
 }

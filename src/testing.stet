@@ -1,7 +1,6 @@
 // What a classmate does with a puzzle.
 import calls
 import server/backend { Tx }
-import server/private_rows { Private }
 import ../share/streets { Street }
 import ./access
 import ./puzzle { Attempt, Outcome }
@@ -29,7 +28,7 @@ export mutation attempt(
   if outcome != :missed { db.save_puzzle(id, puzzle) }
   made = Attempt { street, revision, outcome, at: tx.now }
   attempt_id = tx.new_id()
-  db.attempts.insert((id, tx.user_id, attempt_id), Private(tx.user_id, made))
+  db.save_attempt(id, tx.user_id, attempt_id, made)
   outcome
 }
 
