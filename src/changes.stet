@@ -22,6 +22,17 @@ fn keeps_revisions(was: Puzzle, now: Puzzle) -> Bool {
   }
 }
 
+pub fn is_withdrawn_fairly(was: Puzzle?, now: Puzzle, user_id: Str, is_pupil: Bool) -> Bool {
+  if now.stage != :withdrawn or was?.stage == :withdrawn { return true }
+  if user_id == now.author_id { was?.stage != :accepted } else { not is_pupil }
+}
+
+// The wording has to stay, or its author could loosen the clues until an old challenge fits.
+pub fn is_reopened_fairly(was: Puzzle?, now: Puzzle) -> Bool {
+  if was?.stage != :accepted or now.stage != :open { return true }
+  was?.wording() == now.wording() and now.challenges.any(it => fits(it.street, now.latest.clues))
+}
+
 // Any new challenge or finish is this user's, and they're a pupil.
 pub fn is_tested_fairly(was: Puzzle?, now: Puzzle, user_id: Str, is_pupil: Bool) -> Bool {
   old_puzzle = was else return now.challenges.is_empty() and now.finishes.is_empty()

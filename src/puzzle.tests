@@ -9,6 +9,7 @@ pub fn forge_revisions(edit puzzle: Puzzle, oldest_first: [[Str]]) {
   puzzle.latest = puzzle.earlier.pop() else panic("a puzzle has a revision")
 }
 
+pub fn forge_stage(edit puzzle: Puzzle, stage: Stage) { puzzle.stage = stage }
 pub fn forge_challenges(edit puzzle: Puzzle, all: [Challenge]) { puzzle.challenges = all }
 pub fn forge_finish(edit puzzle: Puzzle, id: Str, finish: Finish) { puzzle.finishes[id] = finish }
 

@@ -70,6 +70,10 @@ pub State is saved_state.Stored {
     kept_authors = tx.keeps_rule("only its author publishes or rewords a puzzle", is_author)
     proved require kept_authors
 
+    is_by_pupil = all_puzzle_changes(before, after, (was, _) => is_pupil or was is not none)
+    kept_by_pupil = tx.keeps_rule("only pupils publish", is_by_pupil)
+    proved require kept_by_pupil
+
     is_vetted = all_puzzle_changes(before, after, (was, now) => {
       now.stage != :accepted
         or (was?.stage == :accepted and was?.wording() == now.wording())
@@ -78,6 +82,20 @@ pub State is saved_state.Stored {
 
     kept_vetted = tx.keeps_rule("only a teacher accepts a wording, and never their own", is_vetted)
     proved require kept_vetted
+
+    is_reopened = all_puzzle_changes(before, after, changes.is_reopened_fairly)
+    kept_reopened = tx.keeps_rule("only a challenge that fits reopens a puzzle", is_reopened)
+    proved require kept_reopened
+
+    may_withdraw = all_puzzle_changes(before, after, (was, now) => {
+      changes.is_withdrawn_fairly(was, now, user_id, is_pupil)
+    })
+
+    kept_withdrawers = tx.keeps_rule(
+      "only a teacher withdraws a puzzle, or its author until it's accepted",
+      may_withdraw,
+    )
+    proved require kept_withdrawers
 
     has_history = all_puzzle_changes(before, after, changes.keeps_history)
     kept_history = tx.keeps_rule("a puzzle's answer and history never change", has_history)
@@ -113,6 +131,12 @@ pub State is saved_state.Stored {
 
     kept_earned = tx.keeps_rule("a solve or a challenge is earned by a saved attempt", is_earned)
     proved require kept_earned
+
+    is_frozen =
+      all_puzzle_changes(before, after, (was, now) => was?.stage != :withdrawn or was == now)
+    is_closed = all_attempt_changes(before, after, (was, _, _, _) => was.stage != :withdrawn)
+    kept_final = tx.keeps_rule("withdrawing is final", is_frozen and is_closed)
+    proved require kept_final
   }
 }
 

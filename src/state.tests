@@ -4,7 +4,8 @@
 import calls { CallError }
 import ../share/streets { street, Street }
 import ./puzzle {
-  anns_puzzle, Challenge, Finish, forge_challenges, forge_finish, forge_revisions, Outcome,
+  anns_puzzle, Challenge, Finish, forge_challenges, forge_finish, forge_revisions, forge_stage,
+  Outcome,
 }
 import ./writing { answer, loose, rival, tight, worded, wrong }
 
@@ -57,6 +58,8 @@ fn State.reworded(self, clues: [Str]) -> State {
 }
 
 fn State.accepted(self) -> State { @changed(it => it.accept()) }
+fn State.withdrawn(self) -> State { @changed(it => it.withdraw()) }
+fn State.reopened(self) -> State { @changed(it => forge_stage(edit it, :open)) }
 
 test "setting someone else's name" {
   var named = State {}
@@ -76,6 +79,11 @@ test "publishing or rewording someone else's puzzle" {
   expect broken("bo", untested(), repaired, role: each(0, teacher)) == rule
 }
 
+test "publishing as a teacher, who may still repair what they wrote as a pupil" {
+  expect broken("ann", State {}, untested(), role: teacher) == "only pupils publish"
+  expect broken("ann", untested(), untested().reworded(tight), role: teacher) is none
+}
+
 test "accepting as a pupil or the author, or rewording what's accepted" {
   rule = "only a teacher accepts a wording, and never their own"
   ready = untested().solved_by("bo")
@@ -83,6 +91,38 @@ test "accepting as a pupil or the author, or rewording what's accepted" {
   expect broken("bo", ready, ready.accepted()) == rule
   expect broken("ann", ready, ready.accepted(), role: teacher) == rule
   expect broken("ann", ready.accepted(), ready.reworded(tight).accepted()) == rule
+}
+
+test "reopening an accepted puzzle that no challenge fits" {
+  rule = "only a challenge that fits reopens a puzzle"
+  unsound = untested().solved_by("bo").accepted()
+  expect broken("cy", unsound, unsound.challenged_by("cy")) is none
+
+  sound = untested().challenged_by("bo").solved_by("bo").reworded(tight).accepted()
+  expect broken(each("ann", "cy"), sound, sound.reopened(), role: each(0, teacher)) == rule
+  expect broken("ann", sound, sound.reopened().reworded(loose)) == rule
+}
+
+test "withdrawing as a classmate, or as the author of an accepted puzzle" {
+  rule = "only a teacher withdraws a puzzle, or its author until it's accepted"
+  ready = untested().solved_by("bo")
+  expect broken("ann", ready, ready.withdrawn()) is none
+  expect broken("ann", ready.accepted(), ready.withdrawn(), role: each(0, teacher)) == rule
+
+  before = each(copy ready, ready.accepted())
+  expect broken("tess", before, before.withdrawn(), role: teacher) is none
+  expect broken("bo", before, before.withdrawn()) == rule
+}
+
+test "bringing back, changing or testing a withdrawn puzzle" {
+  rule = "withdrawing is final"
+  ready = untested().solved_by("bo")
+  gone = ready.withdrawn()
+  expect broken("ann", gone, ready) == rule
+  expect broken("tess", gone, ready.accepted(), role: teacher) == rule
+  expect broken("ann", gone, ready.reworded(tight).withdrawn()) == rule
+  expect broken("cy", gone, ready.challenged_by("cy")) == rule
+  expect broken("cy", gone, gone.with_row("cy", wrong(), :missed)) == rule
 }
 
 const history_rule = "a puzzle's answer and history never change"
