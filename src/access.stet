@@ -53,6 +53,9 @@ pub fn puzzle_to(db: State, tx: Tx, action: Action, id: Str) -> Puzzle {
   puzzle = opened(db.puzzles.get(id) else fail calls.not_found(no_such_puzzle))
   who = relation(tx.user_id, tx.role, puzzle)
   if refusal(action, who, puzzle.stage) is some(reason) { fail calls.forbidden(reason) }
+
+  // A classmate may not see a withdrawn puzzle, so no later refusal may depend on what's in it.
+  if who == :classmate { puzzle.check_not_withdrawn() }
   puzzle
 }
 

@@ -4,12 +4,12 @@ import server/scenarios { TestClient, anonymous }
 import server/two_worlds
 import ../share/streets { street }
 import ./account { joined, signed_in }
+import ./catalog { sheet_for }
 import ./main { play }
 import ./people { invited }
 import ./testing { tried }
 import ./vetting { accept_clues, withdraw_puzzle }
-import ./writing { answer, loose, published, repair_clues, rival, tight, worded, wrong }
-import ./catalog
+import ./writing { answer, loose, published, repair_clues, rival, tight, vague, worded, wrong }
 
 // This fails if a user can see or change what's another's, or use what's only for staff. It finds
 // each export by itself.
@@ -26,7 +26,7 @@ test "each route keeps users apart" with scenarios {
   ])
 }
 
-// The test above lets a `:shared` route send anything. The next four play a scene twice, changing
+// The test above lets a `:shared` route send anything. The next ones play a scene twice, changing
 // only a secret, and fail if any route then sends an outsider something different.
 test "only teachers can tell what a member's email address is" with scenarios {
   set_time_limit(5m)
@@ -39,8 +39,7 @@ test "only teachers can tell what a member's email address is" with scenarios {
       () => admin.post_call(Server.people.invite("Ann", "ann@example.com", :pupil)),
       () => admin.post_call(Server.people.invite("Ann", "amy@example.com", :pupil)),
     )
-    _ = published(joined("cy"))
-    pry(bo)
+    pry(bo, published(joined("cy")), loose)
   })
 }
 
@@ -54,7 +53,7 @@ test "a classmate who is still trying can't tell which solution is the author's"
       () => ann.post_call(Server.writing.publish(worded(loose), answer())),
       () => ann.post_call(Server.writing.publish(worded(loose), rival())),
     )
-    pry(bo)
+    pry(bo, bo.send(Server.catalog.list())[0].id, loose)
   })
 }
 
@@ -62,14 +61,14 @@ test "a classmate who is still trying can't tell what another's challenge was" w
   set_time_limit(5m)
   two_worlds.run(play, worlds => {
     (bo, cy) = (joined("Bo"), joined("Cy"))
-    id = joined("Ann").send(Server.writing.publish(worded(["ada owns fish"]), answer()))
+    id = joined("Ann").send(Server.writing.publish(worded(vague), answer()))
     _ = worlds.secretly_either(
       owner: cy,
       outsiders: [bo],
       () => cy.post_call(Server.testing.attempt(id, 1, rival())),
       () => cy.post_call(Server.testing.attempt(id, 1, street("ada fish, ben dog, cleo cat"))),
     )
-    pry(bo)
+    pry(bo, id, vague)
     _ = tried(bo, id, rival())
   })
 }
@@ -80,17 +79,103 @@ test "a classmate who is still trying can't tell that another has missed" with s
     (id, bo, cy) = (published(joined("Ann")), joined("Bo"), joined("Cy"))
     missing = Server.testing.attempt(id, 1, wrong())
     _ = worlds.secretly(owner: cy, outsiders: [bo], () => cy.post_call(missing))
-    pry(bo)
+    pry(bo, id, loose)
+  })
+}
+
+// ## The same secrets, later in a puzzle's life
+
+// Each comes after all of those before it.
+type Milestone = repaired | solved | accepted | withdrawn
+
+// Bo has written, solved and given up on other puzzles, which mustn't unlock this one.
+fn seasoned_outsider(author: TestClient) -> TestClient {
+  bo = joined("Bo")
+  _ = (published(bo), tried(bo, published(author), answer()))
+  bo.send(Server.testing.give_up(published(author)))
+  bo
+}
+
+// Takes a puzzle with vague clues that far. The repair still fits both `answer` and `rival`.
+fn advance(author: TestClient, id: Str, last: Milestone) {
+  for milestone in Milestone.all[..Int(last) + 1] {
+    match milestone {
+      :repaired => repair_clues(author, id, vague, loose)
+      :solved => {
+        solution = sheet_for(author, id).answer else panic("its author sees it")
+        expect tried(joined("Di"), id, solution, revision: 2) == :solved
+      }
+      :accepted => accept_clues(signed_in("admin"), id, loose)
+      :withdrawn => withdraw_puzzle(signed_in("admin"), id)
+    }
+  }
+}
+
+test "the answer stays secret at each milestone, even from a challenger" with scenarios {
+  set_time_limit(5m)
+  milestone = Milestone.all[each(0..Milestone.all.size)]
+
+  // Left to itself, two_worlds has Bo copy Di's solve, which is meant to tell. He makes his other
+  // attempts in the scene.
+  two_worlds.run(play, except: ["POST /_calls/testing/attempt"], worlds => {
+    ann = joined("Ann")
+    bo = seasoned_outsider(ann)
+    _ = worlds.secretly_either(
+      owner: ann,
+      outsiders: [bo],
+      () => ann.post_call(Server.writing.publish(worded(vague), answer())),
+      () => ann.post_call(Server.writing.publish(worded(vague), rival())),
+    )
+    id = copy bo.send(Server.catalog.list())[0].id
+    expect tried(bo, id, street("ada fish, ben dog, cleo cat")) == :challenged
+    advance(ann, id, milestone)
+    pry(bo, id, loose)
+  })
+}
+
+test "another's challenge, miss and giving up stay secret at each milestone" with scenarios {
+  set_time_limit(5m)
+  milestone = Milestone.all[each(0..Milestone.all.size)]
+  two_worlds.run(play, worlds => {
+    (ann, cy) = (joined("Ann"), joined("Cy"))
+    bo = seasoned_outsider(ann)
+    id = ann.send(Server.writing.publish(worded(vague), answer()))
+    _ = worlds.secretly_either(
+      owner: ann,
+      outsiders: [bo],
+      () => {
+        _ = (tried(cy, id, street("ada fish, ben dog, cleo cat")), tried(cy, id, wrong()))
+        cy.post_call(Server.testing.give_up(id))
+      },
+      () => cy.post_call(Server.testing.attempt(id, 1, street("cleo dog, ben cat, ada fish"))),
+    )
+    advance(ann, id, milestone)
+    pry(bo, id, loose)
+  })
+}
+
+test "classmates can't tell what a withdrawn puzzle became, even if they solved it" with scenarios {
+  set_time_limit(5m)
+  two_worlds.run(play, worlds => {
+    (ann, bo, cy) = (joined("Ann"), joined("Bo"), joined("Cy"))
+    id = published(ann)
+    _ = tried(cy, id, answer())
+    repairing = Server.writing.repair(id, Edit.of(worded(loose), worded(tight, title: "Fish Tale")))
+    _ = worlds.secretly(owner: ann, outsiders: [bo, cy], () => ann.post_call(repairing))
+    ann.send(Server.vetting.withdraw(id, Seen.of(sheet_for(ann, id).summary.wording)))
+    for classmate in [bo, cy] { pry(classmate, id, loose) }
   })
 }
 
 // Makes the calls that two_worlds can't make up. The repair is true of one solution only.
-fn pry(classmate: TestClient) {
-  puzzle = classmate.send(Server.catalog.list())[0]
-  _ = tried(classmate, puzzle.id, wrong())
-  _ = classmate.post_call(Server.writing.repair(puzzle.id, Edit.of(puzzle.wording, worded(tight))))
-  _ = classmate.post_call(Server.vetting.accept(puzzle.id, Seen.of(puzzle.wording)))
-  _ = classmate.post_call(Server.vetting.withdraw(puzzle.id, Seen.of(puzzle.wording)))
+fn pry(classmate: TestClient, id: Str, clues: [Str]) {
+  for revision in 1..=2 {
+    _ = classmate.post_call(Server.testing.attempt(id, revision, wrong()))
+  }
+
+  _ = classmate.post_call(Server.writing.repair(id, Edit.of(worded(clues), worded(tight))))
+  _ = classmate.post_call(Server.vetting.accept(id, Seen.of(worded(clues))))
+  _ = classmate.post_call(Server.vetting.withdraw(id, Seen.of(worded(clues))))
 }
 
 // List what a lower role may use after `except`, so that a route that's added later is refused too.

@@ -77,7 +77,7 @@ pub fn Puzzle.status(self) -> Status {
   }
 }
 
-fn Puzzle.check_not_withdrawn(self) {
+pub fn Puzzle.check_not_withdrawn(self) {
   if @stage == :withdrawn { fail calls.invalid("This puzzle has been withdrawn.") }
 }
 

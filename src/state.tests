@@ -7,7 +7,7 @@ import ./puzzle {
   anns_puzzle, Challenge, Finish, forge_challenges, forge_finish, forge_revisions, forge_stage,
   Outcome,
 }
-import ./writing { answer, loose, rival, tight, worded, wrong }
+import ./writing { answer, loose, rival, tight, vague, worded, wrong }
 
 const teacher = Role.teacher.rank()
 
@@ -140,7 +140,6 @@ test "changing a puzzle's answer, or forgetting some of its history" {
 }
 
 test "moving, repeating or making up a revision" {
-  vague: [Str] = ["ada owns fish"]
   third = untested().reworded(vague).reworded(tight)
   restored = third.changed(it => forge_revisions(edit it, [loose, vague, tight, loose]))
   expect broken("ann", third, restored) is none

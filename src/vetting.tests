@@ -50,6 +50,8 @@ test "its author can withdraw a puzzle, and then nothing more happens to it" wit
 
     gone = "This puzzle has been withdrawn."
     expect tried(cy, id, rival()) fails e and e.message == gone
+    expect tried(cy, id, rival(), revision: 2) fails e and e.message == gone
+    expect tried(bo, id, answer()) fails e and e.message == gone
     expect cy.send(Server.testing.give_up(id)) fails e and e.message == gone
     expect repair_clues(ann, id, loose, tight) fails e and e.message == gone
     expect accept_clues(signed_in("admin"), id, loose) fails e and e.message == gone

@@ -6,10 +6,11 @@ import ./main { play }
 import ./testing { tried }
 
 // The tests' usual puzzle. Its loose clues have two solutions, `answer` and `rival`, and its tight
-// ones only the first. `wrong` breaks just the second clue.
+// ones only the first. `wrong` breaks just the second clue. Its vague clues are that one alone.
 pub fn answer() -> Street { street("ben dog, ada fish, cleo cat") }
 pub fn rival() -> Street { street("ben cat, ada fish, cleo dog") }
 pub fn wrong() -> Street { street("ben dog, ada cat, cleo fish") }
+pub const vague: [Str] = ["ada owns fish"]
 pub const loose: [Str] = ["ben lives_in red", "ada owns fish", "ada left_of cleo"]
 
 pub const tight: [Str] = [
