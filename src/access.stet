@@ -97,7 +97,12 @@ pub fn visible_puzzle(db: State, user: User, id: Str) -> Visible? {
   if visible.status == :withdrawn and visible.relation == :classmate { none } else { visible }
 }
 
-fn visible_part(user: User, puzzle: Puzzle) -> Visible {
+// Gives every id, oldest first, with what the user may see of that puzzle.
+pub fn visible_puzzles(db: State, user: User) -> List<(Text, Visible?)> {
+  db.puzzles.keys_in(:all).map(id => (id, visible_puzzle(db, user, id)))
+}
+
+pub fn visible_part(user: User, puzzle: Puzzle) -> Visible {
   claim if may_see_answer(user, puzzle) {
     result.answer == puzzle.answer
   } else {
@@ -134,11 +139,15 @@ pub fn visible_attempts(db: State, user: User, id: Str) -> List<VisibleAttempt> 
       or (db.puzzles.get(id) is some(row) and may_see_answer(user, opened(row)))
   }
 
-  sees_all = may_see_answer(user, opened(db.puzzles.get(id) else return []))
-  everyones = db.attempts.all().under(id).map(row => {
-    (_, tester_id, attempt_id) = row.key()
-    VisibleAttempt { id: attempt_id, tester_id, attempt: opened(row.value()) }
-  })
+  visible_attempt_keys(db, user, id).map(key => visible_attempt(key, db.attempts.get(key)))
+}
 
-  everyones.filter(it => sees_all or it.tester_id == user.id)
+pub fn visible_attempt_keys(db: State, user: User, id: Str) -> List<(Text, Text, Text)> {
+  sees_all = may_see_answer(user, opened(db.puzzles.get(id) else return []))
+  db.attempts.keys_in(if sees_all { :under(id) } else { :under((id, user.id)) })
+}
+
+fn visible_attempt(key: (Text, Text, Text), row: Private<Attempt>?) -> VisibleAttempt {
+  (_, tester_id, id) = key
+  VisibleAttempt { id, tester_id, attempt: opened(row else panic("its key was just listed")) }
 }

@@ -4,13 +4,13 @@ import server/backend { Password, Session, User }
 import ../share/joining { anyone_may_join }
 import ./account_mail
 import ./roles { Role }
-import ./state { database, State }
+import ./state { database, Names, State }
 
 pub type UserName = state.UserName
 
-pub fn name_of(db: State, user_id: Str) -> Text { db.names.get(user_id) else "" }
+pub fn name_of(names: Names, user_id: Str) -> Text { names.get(user_id) else "" }
 
-export query my_name(user: User, db: State) -> Text { name_of(db, user.id) }
+export query my_name(user: User, db: State) -> Text { name_of(db.names, user.id) }
 
 export query is_teacher(user: User) -> Bool { roles.is_teacher(user.role) }
 export query is_lead_teacher(user: User) -> Bool { user.role >= Role.lead_teacher.rank() }

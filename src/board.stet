@@ -1,9 +1,9 @@
 // Each pupil's totals.
 import fields
 import server/backend { User }
-import ./access
+import ./access { Visible }
 import ./account { name_of }
-import ./state { State }
+import ./state { Names, State }
 
 // Each number counts puzzles, so challenging one loose puzzle ten times counts once.
 pub data Totals {
@@ -19,14 +19,15 @@ pub Totals is fields.Fields
 
 // Leaves out those who have nothing to count.
 export query totals(user: User, db: State) -> List<Totals> {
-  puzzles = db.puzzles.all()
-    .keys()
-    .filter_map(id => access.visible_puzzle(db, user, id))
-    .filter(it => it.status != :withdrawn)
+  add_up(db.names, access.visible_puzzles(db, user))
+}
+
+fn add_up(names: Names, visible: [(Text, Visible?)]) -> List<Totals> {
+  puzzles = visible.filter_map(((_, it)) => if it?.status == :withdrawn { none } else { it })
   active = Set.of(puzzles.flat_map(it => it.solver_ids + it.challenger_ids + [it.author_id]))
-  db.names.all().keys().filter(id => active.has(id)).map(id => Totals {
+  names.all().keys().filter(id => active.has(id)).map(id => Totals {
     id,
-    name: name_of(db, id),
+    name: name_of(names, id),
     written: puzzles.count(it => it.author_id == id),
     accepted: puzzles.count(it => it.author_id == id and it.status == :accepted),
     solved: puzzles.count(it => it.solver_ids.has(id)),

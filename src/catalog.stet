@@ -4,11 +4,11 @@ import server/backend { User }
 import ../share/clues { Clue }
 import ../share/streets { Cast, Street }
 import ../share/wording { Wording }
-import ./access { Action, Relation, Visible }
+import ./access { Action, Relation, Visible, VisibleAttempt }
 import ./account { name_of }
 import ./puzzle { Ending, Outcome, Status }
 import ./solutions
-import ./state { State }
+import ./state { Names, State }
 
 pub data Summary {
   key id: Text,
@@ -52,36 +52,50 @@ pub data Sheet {
 
 // Gives the newest first.
 export query list(user: User, db: State) -> List<Summary> {
-  db.puzzles.all().reversed().keys().filter_map(id => {
-    summary(db, user, id, try access.visible_puzzle(db, user, id))
-  })
+  summaries(db.names, user, access.visible_puzzles(db, user))
 }
 
 export query sheet(user: User, db: State, id: Text) -> Sheet {
   puzzle = access.visible_puzzle(db, user, id) else fail calls.not_found(access.no_such_puzzle)
+  sheet_of(db.names, user, id, puzzle, access.visible_attempts(db, user, id))
+}
+
+// The rest aren't given the State, so privacy.stet's proofs needn't look inside them.
+
+fn summaries(names: Names, user: User, puzzles: [(Text, Visible?)]) -> List<Summary> {
+  var found = puzzles.filter_map(((id, puzzle)) => summary(names, user, id, try puzzle))
+  found.reverse()
+  found
+}
+
+fn sheet_of(names: Names, user: User, id: Str, puzzle: Visible, made: [VisibleAttempt]) -> Sheet {
   Sheet {
-    summary: summary(db, user, id, puzzle),
+    summary: summary(names, user, id, puzzle),
     allowed: puzzle.allowed,
     answer: puzzle.answer,
     solution_count: solution_count(puzzle),
     revisions: List.filled_by(puzzle.revisions.size, i => {
       ShownRevision { number: i + 1, clues: puzzle.revisions[i].clues, at: puzzle.revisions[i].at }
     }),
-    attempts: attempts(db, user, id),
+    attempts: attempts(names, user, made),
     challenges: puzzle.challenges.map(it => {
-      ShownChallenge { tester: name_of(db, it.tester_id), street: it.street, revision: it.revision }
+      ShownChallenge {
+        tester: name_of(names, it.tester_id),
+        street: it.street,
+        revision: it.revision,
+      }
     }),
     finishes: puzzle.finishes.map((tester_id, it) => {
-      ShownFinish { tester: name_of(db, tester_id), ending: it.ending, revision: it.revision }
+      ShownFinish { tester: name_of(names, tester_id), ending: it.ending, revision: it.revision }
     }),
   }
 }
 
-fn summary(db: State, user: User, id: Str, puzzle: Visible) -> Summary {
+fn summary(names: Names, user: User, id: Str, puzzle: Visible) -> Summary {
   Summary {
     id,
     wording: puzzle.wording,
-    author: name_of(db, puzzle.author_id),
+    author: name_of(names, puzzle.author_id),
     cast: puzzle.cast,
     revision: puzzle.revisions.size,
     revised_at: puzzle.revisions.last()?.at else panic("publishing makes a revision"),
@@ -99,9 +113,9 @@ fn solution_count(puzzle: Visible) -> Int? {
   solutions.count(puzzle.cast, puzzle.wording.clues)
 }
 
-fn attempts(db: State, user: User, id: Str) -> List<ShownAttempt> {
-  access.visible_attempts(db, user, id).sorted_by(it => it.id[..]).map(it => ShownAttempt {
-    tester: name_of(db, it.tester_id),
+fn attempts(names: Names, user: User, made: [VisibleAttempt]) -> List<ShownAttempt> {
+  made.sorted_by(it => it.id[..]).map(it => ShownAttempt {
+    tester: name_of(names, it.tester_id),
     is_mine: it.tester_id == user.id,
     street: it.attempt.street,
     revision: it.attempt.revision,

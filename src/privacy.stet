@@ -1,0 +1,184 @@
+// Proves that what a classmate reads doesn't depend on what's hidden from them. Nothing calls this
+// code. Each query that reads puzzles or attempts needs a function here.
+import server/backend { User }
+import server/private_rows
+import ../share/clues { Clue, fits }
+import ../share/streets { cast_of }
+import ./access
+import ./board
+import ./catalog
+import ./puzzle { Challenge, Puzzle }
+import ./state { State }
+
+// ## Each reply is the same, whatever the secrets are
+
+pub fn sheet_hides_secrets(user: User, one: State, other: State, id: Text) -> ProofOnly<Bool>
+    fails nothing {
+  proved require states_alike(user, one, other)
+  claim result
+
+  proof puzzle_agrees(user, one, other, id)
+  proof attempts_agree(user, one, other, id)
+  first = reply(() => catalog.sheet(user, one, id))
+  second = reply(() => catalog.sheet(user, other, id))
+  proof_only(identical(first, second))
+}
+
+pub fn list_hides_secrets(user: User, one: State, other: State) -> ProofOnly<Bool> fails nothing {
+  proved require states_alike(user, one, other)
+  claim result
+
+  proof puzzles_agree(user, one, other)
+  first = reply(() => catalog.list(user, one))
+  second = reply(() => catalog.list(user, other))
+  proof_only(identical(first, second))
+}
+
+pub fn board_hides_secrets(user: User, one: State, other: State) -> ProofOnly<Bool> fails nothing {
+  proved require states_alike(user, one, other)
+  claim result
+
+  proof puzzles_agree(user, one, other)
+  first = reply(() => board.totals(user, one))
+  second = reply(() => board.totals(user, other))
+  proof_only(identical(first, second))
+}
+
+// A refusal could give a secret away too.
+type Reply<T, E> = sent(T) | refused(E)
+
+fn reply<T, E>(ask: fn() -> T fails E) -> Reply<T, E> {
+  :sent(ask() catch refusal { return :refused(refusal) })
+}
+
+// ## What's secret
+// These don't call access.stet, so that they don't share its mistakes.
+
+// At the puzzles that the user is still trying, others may have made any attempts at all.
+spec fn states_alike(user: User, one: State, other: State) -> Bool {
+  identical(one.names, other.names)
+    and (every id: Text {
+      puzzles_alike(user, puzzle_in(one, id), puzzle_in(other, id))
+    })
+    and every key: (Text, Text, Text) {
+      identical(one.attempts.row(key), other.attempts.row(key))
+        or (key.1 != user.id and puzzle_in(one, key.0) is some(it) and is_still_trying(user, it))
+    }
+}
+
+spec fn puzzles_alike(user: User, one: Puzzle?, other: Puzzle?) -> Bool {
+  identical(one, other) or (one is some(a) and other is some(b) and differ_in_secrets(user, a, b))
+}
+
+// The answers may be any two that have the same neighbors and pets.
+spec fn differ_in_secrets(user: User, one: Puzzle, other: Puzzle) -> Bool {
+  is_still_trying(user, one)
+    and one.author_id == other.author_id
+    and one.title == other.title
+    and one.story == other.story
+    and identical(one.latest, other.latest)
+    and identical(one.earlier, other.earlier)
+    and identical(one.finishes, other.finishes)
+    and one.stage == other.stage
+    and identical(cast_of(one.answer), cast_of(other.answer))
+    and challenges_alike(one.challenges, other.challenges, user.id, one.latest.clues)
+}
+
+// The club sees who made each challenge and how many still fit, but not their streets.
+spec fn challenges_alike(
+  these: [Challenge],
+  those: [Challenge],
+  user_id: Str,
+  clues: [Clue],
+) -> Bool {
+  these.size == those.size and every i in 0..these.size {
+    these[i].tester_id == those[i].tester_id
+      and fits(these[i].street, clues) == fits(those[i].street, clues)
+      and (these[i].tester_id != user_id or identical(these[i], those[i]))
+  }
+}
+
+spec fn is_still_trying(user: User, puzzle: Puzzle) -> Bool {
+  user.role < 1 and user.id != puzzle.author_id and not puzzle.finishes.has(user.id)
+}
+
+spec fn puzzle_in(db: State, id: Str) -> Puzzle? {
+  row = try db.puzzles.row(id)
+  row.read(private_rows.read_as(row.owner))
+}
+
+// ## Lemmas
+
+proof fn challenges_agree(these: [Challenge], those: [Challenge], user_id: Str, clues: [Clue]) {
+  require challenges_alike(these, those, user_id, clues)
+  claim identical(these.map(it => it.tester_id), those.map(it => it.tester_id))
+  claim these.count(it => fits(it.street, clues)) == those.count(it => fits(it.street, clues))
+  claim identical(
+    these.filter(it => it.tester_id == user_id),
+    those.filter(it => it.tester_id == user_id),
+  )
+
+  if these.size > 0 {
+    challenges_agree(these[..these.size - 1], those[..those.size - 1], user_id, clues)
+  }
+}
+
+proof fn parts_agree(user: User, one: Puzzle, other: Puzzle) {
+  require differ_in_secrets(user, one, other)
+  claim identical(access.visible_part(user, one), access.visible_part(user, other))
+
+  challenges_agree(one.challenges, other.challenges, user.id, one.latest.clues)
+  (a, b) = (access.visible_part(user, one), access.visible_part(user, other))
+  prove one.is_challenged() == other.is_challenged()
+  prove a.status == b.status
+  prove identical(a.allowed, b.allowed)
+  prove identical(a.solver_ids, b.solver_ids)
+  prove identical(a.challenger_ids, b.challenger_ids)
+  prove identical(a.standing_count, b.standing_count)
+  prove identical(a.challenges, b.challenges)
+  prove identical(a.finishes, b.finishes)
+  prove identical(a.revisions, b.revisions)
+}
+
+proof fn puzzle_agrees(user: User, one: State, other: State, id: Text) {
+  require states_alike(user, one, other)
+  claim identical(access.visible_puzzle(one, user, id), access.visible_puzzle(other, user, id))
+
+  prove puzzles_alike(user, puzzle_in(one, id), puzzle_in(other, id))
+
+  if puzzle_in(one, id) is some(a) and puzzle_in(other, id) is some(b) and not identical(a, b) {
+    parts_agree(user, a, b)
+  }
+}
+
+proof fn puzzles_agree(user: User, one: State, other: State) {
+  require states_alike(user, one, other)
+  claim identical(access.visible_puzzles(one, user), access.visible_puzzles(other, user))
+
+  (these, those) = (one.puzzles.keys_in(:all), other.puzzles.keys_in(:all))
+  prove every id: Text {
+    (one.puzzles.row(id) is none) == (other.puzzles.row(id) is none)
+  } by {
+    prove puzzles_alike(user, puzzle_in(one, id), puzzle_in(other, id))
+  }
+
+  same_members_sorted(these, those, (a, b) => a < b)
+  prove every id in these {
+    identical(access.visible_puzzle(one, user, id), access.visible_puzzle(other, user, id))
+  } by {
+    puzzle_agrees(user, one, other, id)
+  }
+}
+
+proof fn attempts_agree(user: User, one: State, other: State, id: Text) {
+  require states_alike(user, one, other)
+  claim identical(access.visible_attempts(one, user, id), access.visible_attempts(other, user, id))
+
+  prove puzzles_alike(user, puzzle_in(one, id), puzzle_in(other, id))
+
+  these = access.visible_attempt_keys(one, user, id)
+  those = access.visible_attempt_keys(other, user, id)
+  prove every key in these { identical(one.attempts.row(key), other.attempts.row(key)) }
+  prove every key in those { identical(one.attempts.row(key), other.attempts.row(key)) }
+  same_members_sorted(these, those, (a, b) => a < b)
+}
