@@ -17,12 +17,12 @@ fn compose(tab: BrowserTab, text: Str) {
   tab.type("Of whom or what", wanted.object.words())
 }
 
-fn add_clue(tab: BrowserTab, text: Str) {
+pub fn add_clue(tab: BrowserTab, text: Str) {
   compose(tab, text)
   tab.click("Add clue")
 }
 
-fn write_puzzle(tab: BrowserTab) {
+pub fn write_puzzle(tab: BrowserTab) {
   tab.type("Title", "Pet Parade")
   fill_in(tab, answer())
   for text in loose { add_clue(tab, text) }
