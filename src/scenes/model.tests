@@ -1,0 +1,245 @@
+// A plain model of one puzzle's life, written from NOTES.md, for comparing the server with.
+// `State.rules` would hold of a server that refused everything, and this wouldn't.
+import calls { Edit, Seen }
+import server/scenarios { TestClient, kill, start }
+import ../../share/streets { street, Street }
+import ../../share/wording { Wording }
+import ../account { joined, signed_in }
+import ../catalog { sheet_for }
+import ../main { play }
+import ../puzzle { Outcome, Status }
+import ../testing { tried }
+import ../vetting
+import ../writing { answer, loose, rival, tight, vague, worded, wrong }
+
+// Ann is the author, and Tess is a teacher.
+pub type Person = bo | cy | ann | tess
+pub type Guess = answer | rival | distant | wrong
+pub type Clues = vague | loose | tight
+pub type Move = attempt(Guess) | give_up | repair(Clues) | accept | withdraw
+pub type Step = (Person, Move)
+pub type Reply = refused | done | marked(Outcome)
+
+table Guess.street(self) -> Street {
+  :answer  => answer()
+  :rival   => rival()
+  :distant => street("ada fish, ben dog, cleo cat")
+  :wrong   => wrong()
+}
+
+table Clues.wording(self) -> Wording {
+  :vague => worded(vague)
+  :loose => worded(loose)
+  :tight => worded(tight)
+}
+
+// These were worked out by hand.
+table outcome_of(guess: Guess, clues: Clues) -> Outcome {
+  :answer  | _                => :solved
+  :rival   | :vague or :loose => :challenged
+  :distant | :vague           => :challenged
+  _        | _                => :missed
+}
+
+// ## The model
+
+data Entry { who: Person, guess: Guess, revision: Int, outcome: Outcome }
+
+pub type Model {
+  revisions: List<Clues> = [:vague],
+  entries: List<Entry> = [],
+  finished: List<Person> = [],
+  is_accepted: Bool = false,
+  is_withdrawn: Bool = false,
+}
+
+fn Model.clues(self) -> Clues { @revisions.last() else panic("it starts with one") }
+
+fn Model.status(self) -> Status {
+  if @is_withdrawn { return :withdrawn }
+  if @is_accepted { return :accepted }
+  challenges = @entries.filter(it => it.outcome == :challenged)
+  if challenges.any(it => outcome_of(it.guess, @clues()) == :challenged) { return :challenged }
+  if @entries.any(it => it.outcome == :solved) { :ready } else { :testing }
+}
+
+// `seen` is the puzzle as it was on the person's screen.
+pub fn Model.apply(edit self, step: Step, seen: Model) -> Reply {
+  (who, move) = step
+  (is_tester, is_current) = (who is :bo | :cy, seen.clues() == @clues())
+  if @is_withdrawn and move != :withdraw { return :refused }
+  match move {
+    :attempt(guess) if is_tester and seen.revisions == @revisions => return @attempt(who, guess)
+    :give_up if is_tester and not @finished.has(who) => @finished.push(who)
+    :repair(clues) if who == :ann and is_current and not @is_accepted => {
+      if clues != @clues() { @revisions.push(clues) }
+    }
+    :accept if who == :tess and is_current and @status() == :ready => @is_accepted = true
+    :withdraw if is_current and (who == :tess or (who == :ann and @status() != :accepted)) => {
+      @is_withdrawn = true
+    }
+    else => return :refused
+  }
+
+  :done
+}
+
+fn Model.attempt(edit self, who: Person, guess: Guess) -> Reply {
+  entry = Entry { who, guess, revision: @revisions.size, outcome: outcome_of(guess, @clues()) }
+  is_anothers =
+    @entries.any(it => it.who != who and it.guess == guess and it.outcome == :challenged)
+  was_shown = @finished.has(who) and (guess == :answer or is_anothers)
+  if was_shown or @entries.has(entry) { return :refused }
+
+  @entries.push(entry)
+  if entry.outcome == :solved { @finished.push(who) }
+  if entry.outcome == :challenged { @is_accepted = false }
+  :marked(entry.outcome)
+}
+
+// What one person is shown of the puzzle.
+pub data Sight {
+  status: Status,
+  revisions: List<Wording>,
+  answer: Street?,
+  attempts: List<(Text, Street, Int, Outcome)>,
+}
+
+pub fn Model.sights(self) -> List<Sight?> {
+  Person.all.map(who => {
+    if @is_withdrawn and who is :bo | :cy { return none }
+    sees_all = @finished.has(who) or who is :ann | :tess
+    shown = @entries.filter(it => sees_all or it.who == who)
+    some(Sight {
+      status: @status(),
+      revisions: @revisions.map(it => it.wording()),
+      answer: if sees_all { answer() } else { none },
+      attempts: shown.map(it => (Text(it.who.name), it.guess.street(), it.revision, it.outcome)),
+    })
+  })
+}
+
+// ## The server
+
+// One puzzle on the server, and a client for each Person.
+pub type Club { clients: List<TestClient>, id: Text }
+
+pub fn everyone() -> List<TestClient> {
+  [joined("bo"), joined("cy"), joined("ann"), signed_in("admin")]
+}
+
+pub fn Club.apply(self, step: Step, seen: Model) -> Reply {
+  (who, move) = step
+  @send(@clients[Int(who)], move, seen) catch e {
+    expect e.status is some(400 | 403 | 409)  // A broken rule would get 500.
+    :refused
+  }
+}
+
+fn Club.send(self, client: TestClient, move: Move, seen: Model) -> Reply {
+  wording = seen.clues().wording()
+  match move {
+    :attempt(guess) => return :marked(tried(client, @id, guess.street(), seen.revisions.size))
+    :give_up => client.send(Server.testing.give_up(@id))
+    :repair(clues) => _ = client.send(Server.writing.repair(@id, Edit.of(wording, clues.wording())))
+    :accept => client.send(Server.vetting.accept(@id, Seen.of(wording)))
+    :withdraw => client.send(Server.vetting.withdraw(@id, Seen.of(wording)))
+  }
+
+  :done
+}
+
+pub fn Club.sights(self) -> List<Sight?> {
+  @clients.map(client => {
+    sheet = sheet_for(client, @id) catch e {
+      expect e.kind is :not_found
+      return none
+    }
+
+    some(Sight {
+      status: sheet.summary.status,
+      revisions: sheet.revisions.map(it => Wording { ..sheet.summary.wording, clues: it.clues }),
+      answer: sheet.answer,
+      attempts: sheet.attempts.map(it => (it.tester, it.street, it.revision, it.outcome)),
+    })
+  })
+}
+
+// ## Both together
+
+// Random steps would seldom get a puzzle accepted, so each test begins with part of this.
+const usual_life: List<Step> = [
+  (:bo, :attempt(:distant)),
+  (:ann, :repair(:loose)),
+  (:bo, :attempt(:answer)),
+  (:tess, :accept),
+  (:cy, :attempt(:rival)),
+  (:ann, :repair(:tight)),
+  (:tess, :accept),
+  (:tess, :withdraw),
+]
+
+// The nth of these is the puzzle after n of those steps.
+pub type Opening =
+  | new
+  | challenged
+  | repaired
+  | ready
+  | accepted
+  | reopened
+  | sound
+  | accepted_again
+  | withdrawn
+
+pub fn new_puzzle(clients: [TestClient], opening: Opening) -> (Club, Model) {
+  id = clients[Int(Person.ann)].send(Server.writing.publish(worded(vague), answer()))
+  club = Club { clients, id }
+  var model = Model {}
+  for step in usual_life[..Int(opening)] { expect take_step(club, edit model, step) != :refused }
+
+  (club, model)
+}
+
+fn take_step(club: Club, edit model: Model, step: Step) -> Reply {
+  seen = copy model
+  reply = club.apply(step, seen)
+  expect reply == model.apply(step, seen)
+  reply
+}
+
+const every_move: List<Move> = Guess.all.map(it => Move.attempt(it))
+  + Clues.all.map(it => Move.repair(it))
+  + [Move.give_up, :accept, :withdraw]
+
+test "each move, by each person, does what the model says" with scenarios {
+  set_time_limit(120s)
+  opening = Opening.all[each(0..Opening.all.size)]
+  play(() => {
+    clients = everyone()
+    var (club, model) = new_puzzle(clients, opening)
+    for who in Person.all {
+      for move in every_move {
+        if take_step(club, edit model, (who, move)) == :refused { continue }
+        expect club.sights() == model.sights()
+        (club, model) = new_puzzle(clients, opening)
+      }
+    }
+  })
+}
+
+type Steps = List<Step> where it.size <= 40
+
+test "any steps do what the model says, and last through a restart" (opening: Opening, steps: Steps)
+    with scenarios {
+  set_time_limit(120s)
+  play(() => {
+    var (club, model) = new_puzzle(everyone(), opening)
+    for step in steps {
+      if take_step(club, edit model, step) != :refused { expect club.sights() == model.sights() }
+    }
+
+    kill()
+    start([])
+    expect club.sights() == model.sights()
+  })
+}
