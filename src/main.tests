@@ -1,6 +1,7 @@
 // Scenes run the real main on a simulated network, disk and clock. The ones here are about races
 // and crashes.
 import calls { Edit, Seen }
+import sim { Seed }
 import tasks
 import server/scenarios { kill, start }
 import ./account { joined, signed_in }
@@ -22,25 +23,31 @@ pub fn play(scene: fn()) {
   scenarios.run(main, settings: settings, scene)
 }
 
-test "if a challenge races the teacher's acceptance, the puzzle ends up challenged" with scenarios {
+// A scene is long, so `simulate` alone tries about ten orders. With a seed, it tries about 200.
+test "if a challenge races the teacher's acceptance, the puzzle ends up challenged" (_seed: Seed)
+    with scenarios {
+  set_time_limit(120s)
   play(() => {
     (id, cy, teacher) = (published(joined("Ann")), joined("Cy"), signed_in("admin"))
     _ = tried(joined("Bo"), id, answer())
-    _ = simulate(only: [], () => tasks.map_index(2, i => {
+    replies = simulate(only: [], () => tasks.map_index(2, i => {
       if i == 0 { return cy.post_call(Server.testing.attempt(id, 1, rival())) }
       teacher.post_call(Server.vetting.accept(id, Seen.of(worded(loose))))
     }))
 
+    expect replies.map(it => it.status()) is [200, 200] | [200, 400]
     expect sheet_for(teacher, id).summary.status == :challenged
   })
 }
 
-test "if a repair races the teacher's acceptance, just one goes through" with scenarios {
+test "if a repair races the teacher's acceptance, just one goes through" (_seed: Seed)
+    with scenarios {
+  set_time_limit(120s)
   play(() => {
     (ann, teacher) = (joined("Ann"), signed_in("admin"))
     id = published(ann)
     _ = tried(joined("Bo"), id, answer())
-    _ = simulate(only: [], () => tasks.map_index(2, i => {
+    replies = simulate(only: [], () => tasks.map_index(2, i => {
       if i == 0 {
         return teacher.post_call(Server.vetting.accept(id, Seen.of(worded(loose))))
       }
@@ -50,6 +57,8 @@ test "if a repair races the teacher's acceptance, just one goes through" with sc
 
     puzzle = sheet_for(teacher, id).summary
     expect (puzzle.status, puzzle.revision) is (:accepted, 1) | (:ready, 2)
+    expect replies.map(it => it.status())
+      == if puzzle.revision == 1 { [200, 400] } else { [400, 200] }
   })
 }
 

@@ -131,7 +131,7 @@ pub fn everyone() -> List<TestClient> {
 pub fn Club.apply(self, step: Step, seen: Model) -> Reply {
   (who, move) = step
   @send(@clients[Int(who)], move, seen) catch e {
-    expect e.status is some(400 | 403 | 409)  // A broken rule would get 500.
+    expect e.status is some(400 | 403)  // A broken rule would get 500.
     :refused
   }
 }
