@@ -20,13 +20,14 @@ test "each route keeps users apart" with scenarios {
     :shared("/_calls/reset/*"),
 
     // The whole club reads and tests each other's puzzles.
-    :shared("/_calls/board/*"),
-    :shared("/_calls/catalog/*"),
+    :shared_reply("/_calls/board/*"),
+    :shared_reply("/_calls/catalog/*"),
+    :shared_input("/_calls/catalog/sheet", "id"),
     :shared("/_calls/testing/*"),
   ])
 }
 
-// The test above lets a `:shared` route send anything. The next ones play a scene twice, changing
+// The test above lets a shared route send anything. The next ones play a scene twice, changing
 // only a secret, and fail if any route then sends an outsider something different.
 test "only teachers can tell what a member's email address is" with scenarios {
   set_time_limit(5m)
@@ -184,6 +185,11 @@ const only_for_admins = """
   /_calls/people/set_disabled
   """
 
+const only_for_members = """
+  /_calls/* except /_calls/account/join /_calls/account/sign_in /_calls/reset/* /_calls/session
+  /_calls/sign_out
+  """
+
 // This is called for each of two users, on one server. If the test can't make an export work, it
 // prints a line to add here, and a release waits for that.
 fn set_up_users(name: Str) -> Customer {
@@ -191,6 +197,9 @@ fn set_up_users(name: Str) -> Customer {
   expect signed_out.post("/_calls/sign_out", "").status() == 204
   ((clerk, _), (leaver, leaver_id)) =
     (invited("clerk-{name}", :teacher), invited("left-{name}", :teacher))
+  (graduate, graduate_id) = invited("graduate-{name}")
+  _ = published(graduate, title: "By graduate-{name}")
+  withdraw_puzzle(leaver, published(user))
   _ = published(user, title: "By {name}")
   withdraw_puzzle(user, published(user))
   (id, tester, quitter) = (published(user), joined("tester-{name}"), joined("quitter-{name}"))
@@ -202,7 +211,10 @@ fn set_up_users(name: Str) -> Customer {
     people: [user, tester, quitter],
     staff: [copy admin, copy clerk],  // They may see every user's data.
     staff_only: ["/_calls/people/*", "/_calls/vetting/accept"],
-    refused: [(signed_out, "/_calls/account/my_name"), (clerk, only_for_admins)],
-    leavers: [(leaver, admin.new_call(Server.people.set_disabled(leaver_id, true)))],
+    refused: [(signed_out, only_for_members), (clerk, only_for_admins)],
+    leavers: [
+      (leaver, admin.new_call(Server.people.set_disabled(leaver_id, true))),
+      (graduate, admin.new_call(Server.people.set_disabled(graduate_id, true))),
+    ],
   }
 }

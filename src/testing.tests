@@ -1,6 +1,8 @@
 import server/scenarios { TestClient, anonymous }
 import ./account { joined, signed_in }
+import ./catalog { sheet_for }
 import ./main { play }
+import ./people { invited }
 import ./writing { answer, published, rival, wrong }
 
 pub fn tried(tester: TestClient, id: Str, street: Street, revision: Int = 1) -> Outcome {
@@ -29,5 +31,18 @@ test "authors, teachers and strangers can't test" with scenarios {
       expect tried(insider, id, answer()) fails e and e.kind is :forbidden
       expect insider.send(Server.testing.give_up(id)) fails e and e.kind is :forbidden
     }
+  })
+}
+
+test "what someone may see and do goes by their present role" with scenarios {
+  play(() => {
+    (id, (bo, bo_id), admin) = (published(joined("Ann")), invited("Bo"), signed_in("admin"))
+    admin.send(Server.people.set_role(bo_id, :teacher))
+    expect sheet_for(bo, id).answer == answer() and bo.send(Server.people.list()).size == 3
+    expect tried(bo, id, answer()) fails e and e.kind is :forbidden
+
+    admin.send(Server.people.set_role(bo_id, :pupil))
+    expect sheet_for(bo, id).answer is none
+    expect tried(bo, id, answer()) == :solved
   })
 }
