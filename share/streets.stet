@@ -59,8 +59,40 @@ pub fn position(street: Street, thing: Thing) -> Size? {
 pub data Cast { neighbors: List<Neighbor>, pets: List<Pet> }
 
 pub fn cast_of(street: Street) -> Cast {
+  claim every it: Neighbor {
+    result.neighbors.has(it) == any home in street { home.neighbor == it }
+  }
+
+  claim every it: Pet {
+    result.pets.has(it) == any home in street { home.pet == it }
+  }
+
   Cast {
     neighbors: Neighbor.all.filter(neighbor => street.any(home => home.neighbor == neighbor)),
     pets: Pet.all.filter(pet => street.any(home => home.pet == pet)),
   }
+}
+
+// Classmates see a puzzle's cast, so it has to be the same however its members are arranged.
+pub proof fn cast_hides_the_order(one: Street, other: Street) {
+  require every it: Neighbor {
+    one.any(home => home.neighbor == it) == other.any(home => home.neighbor == it)
+  }
+
+  require every it: Pet {
+    one.any(home => home.pet == it) == other.any(home => home.pet == it)
+  }
+
+  claim identical(cast_of(one), cast_of(other))
+
+  filter_same(
+    Neighbor.all,
+    it => one.any(home => home.neighbor == it),
+    it => other.any(home => home.neighbor == it),
+  )
+  filter_same(
+    Pet.all,
+    it => one.any(home => home.pet == it),
+    it => other.any(home => home.pet == it),
+  )
 }

@@ -1,5 +1,5 @@
 // The part of a puzzle that its author may change, and that classmates read.
-import ./clues { Clue }
+import ./clues { Clue, fits }
 import ./streets { Street }
 
 pub const max_clues = 15
@@ -12,11 +12,16 @@ pub type Story = Text where it.char_count() <= 400, "Keep the story to 400 chara
 
 pub data Wording { title: Title, story: Story, clues: List<Clue> }
 
+// The rule as NOTES.md gives it, which claims and `State.rules` hold the code to.
+pub fn can_publish(clues: [Clue], answer: Street) -> Bool {
+  1 <= clues.size <= 15
+    and fits(answer, clues)
+    and clues.all(clue => clue.makes_sense() and clues.count(it => it == clue) <= 1)
+}
+
 // Says why these clues can't be published with this answer, if they can't.
 pub fn problem_with(clues: [Clue], answer: Street) -> Text? {
-  claim if result is none {
-    1 <= clues.size <= max_clues and clues.all(it => it.holds(answer))
-  }
+  claim (result is none) == can_publish(clues, answer)
 
   if clues.is_empty() { return "Add at least one clue." }
   if clues.size > max_clues { return "A puzzle can have up to {max_clues} clues." }

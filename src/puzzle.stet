@@ -5,7 +5,7 @@ import calls
 import server/store
 import ../share/clues { Clue, fits }
 import ../share/streets { cast_of, Street }
-import ../share/wording { problem_with, Story, Title, Wording }
+import ../share/wording { can_publish, problem_with, Story, Title, Wording }
 
 pub data Revision { clues: List<Clue>, at: Moment }
 
@@ -45,6 +45,9 @@ pub type Puzzle {
 pub Puzzle is store.Row
 
 pub fn Puzzle.new(author_id: Str, wording: Wording, answer: Street, now: Moment) -> Puzzle {
+  claim succeeds == can_publish(wording.clues, answer)
+  claim if succeeds { result.wording() == wording and result.answer == answer }
+
   Wording { title, story, clues } = wording
   if problem_with(clues, answer) is some(problem) { fail calls.invalid(problem) }
   Puzzle { author_id, title, story, answer, latest: Revision { clues, at: now } }
@@ -160,6 +163,9 @@ pub fn Puzzle.attempt(edit self, tester_id: Str, street: Street) -> Outcome {
 }
 
 pub fn Puzzle.give_up(edit self, tester_id: Str) {
+  claim succeeds
+    == (tester_id != @author_id and @stage != :withdrawn and not (old @finishes).has(tester_id))
+  claim if succeeds { @finishes.has(tester_id) }
   claim @is_solved() == old @is_solved()
 
   @check_tester(tester_id)
@@ -179,6 +185,7 @@ fn Puzzle.finish(edit self, tester_id: Str, ending: Ending) {
 // ## Repairing
 
 pub fn Puzzle.reword(edit self, wording: Wording, now: Moment) {
+  claim succeeds == (@stage == :open and can_publish(wording.clues, @answer))
   claim if succeeds { @wording() == wording }
 
   @check_not_withdrawn()

@@ -5,6 +5,7 @@ import server/private_rows { Private }
 import server/saved_state
 import server/store
 import ../share/streets { Street }
+import ../share/wording { can_publish }
 import ./changes
 import ./puzzle { Attempt, Puzzle }
 import ./roles { is_teacher, Role }
@@ -63,7 +64,9 @@ pub State is saved_state.Stored {
     (user_id, is_pupil) = (tx.user_id, not is_teacher(tx.role))
 
     only_own_name = names.all_changes(before.names, (member_id, _, _) => member_id == user_id)
-    tx.guard_rule("only a teacher can set someone else's name", only_own_name or not is_pupil)
+    kept_names =
+      tx.keeps_rule("only a teacher can set someone else's name", only_own_name or not is_pupil)
+    proved require kept_names
 
     is_author = all_puzzle_changes(before, after, (was, now) => {
       was?.wording() == now.wording() or now.author_id == user_id
@@ -102,6 +105,13 @@ pub State is saved_state.Stored {
     has_history = all_puzzle_changes(before, after, changes.keeps_history)
     kept_history = tx.keeps_rule("a puzzle's answer and history never change", has_history)
     proved require kept_history
+
+    has_sound_clues = all_puzzle_changes(before, after, (was, now) => {
+      was?.latest == now.latest or can_publish(now.latest.clues, now.answer)
+    })
+
+    kept_clues = tx.keeps_rule("a revision has 1 to 15 different, sensible clues", has_sound_clues)
+    proved require kept_clues
 
     is_fair = all_puzzle_changes(before, after, (was, now) => {
       changes.is_tested_fairly(was, now, user_id, is_pupil)

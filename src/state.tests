@@ -168,6 +168,12 @@ test "reordering challenges, or turning a giving up into a solve" {
   expect broken("cy", tested, forged) == history_rule
 }
 
+test "saving a revision with no clues, a repeated clue or nonsense" {
+  clues = each<List<Str>>([], ["ada owns fish", "ada owns fish"], ["fish owns ada"])
+  forged = untested().changed(it => forge_revisions(edit it, [loose, clues]))
+  expect broken("ann", untested(), forged) == "a revision has 1 to 15 different, sensible clues"
+}
+
 test "testing as a teacher, or in someone else's name" {
   rule = "only pupils test, and each in their own name"
   tested = each(untested().solved_by("bo"), untested().challenged_by("bo"))
