@@ -139,6 +139,11 @@ test "changing a puzzle's answer, or forgetting some of its history" {
   expect broken(author, untested(), replaced) == history_rule
 }
 
+test "changing a revision's date" {
+  redated = Puzzle("ann", worded(loose), answer(), Moment.epoch() + 1h)
+  expect broken("ann", untested(), untested().changed(it => { it = redated })) == history_rule
+}
+
 test "moving, repeating or making up a revision" {
   third = untested().reworded(vague).reworded(tight)
   restored = third.changed(it => forge_revisions(edit it, [loose, vague, tight, loose]))
@@ -217,6 +222,17 @@ test "saving a solve or a challenge that the puzzle doesn't get" {
   expect broken("bo", untested(), untested().with_row("bo", answer(), :solved)) == marking_rule
   uncredited = untested().with_row("bo", rival(), each(:missed, :challenged))
   expect broken("bo", untested(), uncredited) == marking_rule
+
+  anothers = untested().challenged_by("cy")
+  expect broken("bo", anothers, anothers.with_row("bo", rival(), :challenged)) == marking_rule
+  gave_up = untested().changed(it => it.give_up("bo"))
+  expect broken("bo", untested(), gave_up.with_row("bo", answer(), :solved)) == marking_rule
+}
+
+test "marking an old challenge as a new one, once it's been ruled out" {
+  before = untested().challenged_by("bo").reworded(tight)
+  after = before.with_row("bo", rival(), :challenged, revision: 2)
+  expect broken("bo", before, after) == marking_rule
 }
 
 test "saving a solve by someone who has seen the answer" {
@@ -232,6 +248,12 @@ test "adding a solve or a challenge without its tester's attempt at that puzzle"
   elsewhere = Attempt { street: found, revision: 1, outcome: :solved, at: Moment.epoch() }
   before.attempts.put(("2", "bo", "a"), Private("bo", elsewhere))
   expect broken("bo", before, before.with_effect("bo", found)) == earning_rule
+}
+
+test "making a challenge of an old miss that the new clues let through" {
+  distant = street("ada fish, ben dog, cleo cat")
+  before = untested().with_row("bo", distant, :missed).reworded(vague)
+  expect broken("bo", before, before.with_effect("bo", distant)) == earning_rule
 }
 
 test "finishing another revision than the latest" {
