@@ -128,16 +128,7 @@ proof fn parts_agree(user: User, one: Puzzle, other: Puzzle) {
   claim identical(access.visible_part(user, one), access.visible_part(user, other))
 
   challenges_agree(one.challenges, other.challenges, user.id, one.latest.clues)
-  (a, b) = (access.visible_part(user, one), access.visible_part(user, other))
   prove one.is_challenged() == other.is_challenged()
-  prove a.status == b.status
-  prove identical(a.allowed, b.allowed)
-  prove identical(a.solver_ids, b.solver_ids)
-  prove identical(a.challenger_ids, b.challenger_ids)
-  prove identical(a.standing_count, b.standing_count)
-  prove identical(a.challenges, b.challenges)
-  prove identical(a.finishes, b.finishes)
-  prove identical(a.revisions, b.revisions)
 }
 
 proof fn puzzle_agrees(user: User, one: State, other: State, id: Text) {
