@@ -6,6 +6,8 @@
 - **Has a challenger "solved it"?** Here they haven't. They go on until they find the author's answer, or give up.
 - **What if a second solution turns up after acceptance?** Here the puzzle loses its acceptance, and goes back to its author.
 - **Are totals part of "other people's attempts"?** Here they aren't. Everyone sees how many solves and challenges each puzzle and each pupil has, but not what was entered. Wrong attempts aren't counted.
+- **May a classmate who is still trying see how many challenges still fit?** Here they may. So when a repair rules one out, they learn that it broke a new clue, though not what it was.
+- **Should signing out erase a pupil's drafts?** Here it doesn't, so that they can finish next time. The page hides a draft from the next pupil, but one who opens the browser's developer tools could read its answer. `erase_unsent_at_sign_out` in the page's settings would erase it.
 
 ## Rules that always hold
 Who may do what:
@@ -19,10 +21,13 @@ Puzzles:
 - The author's answer fits every clue, and never changes.
 - Authors never count as their own testers.
 - An attempt that fits every clue but differs from the author's answer is a successful challenge.
-- No revision, attempt, challenge, solve or giving up is ever changed or forgotten.
+- No revision, attempt, challenge, solve or giving up is ever changed or forgotten, and a revision keeps its number.
+- Each solve and each challenge comes from its tester's saved attempt.
 - You've only solved a puzzle if you entered its answer before you were shown it.
 - Only a teacher accepts a puzzle, and never one that they wrote as a pupil.
 - A puzzle is only accepted if a classmate has solved it, and no challenge to any revision fits its clues.
+- An accepted puzzle only reopens by a challenge that fits.
+- Withdrawing is final, and only a teacher can withdraw an accepted puzzle.
 - Classmates can't see the answer or other people's attempts until they solve the puzzle or give up.
 
 ## Other rules that you'd notice
@@ -35,8 +40,8 @@ Puzzles:
 - An attempt has to fill every house. It's refused if the clues have changed since they were shown, or if you've already tried it on this revision.
 - Once you've seen the answer, you can still challenge the puzzle, but entering the answer or a classmate's challenge is refused.
 - An accepted puzzle can still be played. Its author can't change or withdraw it.
-- Withdrawing is final. Only its author and the teachers see a withdrawn puzzle, and it counts for nothing on the club board.
+- Only its author and the teachers see a withdrawn puzzle, and it counts for nothing on the club board. A classmate who attempts one is told just that it has been withdrawn.
 - Only teachers are told how many solutions a puzzle really has. One that nobody has found doesn't block acceptance.
 - What you may do goes by your present role. A teacher who is made a pupil can test puzzles whose answers they've seen.
 - The club board counts puzzles, so several challenges to one puzzle count once.
-- An unpublished puzzle or an unsaved repair is kept on its author's device. Scratchpad marks aren't kept.
+- An unpublished puzzle or an unsaved repair is kept on its author's device, and shown only to them. Scratchpad marks aren't kept.

@@ -13,24 +13,41 @@ Open http://127.0.0.1:8081 and sign in with those, as the lead teacher. Invite p
 Start reading at share/clues.stet and src/puzzle.stet. src/access.stet says who may see and do what, and src/state.stet has the rules for every change. The page is in site/src/, and its tests are in src/scenes/.
 
 ## What's proved
-For every mutation, taking Stet's store and sign-in on trust:
-- An accepted puzzle has been solved by someone other than its author, and no challenge to any of its revisions fits its clues.
-- Only a teacher accepts a puzzle, and never their own. Only its author publishes or rewords one.
-- Authors never count as their own testers, and nobody tests in another's name.
-- A saved attempt that fits every clue and isn't the answer is recorded as a challenge.
-- The answer fits the clues and never changes, and no revision, attempt, challenge, solve or giving up is lost.
+The proofs take Stet's store and sign-in on trust, and say nothing of a call that panics.
 
-For the functions that decide, where passing them the right values is only tested:
+**For every mutation,** including any that's added later (src/state.stet, and the type in src/puzzle.stet):
+- An accepted puzzle has been solved by someone other than its author, and no challenge to any of its revisions fits its clues.
+- Only a teacher accepts a puzzle, and never their own. Its wording then can't change, and it only reopens by a challenge that fits.
+- Only a pupil publishes a puzzle, in their own name, and only its author rewords it.
+- Only a teacher withdraws a puzzle, or its author while it isn't accepted. After that it never changes, and takes no attempts.
+- Only pupils test, each in their own name, and never their own puzzles.
+- A saved attempt names the latest revision, uses just the puzzle's neighbors and pets, and has the outcome that its street earns. If it solves or challenges the puzzle, that's recorded.
+- A solve has its tester's saved attempt with the answer, and comes before they've solved it or given up.
+- A challenge has its tester's saved attempt, and fits the revision that it names. It isn't one that they've already made, or been shown by finishing.
+- Each revision has 1 to 15 different clues of the club's kinds, all true of the answer.
+- The answer never changes. No revision, attempt, challenge, solve or giving up is changed or lost, and revisions and challenges keep their order.
+- Only a teacher sets someone else's name.
+
+`State.rules` also checks its rules at run time, on every change. Neither that nor its proof covers rows that an earlier release saved.
+
+**For a puzzle's sheet, the list of puzzles and the board** (src/privacy.stet), a classmate who is still trying gets the same reply or refusal, whatever the answer is and whatever others have attempted.
+- The proof lets them know which neighbors and pets there are, who has finished or challenged, and which challenges still fit.
+- It doesn't cover mutations' replies, or how long a reply takes.
+- A new query can only look inside puzzles and attempts through the same two functions. It could still count hidden rows, so it needs a proof of its own.
+
+**For the functions that decide,** where passing them the right values is only tested:
 - A clue is marked as fitting just when it's true of the street.
-- An attempt only counts as a solve if it's the answer, from someone who hasn't already solved it or given up.
+- Clues that keep the rule above are never refused, for a new puzzle or as the repair of an open one.
+- Unless a puzzle is withdrawn, a classmate who is still trying can give up, and any street of its neighbors and pets gets a mark. Refusing a repeat, or an attempt at old clues, comes before that and is only tested.
 - A puzzle that's solved, that no challenge fits, and that's neither accepted nor withdrawn can always be accepted.
-- Queries can only read puzzles and attempts through two functions. For a classmate who is still trying, those leave out the answer, and the streets that others have entered.
 
 ## What's only tested
-- That no reply gives a secret away indirectly, as by the order of the pets or a refusal. The tests play each scene with two different secrets, and compare every reply.
-- That an attempt uses just its puzzle's neighbors and pets, who may withdraw a puzzle, and that teachers can't write one.
-- Statuses, the board's totals and the teacher's count of solutions.
-- Screens that are out of date, races, lost replies, crashes and accounts.
+- That the server takes each fair request, and then shows each person the right status, revisions, answer and attempts. It's compared with a plain model, in src/scenes/model.tests.
+- That no mutation's reply gives a secret away, and that classmates can't see a withdrawn puzzle, an email address or, until they finish, who gave up. The tests play a scene with two different secrets and compare every reply, for new, repaired, solved, accepted and withdrawn puzzles.
+- That the page shows the next pupil at a shared computer no draft or answer from the last one. Drafts do stay in the browser's storage (see NOTES.md).
+- That visitors and disabled members get nothing of the club, and who may manage accounts and roles.
+- The board's totals, and the teacher's count of solutions.
+- Races between two or three people, screens that are out of date, lost replies and crashes.
 - All that the page shows.
 
 ## The page's parts
