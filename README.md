@@ -33,7 +33,7 @@ The proofs take Stet's store and sign-in on trust, and say nothing of a call tha
 **For a puzzle's sheet, the list of puzzles and the board** (src/privacy.stet), a classmate who is still trying gets the same reply or refusal, whatever the answer is and whatever others have attempted.
 - The proof lets them know which neighbors and pets there are, who has finished or challenged, and which challenges still fit.
 - It doesn't cover mutations' replies, or how long a reply takes.
-- A new query can only look inside puzzles and attempts through the same two functions. It could still count hidden rows, so it needs a proof of its own.
+- A new query can only look inside puzzles and attempts through the functions that these three use. It could still count hidden rows, so it needs a proof of its own.
 
 **For the functions that decide,** where passing them the right values is only tested:
 - A clue is marked as fitting just when it's true of the street.

@@ -171,5 +171,11 @@ proof fn attempts_agree(user: User, one: State, other: State, id: Text) {
   those = access.visible_attempt_keys(other, user, id)
   prove every key in these { identical(one.attempts.row(key), other.attempts.row(key)) }
   prove every key in those { identical(one.attempts.row(key), other.attempts.row(key)) }
+  keys_are_sorted(one, user, id)
+  keys_are_sorted(other, user, id)
   same_members_sorted(these, those, (a, b) => a < b)
+}
+
+proof fn keys_are_sorted(db: State, user: User, id: Text) {
+  claim access.visible_attempt_keys(db, user, id).strictly_sorted((a, b) => a < b)
 }
