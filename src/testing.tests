@@ -3,7 +3,7 @@ import ./account { joined, signed_in }
 import ./catalog { sheet_for }
 import ./main { play }
 import ./people { invited }
-import ./writing { answer, published, rival, wrong }
+import ./writing { answer, loose, published, repair_clues, rival, tight, wrong }
 
 pub fn tried(tester: TestClient, id: Str, street: Street, revision: Int = 1) -> Outcome {
   tester.send(Server.testing.attempt(id, revision, street))
@@ -44,5 +44,18 @@ test "what someone may see and do goes by their present role" with scenarios {
     admin.send(Server.people.set_role(bo_id, :pupil))
     expect sheet_for(bo, id).answer is none
     expect tried(bo, id, answer()) == :solved
+  })
+}
+
+test "a solver can retry their own challenge, though a classmate has found it too" with scenarios {
+  play(() => {
+    (ann, bo) = (joined("Ann"), joined("Bo"))
+    id = published(ann)
+    _ = (tried(bo, id, rival()), tried(joined("Cy"), id, rival()), tried(bo, id, answer()))
+    repair_clues(ann, id, loose, tight)
+    expect tried(bo, id, rival(), revision: 2) == :missed
+    repair_clues(ann, id, tight, loose)
+    expect tried(bo, id, rival(), revision: 3) == :challenged
+    expect sheet_for(bo, id).challenges.map(it => it.tester) == ["Bo", "Cy"]
   })
 }
