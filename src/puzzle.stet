@@ -111,6 +111,14 @@ pub fn Puzzle.attempt(edit self, tester_id: Str, street: Street) -> Outcome {
     succeeds == (cast_of(street) == cast_of(@answer))
   }
 
+  // Finishing costs a tester just the answer, and the challenges that only others have found.
+  spec is_found = any it in old @challenges { it.street == street }
+  spec is_own = any it in old @challenges { it.street == street and it.tester_id == tester_id }
+  claim if (old @finishes).has(tester_id) and old @stage != :withdrawn {
+    succeeds
+      == (cast_of(street) == cast_of(@answer) and street != @answer and (is_own or not is_found))
+  }
+
   claim if succeeds {
     (result == :challenged) == (fits(street, @latest.clues) and street != @answer)
   }
