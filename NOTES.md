@@ -38,7 +38,7 @@ Puzzles:
 - Changing the clues makes a new revision. Changing only the title or the story doesn't.
 - A repair that still lets a challenge through is saved, and the puzzle stays challenged.
 - An attempt has to fill every house. It's refused if the clues have changed since they were shown, or if you've already tried it on this revision.
-- Once you've seen the answer, you can still challenge the puzzle, but entering the answer or a classmate's challenge is refused.
+- Once you've seen the answer, you can still challenge the puzzle, but entering the answer, or a challenge that only others have found, is refused.
 - An accepted puzzle can still be played. Its author can't change or withdraw it.
 - Only its author and the teachers see a withdrawn puzzle, and it counts for nothing on the club board. A classmate who attempts one is told just that it has been withdrawn.
 - Only teachers are told how many solutions a puzzle really has. One that nobody has found doesn't block acceptance.

@@ -99,10 +99,15 @@ fn Puzzle.check_tester(self, tester_id: Str) {
   @check_not_withdrawn()
 }
 
+fn Puzzle.has_challenge(self, tester_id: Str, street: Street) -> Bool {
+  @challenges.any(it => it.tester_id == tester_id and it.street == street)
+}
+
 // Whoever has finished can read everyone's challenges.
 fn Puzzle.is_copied(self, tester_id: Str, street: Street) -> Bool {
   @finishes.has(tester_id)
-    and @challenges.any(it => it.tester_id != tester_id and it.street == street)
+    and @challenges.any(it => it.street == street)
+    and not @has_challenge(tester_id, street)
 }
 
 pub fn Puzzle.attempt(edit self, tester_id: Str, street: Street) -> Outcome {
@@ -161,7 +166,7 @@ pub fn Puzzle.attempt(edit self, tester_id: Str, street: Street) -> Outcome {
       @stage = :open
 
       // Sending it again to a revision that it still fits earns no second credit.
-      if not @challenges.any(it => it.tester_id == tester_id and it.street == street) {
+      if not @has_challenge(tester_id, street) {
         @challenges.push(Challenge { tester_id, street, revision: @revision() })
       }
     }
