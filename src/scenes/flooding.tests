@@ -1,0 +1,78 @@
+// Nothing is ever deleted, so there's a limit on each thing that a pupil can add. Each test has the
+// keenest pupil whom we expect, who then goes one step further.
+import calls { Edit, Seen }
+import server/scenarios
+import ../../share/streets { cast_of, Home, Street }
+import ../account { joined, signed_in }
+import ../catalog { sheet_for }
+import ../main { play }
+import ../testing { tried }
+import ../vetting { withdraw_puzzle }
+import ../writing { answer, loose, published, repair_clues, tight, worded }
+
+test "a pupil can publish every school week for five years, and no more" with scenarios {
+  set_time_limit(120s)
+  play(() => {
+    ann = joined("Ann")
+    withdraw_puzzle(ann, published(ann))
+    for _ in 1..200 { _ = published(ann) }
+    expect published(ann) fails e and e.message == "Each pupil can publish up to 200 puzzles."
+
+    _ = published(joined("Bo"))
+    expect signed_in("admin").send(Server.catalog.list()).size == 201
+  })
+}
+
+// Odd revisions have the loose clues, and even ones the tight.
+fn clues_of(revision: Int) -> [Str] {
+  if revision % 2 == 1 { loose } else { tight }
+}
+
+test "a puzzle can have 100 revisions, and can then still be renamed and accepted" with scenarios {
+  set_time_limit(120s)
+  play(() => {
+    ann = joined("Ann")
+    id = published(ann)
+    for revision in 2..=100 {
+      repair_clues(ann, id, clues_of(revision - 1), clues_of(revision))
+    }
+
+    expect repair_clues(ann, id, tight, loose) fails e
+      and e.message == "A puzzle can have up to 100 revisions."
+
+    renamed = worded(tight, title: "Fish Tale")
+    expect ann.send(Server.writing.repair(id, Edit.of(worded(tight), renamed))) == renamed
+    _ = tried(joined("Bo"), id, answer(), revision: 100)
+    signed_in("admin").send(Server.vetting.accept(id, Seen.of(renamed)))
+  })
+}
+
+// The 35 ways to fill the usual street that aren't its answer.
+fn other_streets() -> List<Street> {
+  cast = cast_of(answer())
+  homes = cast.neighbors.flat_map(neighbor => cast.pets.map(pet => Home { neighbor, pet }))
+  all = homes.flat_map(a => homes.flat_map(b => homes.filter_map(c => Street.of([a, b, c]))))
+  all.filter(it => it != answer())
+}
+
+test "a tester can try every short street on five revisions, but stops at 200 attempts"
+    with scenarios {
+  set_time_limit(120s)
+  play(() => {
+    (ann, bo, streets) = (joined("Ann"), joined("Bo"), other_streets())
+    id = published(ann)
+    for revision in 1..=5 {
+      for street in streets { _ = tried(bo, id, street, revision: revision) }
+      repair_clues(ann, id, clues_of(revision), clues_of(revision + 1))
+    }
+
+    for street in streets[..25] { _ = tried(bo, id, street, revision: 6) }
+    expect tried(bo, id, answer(), revision: 6) fails e
+      and e.message == "You've used all 200 of your attempts at this puzzle."
+
+    bo.send(Server.testing.give_up(id))
+    expect tried(joined("Cy"), id, answer(), revision: 6) == :solved
+    expect tried(bo, published(ann), answer()) == :solved
+    expect sheet_for(bo, id).attempts.size == 201
+  })
+}
