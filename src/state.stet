@@ -21,10 +21,19 @@ pub type State {
   pub names: store.Table<Text, UserName> = store.Table(),
 
   // By id. A puzzle holds its answer, so only access.stet and the rules can look inside one.
-  pub puzzles: store.Table<Text, Private<Puzzle>> = store.Table(),
+  pub puzzles: store.Table<Text, Private<Puzzle>, store.InMemory, PuzzleIndexes> = store.Table(),
 
   // By the puzzle's id, the tester's and its own.
   pub attempts: store.Table<(Text, Text, Text), Private<Attempt>> = store.Table(),
+}
+
+pub data PuzzleIndexes { author: store.Index<Text> }
+
+pub PuzzleIndexes is store.Indexes<Text, Private<Puzzle>> {
+  fn add_keys(edit self, _id: Text, row: Private<Puzzle>) {
+    author_id = copy row.read_for_index(@author).author_id
+    @author.add(author_id)
+  }
 }
 
 pub fn State.save_puzzle(edit self, id: Str, puzzle: Puzzle) {
@@ -60,7 +69,7 @@ pub State is saved_state.Stored {
   // This runs after every change, whichever mutation, job or sign-up made it. If a rule is broken,
   // nothing is saved. What's true of each puzzle by itself is claimed on its type.
   fn rules(before: State, after: State, edit tx: saved_state.Tx) {
-    State { names, puzzles, attempts: _ } = after
+    State { names, puzzles, attempts } = after
     (user_id, is_pupil) = (tx.user_id, not is_teacher(tx.role))
 
     only_own_name = names.all_changes(before.names, (member_id, _, _) => member_id == user_id)
@@ -149,6 +158,28 @@ pub State is saved_state.Stored {
     is_closed = all_attempt_changes(before, after, (was, _, _, _) => was.stage != :withdrawn)
     kept_final = tx.keeps_rule("withdrawing is final", is_frozen and is_closed)
     proved require kept_final
+
+    has_few_puzzles = all_puzzle_changes(before, after, (was, now) => {
+      was is not none or puzzles.count_by(it => it.author, now.author_id) <= 200
+    })
+
+    kept_few_puzzles = tx.keeps_rule("a pupil has at most 200 puzzles", has_few_puzzles)
+    proved require kept_few_puzzles
+
+    has_few_revisions = all_puzzle_changes(before, after, (was, now) => {
+      was?.revision() == now.revision() or now.revision() <= 100
+    })
+
+    kept_few_revisions = tx.keeps_rule("a puzzle has at most 100 revisions", has_few_revisions)
+    proved require kept_few_revisions
+
+    has_few_attempts = attempts.all_changes(before.attempts, ((id, tester_id, _), _, _) => {
+      attempts.count_under((id, tester_id)) <= 200
+    })
+
+    kept_few_attempts =
+      tx.keeps_rule("a tester has at most 200 attempts at a puzzle", has_few_attempts)
+    proved require kept_few_attempts
   }
 }
 

@@ -287,3 +287,35 @@ test "adding a challenge that its tester has already made, or been shown" {
     expect broken(id, before, after) == if id == "di" { none } else { earning_rule }
   }
 }
+
+test "publishing a 201st puzzle" {
+  var full = untested()
+  for number in 2..=200 { full.save_puzzle("{number}", anns_puzzle()) }
+  expect broken("ann", untested(), full) is none
+
+  var over = copy full
+  over.save_puzzle("201", anns_puzzle())
+  expect broken("ann", full, over) == "a pupil has at most 200 puzzles"
+  expect broken("ann", over, over.withdrawn()) is none  // An earlier release had no limits.
+}
+
+test "saving a 101st revision" {
+  var full = untested()
+  for number in 2..=100 {
+    full = full.reworded(if number % 2 == 0 { tight } else { loose })
+  }
+
+  over = full.reworded(loose)
+  expect broken("ann", full, over) == "a puzzle has at most 100 revisions"
+  expect broken("ann", over, over.withdrawn()) is none
+}
+
+test "saving a tester's 201st attempt at a puzzle" {
+  var full = untested()
+  for _ in 0..200 { full = full.with_row("bo", wrong(), :missed) }
+  expect broken("bo", untested(), full) is none
+
+  over = full.with_row("bo", wrong(), :missed)
+  expect broken("bo", full, over) == "a tester has at most 200 attempts at a puzzle"
+  expect broken("cy", over, over.with_row("cy", wrong(), :missed)) is none
+}
