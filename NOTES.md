@@ -35,6 +35,7 @@ Puzzles:
 - A street has 3 to 5 houses, each with one neighbor and one pet. Their colors are always in the same order.
 - Neighbors and pets are listed alphabetically, so their order is no hint.
 - A puzzle has 1 to 15 clues, with none repeated, and they only mention what's on its street.
+- A pupil can publish 200 puzzles, counting withdrawn ones. A puzzle can have 100 revisions, and takes 200 attempts from each tester, who can then still give up.
 - Changing the clues makes a new revision. Changing only the title or the story doesn't.
 - A repair that still lets a challenge through is saved, and the puzzle stays challenged.
 - An attempt has to fill every house. It's refused if the clues have changed since they were shown, or if you've already tried it on this revision.

@@ -26,6 +26,7 @@ The proofs take Stet's store and sign-in on trust, and say nothing of a call tha
 - A challenge has its tester's saved attempt, and fits the revision that it names. It isn't one that they've already made, or been shown by finishing.
 - Each revision has 1 to 15 different clues of the club's kinds, all true of the answer.
 - The answer never changes. No revision, attempt, challenge, solve or giving up is changed or lost, and revisions and challenges keep their order.
+- Nobody adds a pupil's 201st puzzle, a puzzle's 101st revision, or a tester's 201st attempt at a puzzle.
 - Only a teacher sets someone else's name.
 
 `State.rules` also checks its rules at run time, on every change. Neither that nor its proof covers rows that an earlier release saved.
@@ -37,8 +38,8 @@ The proofs take Stet's store and sign-in on trust, and say nothing of a call tha
 
 **For the functions that decide,** where passing them the right values is only tested:
 - A clue is marked as fitting just when it's true of the street.
-- Clues that keep the rule above are never refused, for a new puzzle or as the repair of an open one.
-- Unless a puzzle is withdrawn, a classmate who is still trying can give up, and any street of its neighbors and pets gets a mark. Refusing a repeat, or an attempt at old clues, comes before that and is only tested.
+- Clues that keep the rule above are never refused, for a new puzzle or as the repair of an open one that has under 100 revisions. Refusing a pupil who has too many puzzles comes before that, and that it's no sooner than their 201st is only tested.
+- Unless a puzzle is withdrawn, a classmate who is still trying can give up, and any street of its neighbors and pets gets a mark. Refusing a repeat, an attempt at old clues or one too many comes before that and is only tested.
 - A puzzle that's solved, that no challenge fits, and that's neither accepted nor withdrawn can always be accepted.
 
 ## What's only tested

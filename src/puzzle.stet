@@ -6,6 +6,7 @@ import server/store
 import ../share/clues { Clue, fits }
 import ../share/streets { cast_of, Street }
 import ../share/wording { can_publish, problem_with, Story, Title, Wording }
+import ./changes
 
 pub data Revision { clues: List<Clue>, at: Moment }
 
@@ -129,12 +130,15 @@ pub fn Puzzle.attempt(edit self, tester_id: Str, street: Street) -> Outcome {
   }
 
   claim if succeeds and result == :challenged { @is_challenged() and @stage == :open }
+  claim if succeeds and result == :challenged { identical(@challenges, old @challenges) == is_own }
   claim if succeeds { (result == :solved) == (street == @answer) }
   claim if succeeds and result == :solved { is_still_trying and @is_solved() }
+  claim if succeeds and result == :solved { @finishes.get(tester_id)?.ending == :solved }
   claim if succeeds and result != :solved { identical(@finishes, old @finishes) }
   claim if fails or result == :missed { identical(self, old self) }
 
   // All that it can add is the tester's own finish or challenge, for the latest revision.
+  claim @revision() == old @revision() and changes.keeps_history(old self, self)
   claim every id, finish in @finishes {
     (old @finishes).has(id) or (id == tester_id and finish.revision == @revision())
   }
@@ -197,8 +201,12 @@ fn Puzzle.finish(edit self, tester_id: Str, ending: Ending) {
 
 // ## Repairing
 
+// A puzzle's sheet has every revision, and none is ever deleted.
+const max_revisions = 100
+
 pub fn Puzzle.reword(edit self, wording: Wording, now: Moment) {
-  claim succeeds == (@stage == :open and can_publish(wording.clues, @answer))
+  spec has_room = old @revision() < 100 or wording.clues == (old @latest).clues
+  claim succeeds == (@stage == :open and can_publish(wording.clues, @answer) and has_room)
   claim if succeeds { @wording() == wording }
 
   @check_not_withdrawn()
@@ -207,6 +215,9 @@ pub fn Puzzle.reword(edit self, wording: Wording, now: Moment) {
   }
 
   if problem_with(wording.clues, @answer) is some(problem) { fail calls.invalid(problem) }
+  if wording.clues != @latest.clues and @revision() >= max_revisions {
+    fail calls.invalid("A puzzle can have up to {max_revisions} revisions.")
+  }
 
   @title = wording.title
   @story = wording.story

@@ -6,6 +6,9 @@ import ./access
 import ./puzzle { Attempt, Outcome }
 import ./state { State }
 
+// For one tester at one puzzle. Its page draws every attempt, and none is ever deleted.
+const max_attempts = 200
+
 // `revision` is the one whose clues the tester was shown.
 export mutation attempt(
   edit db: State,
@@ -17,6 +20,10 @@ export mutation attempt(
   var puzzle = access.puzzle_to(db, tx, :test, id)
   if revision != puzzle.revision() {
     fail calls.invalid("The author has just changed the clues. Read them again, and then check.")
+  }
+
+  if db.attempts.count_under((id, tx.user_id)) >= max_attempts {
+    fail calls.invalid("You've used all {max_attempts} of your attempts at this puzzle.")
   }
 
   tried = access.own_attempts(db, tx, id)

@@ -8,9 +8,16 @@ import ./access
 import ./puzzle { Puzzle }
 import ./state { State }
 
+// Every screen that lists puzzles gets them all, and none is ever deleted.
+const max_puzzles_each = 200
+
 // Returns the new puzzle's id.
 export mutation publish(edit db: State, edit tx: Tx, wording: Wording, answer: Street) -> Text {
   access.check_may_write(tx)
+  if db.puzzles.count_by(it => it.author, tx.user_id) >= max_puzzles_each {
+    fail calls.invalid("Each pupil can publish up to {max_puzzles_each} puzzles.")
+  }
+
   id = tx.new_id()
   db.puzzles.insert(id, Private(tx.user_id, Puzzle(tx.user_id, wording, answer, tx.now)))
   id
