@@ -33,17 +33,25 @@ pub view CastList(cast: Cast) {
 }
 
 pub view StreetPicker(slots: [Slot], choices: Cast, on.change: List<Slot>) {
-  <ol class="street" aria-label="Houses, from left to right">
+  // An arrow key chooses each option that it passes. So each choice starts from the street as it
+  // was when its select got the focus, and those who were passed over go back to their houses.
+  var at_focus: List<Slot>? = none
+
+  fn choose(at: Size, chosen: Slot) { on.change(placed(@at_focus else slots, at, chosen)) }
+
+  <ol
+    class="street"
+    aria-label="Houses, from left to right"
+    on.focusin={@at_focus = copy slots}
+    on.focusout={@at_focus = none}
+  >
     for i, slot in slots key i {
       house = House.all[i]
       <Building house={house} pet={slot.pet}>
         <select
           aria-label="Neighbor in the {house.name} house"
           value={Text(slot.neighbor?.name else "")}
-          on.change={on.change(placed(slots, i, Slot {
-            ..slot,
-            neighbor: Neighbor.from_name(value),
-          }))}
+          on.change={choose(i, Slot { ..slot, neighbor: Neighbor.from_name(value) })}
         >
           <option value="">"Who?"</option>
           for neighbor in choices.neighbors {
@@ -53,7 +61,7 @@ pub view StreetPicker(slots: [Slot], choices: Cast, on.change: List<Slot>) {
         <select
           aria-label="Pet in the {house.name} house"
           value={Text(slot.pet?.name else "")}
-          on.change={on.change(placed(slots, i, Slot { ..slot, pet: Pet.from_name(value) }))}
+          on.change={choose(i, Slot { ..slot, pet: Pet.from_name(value) })}
         >
           <option value="">"Pet?"</option>
           for pet in choices.pets { <option value={pet.name}>{pet.name}</option> }
