@@ -3,7 +3,9 @@ import test_tabs { BrowserTab, css }
 import server/scenarios { wait }
 import ../account { joined }
 import ../main { play }
-import ../writing { published, wrong }
+import ../testing { tried }
+import ../writing { published, rival, wrong }
+import ./authoring { add_clue, write_puzzle }
 import ./picking { picked }
 import ./solving { fill_in }
 
@@ -30,5 +32,59 @@ test "a solver's street and scratchpad last through a reload, for just that puzz
 
     tab.visit("/puzzles/{published(ann)}")
     expect picked(tab).all(it => it == "") and crossed_out_count(tab) == 0
+  })
+}
+
+type Job = writing | repairing | solving | solving_again
+type Break = reload | back | closed_tab
+
+// What has been entered, on any of those screens.
+fn work_in(tab: BrowserTab, job: Job) -> List<Text> {
+  clues = tab.texts(css("form .clues li"))
+  match job {
+    :writing => [tab.value("Title")] + picked(tab) + clues
+    :repairing => [tab.value("Title")] + clues
+    :solving | :solving_again => picked(tab) + ["{crossed_out_count(tab)}"]
+  }
+}
+
+test "each kind of unfinished work lasts through each kind of break" with scenarios, test_tabs {
+  set_time_limit(120s)
+  (job, pause) = (Job.all[each(0..Job.all.size)], Break.all[each(0..Break.all.size)])
+  play(() => {
+    bo = joined("Bo")
+    (mine, anns) = (published(bo), published(joined("Ann")))
+    if job == :solving_again { _ = tried(bo, anns, rival()) }
+    address: Text = match job {
+      :writing => "/write"
+      :repairing => "/puzzles/{mine}/repair"
+      :solving | :solving_again => "/puzzles/{anns}"
+    }
+
+    var tab = bo.open_tab(address)
+    match job {
+      :writing => write_puzzle(tab)
+      :repairing => add_clue(tab, "ben owns dog")
+      :solving | :solving_again => {
+        tab.type("Pet in the red house", "fish")
+        cross_out_fish(tab)
+      }
+    }
+
+    work = work_in(tab, job)
+    wait(2s)  // for any draft to be saved
+    match pause {
+      :reload => tab.reload()
+      :back => {
+        tab.click("Workshop")
+        tab.back()
+      }
+      :closed_tab => {
+        tab.close()
+        tab = bo.open_tab(address)
+      }
+    }
+
+    expect work_in(tab, job) == work
   })
 }
