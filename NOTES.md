@@ -45,4 +45,4 @@ Puzzles:
 - Only teachers are told how many solutions a puzzle really has. One that nobody has found doesn't block acceptance.
 - What you may do goes by your present role. A teacher who is made a pupil can test puzzles whose answers they've seen.
 - The club board counts puzzles, so several challenges to one puzzle count once.
-- An unpublished puzzle or an unsaved repair is kept on its author's device, and shown only to them. Scratchpad marks aren't kept.
+- An unpublished puzzle or an unsaved repair is kept on its author's device, and shown only to them. A solver's unchecked street and scratchpad are kept there too, until they sign out.

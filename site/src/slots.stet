@@ -1,7 +1,10 @@
 // A street that's still being filled in.
+import json { Json }
 import ../../share/streets { Home, Neighbor, Pet, Street }
 
 pub data Slot { neighbor: Neighbor? = none, pet: Pet? = none }
+
+pub Slot is Json
 
 pub fn empty(size: Size) -> List<Slot> { List.filled(size, Slot {}) }
 

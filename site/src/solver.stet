@@ -1,5 +1,6 @@
 // Where a classmate works on a puzzle.
 import calls
+import storage
 import widgets/dialog
 import ../../share/clues { Clue }
 import ../../src/catalog { Sheet, ShownAttempt }
@@ -7,13 +8,17 @@ import ../../src/testing
 import ./clue_list { ClueList }
 import ./houses { CastList, StreetPicker }
 import ./scratchpad { Scratchpad }
-import ./slots
+import ./slots { Slot }
 
 // `children` goes under the clues.
 pub view Solver(sheet: Sheet, children: view()) {
   live puzzle = sheet.summary
   live mine = sheet.attempts.filter(it => it.is_mine)
-  var chosen = @mine.last().map(it => slots.of(it.street)) else slots.empty(@puzzle.cast.pets.size)
+
+  // A sign-out erases this, since it may be the answer.
+  live kept = storage.slot("street {sheet.summary.id}", List<Slot>())
+  live last_tried = @mine.last().map(it => slots.of(it.street))
+  live chosen = @kept.found else @last_tried else slots.empty(@puzzle.cast.pets.size)
 
   // The marks are only shown while they're about both the street and the clues on the screen.
   live checked = @mine.last_where(it => {
@@ -39,7 +44,7 @@ pub view Solver(sheet: Sheet, children: view()) {
         <h2>
           if sheet.answer is none { "Who lives where?" } else { "Can you find a second solution?" }
         </h2>
-        <StreetPicker slots={@chosen} choices={@puzzle.cast} on.change={@chosen = value}/>
+        <StreetPicker slots={@chosen} choices={@puzzle.cast} on.change={@kept.set(value)}/>
         <div role="status">
           if @checked is some(attempt) {
             <Verdict attempt={attempt} clues={@puzzle.wording.clues}/>
@@ -49,13 +54,13 @@ pub view Solver(sheet: Sheet, children: view()) {
         </div>
         <div class="row">
           <button class="primary" disabled={@checked is not none}>"Check my answer"</button>
-          <button type="button" class="ghost" on.click={@chosen = slots.empty(@chosen.size)}>
+          <button type="button" class="ghost" on.click={@kept.set(slots.empty(@puzzle.cast.pets.size))}>
             "Clear"
           </button>
           if sheet.answer is none { <GiveUpButton id={@puzzle.id}/> }
         </div>
       </form>
-      <Scratchpad cast={@puzzle.cast}/>
+      <Scratchpad puzzle_id={@puzzle.id} cast={@puzzle.cast}/>
     </div>
   </div>
 }

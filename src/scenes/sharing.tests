@@ -5,6 +5,7 @@ import ../account { joined, sign_in_by_form }
 import ../main { play }
 import ../writing { answer, published }
 import ./authoring { add_clue, write_puzzle }
+import ./returning { cross_out_fish, crossed_out_count }
 import ./solving { fill_in }
 
 type Leaving = signs_out | signs_out_in_another_tab | lets_the_session_end
@@ -65,18 +66,20 @@ test "an unsaved repair is hidden from the next pupil, and kept for its author"
   })
 }
 
-test "a solver's street is hidden from the next pupil, whether or not it was checked"
+test "a solver's work is hidden from the next pupil, whether or not it was checked"
     with scenarios, test_tabs {
   (leaving, is_checked) = (any_leaving(), each(false, true))
   play(() => {
     (id, _, _) = (published(joined("Ann")), joined("Bo"), joined("Cy"))
     tab = sit_down("Cy", "/puzzles/{id}")
     fill_in(tab, answer())
+    cross_out_fish(tab)
     if is_checked { tab.click("Check my answer") }
     expect tab.is_visible("The author's answer") == is_checked
     hand_over(tab, leaving, "Bo")
     expect tab.value("Pet in the red house") == ""
     expect tab.screen() == sit_down("Bo", tab.address(), computer: "unused").screen()
+    expect crossed_out_count(tab) == 0
   })
 }
 

@@ -114,3 +114,13 @@ test "the scratchpad crosses out a pet in just one house" with scenarios, test_t
     expect tab.texts(css(".pad [aria-pressed=true]")) == ["fish"]
   })
 }
+
+test "a puzzle can be solved on a device that has no room to keep the street"
+    with scenarios, test_tabs {
+  play(() => {
+    tab = joined("Bo").open_tab("/puzzles/{published(joined("Ann"))}")
+    tab.set_storage_full(true)
+    check_answer(tab, answer())
+    expect tab.is_visible("Solved! That's the author's answer.")
+  })
+}
