@@ -1,11 +1,12 @@
 import test_tabs { BrowserTab, css }
-import server/scenarios { wait }
+import server/scenarios { becomes_true, wait }
 import ../../share/clues { clue }
 import ../../share/streets { street }
-import ../account { joined }
+import ../account { joined, signed_in }
 import ../catalog
 import ../main { play }
 import ../testing { tried }
+import ../vetting { withdraw_puzzle }
 import ../writing { answer, loose, published, rival, worded, wrong }
 import ./reading { drawn }
 import ./solving { fill_in }
@@ -100,5 +101,16 @@ test "a repair is retested against every challenge before it's saved" with scena
 
     expect not bo.open_tab("/puzzles/{id}").is_visible("Repair clues")
     expect bo.open_tab("/puzzles/{id}/repair").is_visible("Only its author can change a puzzle.")
+  })
+}
+
+test "an author is told if a teacher withdraws the puzzle that they're repairing"
+    with scenarios, test_tabs {
+  play(() => {
+    ann = joined("Ann")
+    id = published(ann)
+    tab = ann.open_tab("/puzzles/{id}/repair")
+    withdraw_puzzle(signed_in("admin"), id)
+    expect becomes_true(15s, () => tab.is_visible("This puzzle has been withdrawn."))
   })
 }
