@@ -1,3 +1,4 @@
+import calls { Edit }
 import test_tabs { BrowserTab, css }
 import server/scenarios { becomes_true, wait }
 import ../../share/clues { clue }
@@ -8,6 +9,7 @@ import ../main { play }
 import ../testing { tried }
 import ../vetting { withdraw_puzzle }
 import ../writing { answer, loose, published, rival, worded, wrong }
+import ./model { everyone, new_puzzle, Opening }
 import ./reading { drawn }
 import ./solving { fill_in }
 
@@ -112,5 +114,27 @@ test "an author is told if a teacher withdraws the puzzle that they're repairing
     tab = ann.open_tab("/puzzles/{id}/repair")
     withdraw_puzzle(signed_in("admin"), id)
     expect becomes_true(15s, () => tab.is_visible("This puzzle has been withdrawn."))
+  })
+}
+
+test "the repair screen has a form if the server would save it, and otherwise the server's reason"
+    with scenarios, test_tabs {
+  set_time_limit(120s)
+  opening = Opening.all[each(0..Opening.all.size)]
+  play(() => {
+    clients = everyone()
+    _ = new_puzzle(clients, opening)
+    for client in clients {
+      for puzzle in client.send(Server.catalog.list()) {
+        tab = client.open_tab("/puzzles/{puzzle.id}/repair")
+        unchanged = Edit.of(puzzle.wording, puzzle.wording)
+        _ = client.send(Server.writing.repair(puzzle.id, unchanged)) catch refusal {
+          expect tab.is_visible(refusal.message) and not tab.is_visible("Save changes")
+          continue
+        }
+
+        expect tab.is_visible("Save changes")
+      }
+    }
   })
 }
