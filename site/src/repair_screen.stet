@@ -16,8 +16,12 @@ view RepairScreen(id: Text) at "/puzzles/{id}/repair" in Shell {
 
   <title>"Repair {@sheet.summary.wording.title}"</title>
   <h1>"Repair “{@sheet.summary.wording.title}”"</h1>
-  if @sheet.allowed.has(:repair) and @sheet.answer is some(answer) {
-    <RepairForm sheet={@sheet} answer={answer}/>
+  if @sheet.summary.my_relation == :author and @sheet.answer is some(answer) {
+    match @sheet.summary.status {
+      :testing | :challenged | :ready => <RepairForm sheet={@sheet} answer={answer}/>
+      :accepted => <p class="empty">"This puzzle has been accepted, so it can't change."</p>
+      :withdrawn => <p class="empty">"This puzzle has been withdrawn."</p>
+    }
   } else {
     <p class="empty">"Only its author can change a puzzle."</p>
   }

@@ -7,7 +7,7 @@ import ../account { joined, signed_in }
 import ../catalog
 import ../main { play }
 import ../testing { tried }
-import ../vetting { withdraw_puzzle }
+import ../vetting { accept_clues, withdraw_puzzle }
 import ../writing { answer, loose, published, rival, worded, wrong }
 import ./model { everyone, new_puzzle, Opening }
 import ./reading { drawn }
@@ -136,5 +136,20 @@ test "the repair screen has a form if the server would save it, and otherwise th
         expect tab.is_visible("Save changes")
       }
     }
+  })
+}
+
+test "a repair that an acceptance interrupts is back if a challenge reopens the puzzle"
+    with scenarios, test_tabs {
+  play(() => {
+    (ann, bo) = (joined("Ann"), joined("Bo"))
+    id = published(ann)
+    tab = ann.open_tab("/puzzles/{id}/repair")
+    add_clue(tab, "ben owns dog")
+    _ = tried(bo, id, answer())
+    accept_clues(signed_in("admin"), id, loose)
+    expect becomes_true(15s, () => not tab.is_visible("Save changes"))
+    _ = tried(bo, id, rival())
+    expect becomes_true(15s, () => tab.is_visible("Challenges ruled out: 1 of 1"))
   })
 }
