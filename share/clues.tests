@@ -47,3 +47,7 @@ test "nonsense isn't a clue" {
 
 expect clue("cat next_door red").sentence() == "The cat lives next door to the red house."
 expect clue("ada does_not_own dog").sentence() == "Ada doesn't own the dog."
+expect clue("ada owns dog").sentence() == "Ada owns the dog."
+expect clue("gus lives_in blue").sentence() == "Gus lives in the blue house."
+expect clue("rat does_not_live_in purple").sentence() == "The rat doesn't live in the purple house."
+expect clue("hana left_of snail").sentence() == "Hana lives somewhere left of the snail."
