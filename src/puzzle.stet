@@ -73,6 +73,10 @@ pub fn Puzzle.is_solved(self) -> Bool { @finishes.any((_, finish) => finish.endi
 pub type Status = testing | challenged | ready | accepted | withdrawn
 
 pub fn Puzzle.status(self) -> Status {
+  // The book goes by the first, and hiding a puzzle from classmates by the second.
+  claim (result == :accepted) == (@stage == :accepted)
+  claim (result == :withdrawn) == (@stage == :withdrawn)
+
   match @stage {
     :accepted => :accepted
     :withdrawn => :withdrawn
@@ -234,6 +238,7 @@ pub fn Puzzle.accept(edit self) {
     == (old @stage == :open
       and (any id, finish in @finishes { id != @author_id and finish.ending == :solved })
       and every challenge in @challenges { not fits(challenge.street, @latest.clues) })
+  claim succeeds == (old @status() == :ready)
   claim if succeeds { @stage == :accepted }
 
   @check_not_withdrawn()
