@@ -24,7 +24,7 @@ The proofs take Stet's store and sign-in on trust, and say nothing of a call tha
 - A saved attempt names the latest revision, uses just the puzzle's neighbors and pets, and has the outcome that its street earns. If it solves or challenges the puzzle, that's recorded.
 - A solve has its tester's saved attempt with the answer, and comes before they've solved it or given up.
 - A challenge has its tester's saved attempt, and fits the revision that it names. It isn't one that they've already made, or been shown by finishing.
-- Each revision has 1 to 15 different clues of the club's kinds, all true of the answer.
+- Each revision has 1 to 15 different clues of the club's kinds, all true of the answer. Which things each kind may mention is only tested.
 - The answer never changes. No revision, attempt, challenge, solve or giving up is changed or lost, and revisions and challenges keep their order.
 - Nobody adds a pupil's 201st puzzle, a puzzle's 101st revision, or a tester's 201st attempt at a puzzle.
 - Only a teacher sets someone else's name.
@@ -32,20 +32,23 @@ The proofs take Stet's store and sign-in on trust, and say nothing of a call tha
 `State.rules` also checks its rules at run time, on every change. Neither that nor its proof covers rows that an earlier release saved.
 
 **For a puzzle's sheet, the list of puzzles and the board** (src/privacy.stet), a classmate who is still trying gets the same reply or refusal, whatever the answer is and whatever others have attempted.
-- The proof lets them know which neighbors and pets there are, who has finished or challenged, and which challenges still fit.
+- The proof lets them know which neighbors and pets there are, who has finished or challenged, and which challenges still fit. After a repair, that can give a challenge away (see NOTES.md).
+- They get a puzzle just when it isn't withdrawn, and its author and the teachers always do. Putting it in the reply is only tested.
 - It doesn't cover mutations' replies, or how long a reply takes.
-- A new query can only look inside puzzles and attempts through the functions that these three use. It could still count hidden rows, so it needs a proof of its own.
+- A new query can only look inside puzzles and attempts through the functions that these three use. It could still show who has attempted what, or a withdrawn puzzle's attempts, so it needs a proof and tests of its own.
 
 **For the functions that decide,** where passing them the right values is only tested:
-- A clue is marked as fitting just when it's true of the street.
-- Clues that keep the rule above are never refused, for a new puzzle or as the repair of an open one that has under 100 revisions. Refusing a pupil who has too many puzzles comes before that, and that it's no sooner than their 201st is only tested.
+- A clue is marked as fitting just when it's true of the street. That its sentence says the same is only tested.
+- Clues that keep the rule above are never refused, for a new puzzle or as the repair of an open one that has under 100 revisions. That a pupil gets all of their 200 puzzles is only tested.
 - Unless a puzzle is withdrawn, a classmate who is still trying can give up, and any street of its neighbors and pets gets a mark. Refusing a repeat, an attempt at old clues or one too many comes before that and is only tested.
-- A puzzle that's solved, that no challenge fits, and that's neither accepted nor withdrawn can always be accepted.
+- Once they've finished, the same goes for any street but the answer and the challenges that only others have found, which are refused.
+- A puzzle that's solved, that no challenge fits, and that's neither accepted nor withdrawn can always be accepted. Its status is "ready" just then, and "accepted" just while it's accepted.
 
 ## What's only tested
 - That the server takes each fair request, and then shows each person the right status, revisions, answer and attempts. It's compared with a plain model, in src/scenes/model.tests.
 - That no mutation's reply gives a secret away, and that classmates can't see a withdrawn puzzle, an email address or, until they finish, who gave up. The tests play a scene with two different secrets and compare every reply, for new, repaired, solved, accepted and withdrawn puzzles.
 - That the page shows the next pupil at a shared computer no draft or answer from the last one. Drafts do stay in the browser's storage (see NOTES.md).
+- That unfinished work lasts through a reload, Back or a closed tab, and that a street can be filled in by keyboard.
 - That visitors and disabled members get nothing of the club, and who may manage accounts and roles.
 - The board's totals, and the teacher's count of solutions.
 - Races between two or three people, screens that are out of date, lost replies and crashes.
