@@ -299,13 +299,14 @@ test "publishing a 201st puzzle" {
   expect broken("ann", over, over.withdrawn()) is none  // An earlier release had no limits.
 }
 
-test "saving a 101st revision" {
-  var full = untested()
-  for number in 2..=100 {
-    full = full.reworded(if number % 2 == 0 { tight } else { loose })
-  }
+fn with_revisions(count: Size) -> State {
+  revisions = List.filled_by(count, i => if i % 2 == 0 { loose } else { tight })
+  untested().changed(it => forge_revisions(edit it, revisions))
+}
 
-  over = full.reworded(loose)
+test "saving a 101st revision" {
+  (full, over) = (with_revisions(100), with_revisions(101))
+  expect broken("ann", with_revisions(99), full) is none
   expect broken("ann", full, over) == "a puzzle has at most 100 revisions"
   expect broken("ann", over, over.withdrawn()) is none
 }
