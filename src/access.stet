@@ -93,8 +93,9 @@ fn may_see_answer(user: User, puzzle: Puzzle) -> Bool {
 }
 
 pub fn visible_puzzle(db: State, user: User, id: Str) -> Visible? {
-  claim (result is not none) == (db.puzzles.get(id) is some(row)
-    and (opened(row).stage != :withdrawn or user.role >= 1 or user.id == opened(row).author_id))
+  claim (result is not none)
+    == (db.puzzles.get(id) is some(row)
+      and (opened(row).stage != :withdrawn or user.role >= 1 or user.id == opened(row).author_id))
 
   visible = visible_part(user, opened(try db.puzzles.get(id)))
   if visible.status == :withdrawn and visible.relation == :classmate { none } else { visible }

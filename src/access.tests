@@ -212,6 +212,8 @@ fn set_up_users(name: Str) -> Customer {
     staff: [copy admin, copy clerk],  // They may see every user's data.
     staff_only: ["/_calls/people/*", "/_calls/vetting/accept"],
     refused: [(signed_out, only_for_members), (clerk, only_for_admins)],
+
+    // Don't pass a leaver's id to `set_role` above, or the test itself disables them too soon.
     leavers: [
       (leaver, admin.new_call(Server.people.set_disabled(leaver_id, true))),
       (graduate, admin.new_call(Server.people.set_disabled(graduate_id, true))),

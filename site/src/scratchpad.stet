@@ -25,7 +25,11 @@ pub view Scratchpad(puzzle_id: Str, cast: Cast) {
           <strong>{house.name}</strong>
           for neighbor in cast.neighbors {
             mark = Mark { house, thing: :neighbor(neighbor) }
-            <Candidate name={neighbor.label} is_out={@marks.value.has(mark)} on.toggle={toggle(mark)}/>
+            <Candidate
+              name={neighbor.label}
+              is_out={@marks.value.has(mark)}
+              on.toggle={toggle(mark)}
+            />
           }
           <hr/>
           for pet in cast.pets {

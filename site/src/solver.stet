@@ -54,7 +54,11 @@ pub view Solver(sheet: Sheet, children: view()) {
         </div>
         <div class="row">
           <button class="primary" disabled={@checked is not none}>"Check my answer"</button>
-          <button type="button" class="ghost" on.click={@kept.set(slots.empty(@puzzle.cast.pets.size))}>
+          <button
+            type="button"
+            class="ghost"
+            on.click={@kept.set(slots.empty(@puzzle.cast.pets.size))}
+          >
             "Clear"
           </button>
           if sheet.answer is none { <GiveUpButton id={@puzzle.id}/> }
