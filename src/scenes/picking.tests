@@ -28,23 +28,25 @@ type SelectNumber = Int where 0 <= it < selects.size
 type Presses = Int where 0 <= it <= 3
 data Move { at: SelectNumber, downs: Presses, ups: Presses }
 
-test "however an option is reached, just that house and its old one change" (moves: [Move; 8])
-    with scenarios, test_tabs {
+test "however an option is reached, just that house and its old one change" (
+  is_writing: Bool,
+  moves: [Move; 8],
+) with scenarios, test_tabs {
   set_time_limit(120s)
   play(() => {
-    (id, bo) = (published(joined("Ann")), joined("Bo"))
-    for tab in [bo.open_tab("/write"), bo.open_tab("/puzzles/{id}")] {
-      for move in moves {
-        var expected = picked(tab)
-        tab.focus("Workshop")
-        for _ in 0..move.downs { tab.press_in(selects[move.at], "down") }
-        for _ in 0..move.ups { tab.press_in(selects[move.at], "up") }
+    address: Text = if is_writing { "/write" } else { "/puzzles/{published(joined("Ann"))}" }
+    tab = joined("Bo").open_tab(address)
+    var expected = picked(tab)
+    for move in moves {
+      tab.focus("Workshop")
+      for _ in 0..move.downs { tab.press_in(selects[move.at], "down") }
+      for _ in 0..move.ups { tab.press_in(selects[move.at], "up") }
 
-        chosen = tab.value(selects[move.at])
-        if chosen != "" and expected.find(chosen) is some(from) { expected.swap(from, move.at) }
-        expected[move.at] = chosen
-        expect picked(tab) == expected
-      }
+      shown = picked(tab)
+      chosen = shown[move.at]
+      if chosen != "" and expected.find(chosen) is some(from) { expected.swap(from, move.at) }
+      expected[move.at] = chosen
+      expect shown == expected
     }
   })
 }
