@@ -10,6 +10,8 @@ Open http://127.0.0.1:8081 and sign in with those, as the lead teacher. Invite p
     stet test --scripts    # runs the tests, and opens the built page in Chromium
     stet accept            # records the saved types, after they change
 
+If you disable or demote a lead teacher, check People for their invitations and for any other accounts of theirs. Those go on working until you cancel or disable them.
+
 Start reading at share/clues.stet and src/puzzle.stet. src/access.stet says who may see and do what, and src/state.stet has the rules for every change. The page is in site/src/, and its tests are in src/scenes/.
 
 ## What's proved
