@@ -9,7 +9,9 @@ import ./main { play }
 import ./people { invited }
 import ./testing { tried }
 import ./vetting { accept_clues, withdraw_puzzle }
-import ./writing { answer, loose, published, repair_clues, rival, tight, vague, worded, wrong }
+import ./writing {
+  answer, extended, loose, published, repair_clues, rival, tight, vague, worded, wrong,
+}
 
 // This fails if a user can see or change what's another's, or use what's only for staff. It finds
 // each export by itself.
@@ -89,11 +91,16 @@ test "a classmate who is still trying can't tell that another has missed" with s
 // Each comes after all of those before it.
 type Milestone = repaired | solved | accepted | withdrawn
 
-// Bo has written, solved and given up on other puzzles, which mustn't unlock this one.
+// Bo has written, solved and given up on other puzzles, which mustn't unlock this one. Some have
+// its author, and some its answer.
 fn seasoned_outsider(author: TestClient) -> TestClient {
-  bo = joined("Bo")
-  _ = (published(bo), tried(bo, published(author), answer()))
-  bo.send(Server.testing.give_up(published(author)))
+  (bo, eve) = (joined("Bo"), joined("Eve"))
+  _ = (published(bo), tried(bo, published(eve), answer()))
+  bo.send(Server.testing.give_up(published(eve, solution: rival())))
+
+  longer = extended(answer(), 1)
+  _ = tried(bo, published(author, solution: longer), longer)
+  bo.send(Server.testing.give_up(published(author, solution: extended(answer(), 2))))
   bo
 }
 
@@ -199,9 +206,9 @@ fn set_up_users(name: Str) -> Customer {
     (invited("clerk-{name}", :teacher), invited("left-{name}", :teacher))
   (graduate, graduate_id) = invited("graduate-{name}")
   _ = published(graduate, title: "By graduate-{name}")
-  withdraw_puzzle(leaver, published(user))
-  _ = published(user, title: "By {name}")
-  withdraw_puzzle(user, published(user))
+  withdraw_puzzle(leaver, published(user, solution: extended(answer(), 1)))
+  _ = published(user, title: "By {name}", solution: rival())
+  withdraw_puzzle(user, published(user, solution: extended(answer(), 2)))
   (id, tester, quitter) = (published(user), joined("tester-{name}"), joined("quitter-{name}"))
   _ = tried(tester, id, answer())
   quitter.send(Server.testing.give_up(id))

@@ -10,7 +10,7 @@ pub fn sheet_for(person: TestClient, id: Str) -> Sheet { person.send(Server.cata
 test "a classmate sees only their own attempts until they solve it or give up" with scenarios {
   play(() => {
     (ann, bo, cy) = (joined("Ann"), joined("Bo"), joined("Cy"))
-    (id, other_id) = (published(ann), published(ann))
+    (id, other_ids) = (published(ann), [published(ann, solution: rival()), published(bo)])
     _ = (tried(bo, id, wrong()), tried(cy, id, rival()), tried(bo, id, rival()))
     _ = tried(bo, id, answer())
 
@@ -25,7 +25,7 @@ test "a classmate sees only their own attempts until they solve it or give up" w
       cy.send(Server.testing.give_up(id))
     }
 
-    expect sheet_for(cy, other_id).answer is none
+    for other_id in other_ids { expect sheet_for(cy, other_id).answer is none }
     for insider in [cy, ann, signed_in("admin")] {
       whole = sheet_for(insider, id)
       expect whole.answer == answer() and whole.challenges.size == 2

@@ -7,7 +7,7 @@ import ./puzzle {
   anns_puzzle, Challenge, Finish, forge_challenges, forge_finish, forge_revisions, forge_stage,
   Outcome,
 }
-import ./writing { answer, loose, rival, tight, vague, worded, wrong }
+import ./writing { answer, extended, loose, rival, tight, vague, worded, wrong }
 
 const teacher = Role.teacher.rank()
 
@@ -288,13 +288,20 @@ test "adding a challenge that its tester has already made, or been shown" {
   }
 }
 
+fn puzzle_with(solution: Street, author_id: Str = "ann") -> Puzzle {
+  Puzzle(author_id, worded(loose), solution, Moment.epoch())
+}
+
 test "publishing a 201st puzzle" {
   var full = untested()
-  for number in 2..=200 { full.save_puzzle("{number}", anns_puzzle()) }
+  for number in 2..=200 {
+    full.save_puzzle("{number}", puzzle_with(extended(answer(), number)))
+  }
+
   expect broken("ann", untested(), full) is none
 
   var over = copy full
-  over.save_puzzle("201", anns_puzzle())
+  over.save_puzzle("201", puzzle_with(rival()))
   expect broken("ann", full, over) == "a pupil has at most 200 puzzles"
   expect broken("ann", over, over.withdrawn()) is none  // An earlier release had no limits.
 }

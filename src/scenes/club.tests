@@ -11,7 +11,8 @@ test "the book has an accepted puzzle until it's challenged" with scenarios, tes
   play(() => {
     (ann, bo) = (joined("Ann"), joined("Bo"))
     id = published(ann)
-    _ = (tried(bo, id, answer()), tried(bo, published(ann, title: "Only Ready"), answer()))
+    only_ready = published(ann, title: "Only Ready", solution: rival())
+    _ = (tried(bo, id, answer()), tried(bo, only_ready, rival()))
     accept_clues(signed_in("admin"), id, loose)
     tab = ann.open_tab("/book")
     expect tab.texts(css("article h2")) == ["Pet Parade"]
@@ -30,9 +31,10 @@ test "the board counts puzzles, leaving out misses, giving up and withdrawals"
     with scenarios, test_tabs {
   play(() => {
     (ann, bo, cy) = (joined("Ann"), joined("Bo"), joined("Cy"))
-    (in_book, gone) = (published(ann), published(ann))
-    vague = ann.send(Server.writing.publish(worded(["ada owns fish"]), answer()))
-    for id in [in_book, gone, vague] { _ = tried(bo, id, answer()) }
+    (in_book, gone) = (published(ann), published(ann, solution: rival()))
+    third = street("cleo cat, ben dog, ada fish")
+    vague = ann.send(Server.writing.publish(worded(["ada owns fish"]), third))
+    _ = (tried(bo, in_book, answer()), tried(bo, gone, rival()), tried(bo, vague, third))
     _ = (tried(bo, vague, rival()), tried(bo, vague, street("ada fish, ben dog, cleo cat")))
     _ = tried(cy, in_book, wrong())
     cy.send(Server.testing.give_up(in_book))

@@ -8,15 +8,16 @@ import ../catalog { sheet_for }
 import ../main { play }
 import ../testing { tried }
 import ../vetting { withdraw_puzzle }
-import ../writing { answer, loose, published, repair_clues, tight, worded }
+import ../writing { answer, extended, loose, published, repair_clues, rival, tight, worded }
 
 test "a pupil can publish every school week for five years, and no more" with scenarios {
   set_time_limit(120s)
   play(() => {
     ann = joined("Ann")
     withdraw_puzzle(ann, published(ann))
-    for _ in 1..200 { _ = published(ann) }
-    expect published(ann) fails e and e.message == "Each pupil can publish up to 200 puzzles."
+    for number in 1..200 { _ = published(ann, solution: extended(answer(), number)) }
+    expect published(ann, solution: rival()) fails e
+      and e.message == "Each pupil can publish up to 200 puzzles."
 
     _ = published(joined("Bo"))
     expect signed_in("admin").send(Server.catalog.list()).size == 201
@@ -72,7 +73,7 @@ test "a tester can try every short street on five revisions, but stops at 200 at
 
     bo.send(Server.testing.give_up(id))
     expect tried(joined("Cy"), id, answer(), revision: 6) == :solved
-    expect tried(bo, published(ann), answer()) == :solved
+    expect tried(bo, published(ann, solution: rival()), rival()) == :solved
     expect sheet_for(bo, id).attempts.size == 201
   })
 }

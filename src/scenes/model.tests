@@ -10,7 +10,7 @@ import ../main { play }
 import ../puzzle { Outcome, Status }
 import ../testing { tried }
 import ../vetting
-import ../writing { answer, loose, rival, tight, vague, worded, wrong }
+import ../writing { answer, extended, loose, rival, tight, vague, worded, wrong }
 
 // Ann is the author, and Tess is a teacher.
 pub type Person = bo | cy | ann | tess
@@ -46,6 +46,7 @@ table outcome_of(guess: Guess, clues: Clues) -> Outcome {
 data Entry { who: Person, guess: Guess, revision: Int, outcome: Outcome }
 
 pub type Model {
+  number: Int,  // how many puzzles Ann had before it, since each needs its own answer
   revisions: List<Clues> = [:vague],
   entries: List<Entry> = [],
   finished: List<Person> = [],
@@ -54,6 +55,8 @@ pub type Model {
 }
 
 fn Model.clues(self) -> Clues { @revisions.last() else panic("it starts with one") }
+
+fn Model.street(self, guess: Guess) -> Street { extended(guess.street(), @number) }
 
 fn Model.status(self) -> Status {
   if @is_withdrawn { return :withdrawn }
@@ -113,8 +116,8 @@ pub fn Model.sights(self) -> List<Sight?> {
     some(Sight {
       status: @status(),
       revisions: @revisions.map(it => it.wording()),
-      answer: if sees_all { answer() } else { none },
-      attempts: shown.map(it => (Text(it.who.name), it.guess.street(), it.revision, it.outcome)),
+      answer: if sees_all { @street(:answer) } else { none },
+      attempts: shown.map(it => (Text(it.who.name), @street(it.guess), it.revision, it.outcome)),
     })
   })
 }
@@ -139,7 +142,7 @@ pub fn Club.apply(self, step: Step, seen: Model) -> Reply {
 fn Club.send(self, client: TestClient, move: Move, seen: Model) -> Reply {
   wording = seen.clues().wording()
   match move {
-    :attempt(guess) => return :marked(tried(client, @id, guess.street(), seen.revisions.size))
+    :attempt(guess) => return :marked(tried(client, @id, seen.street(guess), seen.revisions.size))
     :give_up => client.send(Server.testing.give_up(@id))
     :repair(clues) => _ = client.send(Server.writing.repair(@id, Edit.of(wording, clues.wording())))
     :accept => client.send(Server.vetting.accept(@id, Seen.of(wording)))
@@ -192,9 +195,13 @@ pub type Opening =
   | withdrawn
 
 pub fn new_puzzle(clients: [TestClient], opening: Opening) -> (Club, Model) {
-  id = clients[Int(Person.ann)].send(Server.writing.publish(worded(vague), answer()))
+  ann = clients[Int(Person.ann)]
+  var model = Model {
+    number: ann.send(Server.catalog.list()).count(it => it.my_relation == :author),
+  }
+
+  id = ann.send(Server.writing.publish(worded(vague), model.street(:answer)))
   club = Club { clients, id }
-  var model = Model {}
   for step in usual_life[..Int(opening)] { expect take_step(club, edit model, step) != :refused }
 
   (club, model)

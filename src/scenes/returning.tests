@@ -30,8 +30,10 @@ test "a solver's street and scratchpad last through a reload, for just that puzz
     expect picked(tab) == ["ben", "dog", "ada", "cat", "cleo", "fish"]
     expect crossed_out_count(tab) == 1
 
-    tab.visit("/puzzles/{published(ann)}")
-    expect picked(tab).all(it => it == "") and crossed_out_count(tab) == 0
+    for other_id in [published(ann, solution: rival()), published(joined("Cy"))] {
+      tab.visit("/puzzles/{other_id}")
+      expect picked(tab).all(it => it == "") and crossed_out_count(tab) == 0
+    }
   })
 }
 

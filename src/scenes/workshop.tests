@@ -10,12 +10,13 @@ test "the workshop counts solves and challenges, and sorts puzzles onto shelves"
     with scenarios, test_tabs {
   play(() => {
     (ann, bo, cy) = (joined("Ann"), joined("Bo"), joined("Cy"))
-    (first, second) = (published(ann, title: "First"), published(ann, title: "Second"))
+    first = published(ann, title: "First")
+    second = published(ann, title: "Second", solution: rival())
     _ = published(bo, title: "Third")
-    withdraw_puzzle(bo, published(bo))
+    withdraw_puzzle(bo, published(bo, solution: rival()))
     _ = (tried(bo, first, wrong()), tried(bo, first, answer()))
     cy.send(Server.testing.give_up(first))
-    _ = (tried(bo, second, rival()), tried(cy, second, rival()))
+    _ = (tried(bo, second, answer()), tried(cy, second, answer()))
 
     tab = bo.open_tab("/")
     expect tab.texts(css(".puzzle h2")) == ["Third", "Second", "First"]
