@@ -36,6 +36,12 @@ pub PuzzleIndexes is store.Indexes<Text, Private<Puzzle>> {
   }
 }
 
+pub fn State.puzzle_ids_by(self, author_id: Str) -> List<Text> {
+  claim every id: Text { result.has(id) == (opened(@puzzles.row(id))?.author_id == author_id) }
+
+  @puzzles.all_with_key(it => it.author, author_id).keys()
+}
+
 pub fn State.save_puzzle(edit self, id: Str, puzzle: Puzzle) {
   @puzzles.put(id, Private(puzzle.author_id, puzzle))
 }
@@ -87,6 +93,14 @@ pub State is saved_state.Stored {
     is_by_pupil = all_puzzle_changes(before, after, (was, _) => is_pupil or was is not none)
     kept_by_pupil = tx.keeps_rule("only pupils publish", is_by_pupil)
     proved require kept_by_pupil
+
+    // Only a new puzzle is tested, since an earlier release may have saved copies.
+    is_original = puzzles.all_changes(before.puzzles, (id, old_row, new_row) => {
+      old_row is not none or (opened(new_row) is some(now) and not after.has_copy_of(id, now))
+    })
+
+    kept_original = tx.keeps_rule("no pupil publishes the same answer twice", is_original)
+    proved require kept_original
 
     is_vetted = all_puzzle_changes(before, after, (was, now) => {
       now.stage != :accepted
@@ -207,6 +221,12 @@ fn all_attempt_changes(
       and opened(before.puzzles.get(id)) is some(was)
       and opened(after.puzzles.get(id)) is some(now)
       and is_allowed(was, now, tester_id, attempt)
+  })
+}
+
+fn State.has_copy_of(self, id: Str, puzzle: Puzzle) -> Bool {
+  @puzzle_ids_by(puzzle.author_id).any(other_id => {
+    other_id != id and opened(@puzzles.get(other_id))?.answer == puzzle.answer
   })
 }
 

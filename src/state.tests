@@ -84,6 +84,24 @@ test "publishing as a teacher, who may still repair what they wrote as a pupil" 
   expect broken("ann", untested(), untested().reworded(tight), role: teacher) is none
 }
 
+fn State.with_puzzle(self, id: Str, solution: Street, author_id: Str = "ann") -> State {
+  var sample = copy self
+  sample.save_puzzle(id, Puzzle(author_id, worded(vague, title: id), solution, Moment.epoch()))
+  sample
+}
+
+test "publishing an answer again, whatever became of the first puzzle" {
+  rule = "no pupil publishes the same answer twice"
+  first = each(untested(), untested().solved_by("bo").accepted(), untested().withdrawn())
+  expect broken("ann", first, first.with_puzzle("2", answer())) == rule
+  expect broken("ann", first, first.with_puzzle("2", rival()).with_puzzle("3", rival())) == rule
+
+  expect broken("bo", first, first.with_puzzle("2", answer(), author_id: "bo")) is none
+  for other in [rival(), extended(answer(), 1), street("ben dog, ada fish, cleo rat")] {
+    expect broken("ann", first, first.with_puzzle("2", other)) is none
+  }
+}
+
 test "accepting as a pupil or the author, or rewording what's accepted" {
   rule = "only a teacher accepts a wording, and never their own"
   ready = untested().solved_by("bo")
@@ -288,20 +306,15 @@ test "adding a challenge that its tester has already made, or been shown" {
   }
 }
 
-fn puzzle_with(solution: Street, author_id: Str = "ann") -> Puzzle {
-  Puzzle(author_id, worded(loose), solution, Moment.epoch())
-}
-
 test "publishing a 201st puzzle" {
   var full = untested()
   for number in 2..=200 {
-    full.save_puzzle("{number}", puzzle_with(extended(answer(), number)))
+    full = full.with_puzzle("{number}", extended(answer(), number))
   }
 
   expect broken("ann", untested(), full) is none
 
-  var over = copy full
-  over.save_puzzle("201", puzzle_with(rival()))
+  over = full.with_puzzle("201", rival())
   expect broken("ann", full, over) == "a pupil has at most 200 puzzles"
   expect broken("ann", over, over.withdrawn()) is none  // An earlier release had no limits.
 }

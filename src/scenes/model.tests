@@ -16,7 +16,7 @@ import ../writing { answer, extended, loose, rival, tight, vague, worded, wrong 
 pub type Person = bo | cy | ann | tess
 pub type Guess = answer | rival | distant | wrong
 pub type Clues = vague | loose | tight
-pub type Move = attempt(Guess) | give_up | repair(Clues) | accept | withdraw
+pub type Move = attempt(Guess) | give_up | repair(Clues) | accept | withdraw | publish_copy
 pub type Step = (Person, Move)
 pub type Reply = refused | done | marked(Outcome)
 
@@ -50,6 +50,7 @@ pub type Model {
   revisions: List<Clues> = [:vague],
   entries: List<Entry> = [],
   finished: List<Person> = [],
+  publishers: List<Person> = [:ann],  // of a puzzle with this answer
   is_accepted: Bool = false,
   is_withdrawn: Bool = false,
 }
@@ -70,7 +71,7 @@ fn Model.status(self) -> Status {
 pub fn Model.apply(edit self, step: Step, seen: Model) -> Reply {
   (who, move) = step
   (is_tester, is_current) = (who is :bo | :cy, seen.clues() == @clues())
-  if @is_withdrawn and move != :withdraw { return :refused }
+  if @is_withdrawn and move is not :withdraw | :publish_copy { return :refused }
   match move {
     :attempt(guess) if is_tester and seen.revisions == @revisions => return @attempt(who, guess)
     :give_up if is_tester and not @finished.has(who) => @finished.push(who)
@@ -81,6 +82,7 @@ pub fn Model.apply(edit self, step: Step, seen: Model) -> Reply {
     :withdraw if is_current and (who == :tess or (who == :ann and @status() != :accepted)) => {
       @is_withdrawn = true
     }
+    :publish_copy if who != :tess and not @publishers.has(who) => @publishers.push(who)
     else => return :refused
   }
 
@@ -147,6 +149,7 @@ fn Club.send(self, client: TestClient, move: Move, seen: Model) -> Reply {
     :repair(clues) => _ = client.send(Server.writing.repair(@id, Edit.of(wording, clues.wording())))
     :accept => client.send(Server.vetting.accept(@id, Seen.of(wording)))
     :withdraw => client.send(Server.vetting.withdraw(@id, Seen.of(wording)))
+    :publish_copy => _ = client.send(Server.writing.publish(wording, seen.street(:answer)))
   }
 
   :done
@@ -216,7 +219,7 @@ fn take_step(club: Club, edit model: Model, step: Step) -> Reply {
 
 const every_move: List<Move> = Guess.all.map(it => Move.attempt(it))
   + Clues.all.map(it => Move.repair(it))
-  + [Move.give_up, :accept, :withdraw]
+  + [Move.give_up, :accept, :withdraw, :publish_copy]
 
 test "each move, by each person, does what the model says" with scenarios {
   set_time_limit(120s)
