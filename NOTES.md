@@ -1,7 +1,7 @@
 # Notes
 
 ## Open questions
-- **Is a puzzle that's published again a new puzzle?** Here it is. So an author can shed a challenge by publishing the same clues afresh, and a classmate who gave up on the first copy can solve the second. The teacher's only warning is the count of solutions. Instead, a puzzle could inherit the challenges and finishes of its author's others that have the same answer.
+There are none.
 
 ## Rules that always hold
 Who may do what:
@@ -12,6 +12,8 @@ Who may do what:
 
 Puzzles:
 - Nobody publishes in someone else's name, and only its author changes a puzzle's words or clues.
+- No pupil publishes the same answer twice, whatever the other puzzle's title, story, clues or status, withdrawn included. The same answer has as many houses, with the same neighbor and pet in each.
+- Publishing tells a pupil nothing about anyone else's answer, so other pupils' puzzles never count.
 - The author's answer fits every clue, and never changes, even in a repair.
 - Authors never count as their own testers.
 - An attempt that fits every clue but differs from the author's answer is a successful challenge.
@@ -31,6 +33,8 @@ Puzzles:
 - Neighbors and pets are listed alphabetically, so their order is no hint.
 - A puzzle has 1 to 15 clues, with none repeated word for word, and they only mention what's on its street.
 - A pupil can publish 200 puzzles, counting withdrawn ones. A puzzle can have 100 revisions, and takes 200 attempts from each tester, who can then still give up.
+- A repeated answer is refused before its clues are looked at, and the draft stays. A pupil who already has 200 puzzles is told that instead.
+- Copies that an earlier release saved work as any other puzzles do.
 - Changing the clues makes a new revision. Changing only the title or the story doesn't.
 - A repair that still lets a challenge through is saved, and the puzzle stays challenged.
 - A miss is judged only by the clues that it was made against. If later ones let it through, it's no challenge until someone enters it again.

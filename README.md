@@ -2,6 +2,8 @@
 
 A school club's workshop for small logic puzzles about who lives in which house with which pet. Pupils write puzzles, and classmates solve them, or challenge them by finding a second solution. Authors repair their clues, and a teacher accepts the sound ones into a book that can be printed. NOTES.md has the rules.
 
+A pupil can't publish the same answer twice, since a copy would have none of the first puzzle's challenges. That doesn't catch every disguised copy: a different answer or author makes a new puzzle, even if only a pet was renamed.
+
     ADMIN_EMAIL=you@example.com ADMIN_PASSWORD=a-long-password stet run --watch
 
 Open http://127.0.0.1:8081 and sign in with those, as the lead teacher. Invite pupils under People, since nobody can join by themselves. `stet run` prints each invitation's link. Lead teachers give roles, and can demote or disable each other. `--watch` and the tests need Node 22.15 or later.
@@ -21,6 +23,7 @@ The proofs take Stet's store and sign-in on trust, and say nothing of a call tha
 - An accepted puzzle has been solved by someone other than its author, and no challenge to any of its revisions fits its clues.
 - Only a teacher accepts a puzzle, and never their own. Its wording then can't change, and it only reopens by a challenge that fits.
 - Only a pupil publishes a puzzle, in their own name, and only its author rewords it.
+- No pupil publishes an answer that another of their puzzles has, even a withdrawn one.
 - Only a teacher withdraws a puzzle, or its author while it isn't accepted. After that it never changes, and takes no attempts.
 - Only pupils test, each in their own name, and never their own puzzles.
 - A saved attempt names the latest revision, uses just the puzzle's neighbors and pets, and has the outcome that its street earns. If it solves or challenges the puzzle, that's recorded.

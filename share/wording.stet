@@ -12,6 +12,9 @@ pub type Story = Text where it.char_count() <= 400, "Keep the story to 400 chara
 
 pub data Wording { title: Title, story: Story, clues: List<Clue> }
 
+pub const repeated_answer = "You've already published a puzzle with this answer. "
+  + "Repair that one if it's still open, or choose a different answer."
+
 // The rule as NOTES.md gives it, which claims and `State.rules` hold the code to.
 pub fn can_publish(clues: [Clue], answer: Street) -> Bool {
   1 <= clues.size <= 15

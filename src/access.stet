@@ -48,6 +48,29 @@ pub fn check_may_write(tx: Tx) {
   if is_teacher(tx.role) { fail calls.forbidden("Only pupils write puzzles.") }
 }
 
+pub fn has_published(db: State, tx: Tx, answer: Street) -> Bool {
+  claim result == is_answer_by(db, tx.user_id, answer)
+
+  answers_by(db, tx.user_id).has(answer)
+}
+
+// Withdrawn puzzles count too.
+fn answers_by(db: State, author_id: Str) -> List<Street> {
+  claim every answer: Street { result.has(answer) == is_answer_by(db, author_id, answer) }
+
+  db.puzzle_ids_by(author_id).map(id => {
+    opened(db.puzzles.get(id) else panic("its id was just listed")).answer
+  })
+}
+
+spec fn is_answer_by(db: State, author_id: Str, answer: Street) -> Bool {
+  any id: Text {
+    db.puzzles.row(id) is some(row)
+      and opened(row).author_id == author_id
+      and opened(row).answer == answer
+  }
+}
+
 // Returns the whole puzzle, answer and all. It takes a Tx so that no query can call it.
 pub fn puzzle_to(db: State, tx: Tx, action: Action, id: Str) -> Puzzle {
   puzzle = opened(db.puzzles.get(id) else fail calls.not_found(no_such_puzzle))

@@ -2,7 +2,7 @@ import calls { Edit, Seen }
 import server/access_test { Customer }
 import server/scenarios { TestClient, anonymous }
 import server/two_worlds
-import ../share/streets { street }
+import ../share/streets { street, Street }
 import ./account { joined, signed_in }
 import ./catalog { sheet_for }
 import ./main { play }
@@ -105,14 +105,13 @@ fn seasoned_outsider(author: TestClient) -> TestClient {
 }
 
 // Takes a puzzle with vague clues that far. The repair still fits both `answer` and `rival`.
-fn advance(author: TestClient, id: Str, last: Milestone) {
+// Don't read its sheet here. two_worlds would have Bo repeat that once he has solved it or given
+// up, which is meant to tell.
+fn advance(author: TestClient, id: Str, solution: Street, last: Milestone) {
   for milestone in Milestone.all[..Int(last) + 1] {
     match milestone {
       :repaired => repair_clues(author, id, vague, loose)
-      :solved => {
-        solution = sheet_for(author, id).answer else panic("its author sees it")
-        expect tried(joined("Di"), id, solution, revision: 2) == :solved
-      }
+      :solved => expect tried(joined("Di"), id, solution, revision: 2) == :solved
       :accepted => accept_clues(signed_in("admin"), id, loose)
       :withdrawn => withdraw_puzzle(signed_in("admin"), id)
     }
@@ -128,15 +127,19 @@ test "the answer stays secret at each milestone, even from a challenger" with sc
   two_worlds.run(play, except: ["POST /_calls/testing/attempt"], worlds => {
     ann = joined("Ann")
     bo = seasoned_outsider(ann)
+    var solution = answer()
     _ = worlds.secretly_either(
       owner: ann,
       outsiders: [bo],
       () => ann.post_call(Server.writing.publish(worded(vague), answer())),
-      () => ann.post_call(Server.writing.publish(worded(vague), rival())),
+      () => {
+        solution = rival()
+        ann.post_call(Server.writing.publish(worded(vague), rival()))
+      },
     )
     id = copy bo.send(Server.catalog.list())[0].id
     expect tried(bo, id, street("ada fish, ben dog, cleo cat")) == :challenged
-    advance(ann, id, milestone)
+    advance(ann, id, solution, milestone)
     pry(bo, id, loose)
   })
 }
@@ -157,7 +160,7 @@ test "another's challenge, miss and giving up stay secret at each milestone" wit
       },
       () => cy.post_call(Server.testing.attempt(id, 1, street("cleo dog, ben cat, ada fish"))),
     )
-    advance(ann, id, milestone)
+    advance(ann, id, answer(), milestone)
     pry(bo, id, loose)
   })
 }
@@ -184,6 +187,25 @@ fn pry(classmate: TestClient, id: Str, clues: [Str]) {
   _ = classmate.post_call(Server.writing.repair(id, Edit.of(worded(clues), worded(tight))))
   _ = classmate.post_call(Server.vetting.accept(id, Seen.of(worded(clues))))
   _ = classmate.post_call(Server.vetting.withdraw(id, Seen.of(worded(clues))))
+}
+
+// An answer can only be published once, so the first test can't make up these calls for everyone.
+test "an author who has signed out or been disabled can't publish, or use their puzzle"
+    with scenarios {
+  play(() => {
+    (ann, ann_id) = invited("Ann")
+    id = published(ann)
+    if each(true, false) {
+      expect ann.post("/_calls/sign_out", "").status() == 204
+    } else {
+      signed_in("admin").send(Server.people.set_disabled(ann_id, true))
+    }
+
+    expect published(ann, solution: rival()) fails e and e.kind is :signed_out
+    expect sheet_for(ann, id) fails e and e.kind is :signed_out
+    expect repair_clues(ann, id, loose, tight) fails e and e.kind is :signed_out
+    expect withdraw_puzzle(ann, id) fails e and e.kind is :signed_out
+  })
 }
 
 // List what a lower role may use after `except`, so that a route that's added later is refused too.

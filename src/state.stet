@@ -37,7 +37,9 @@ pub PuzzleIndexes is store.Indexes<Text, Private<Puzzle>> {
 }
 
 pub fn State.puzzle_ids_by(self, author_id: Str) -> List<Text> {
-  claim every id: Text { result.has(id) == (opened(@puzzles.row(id))?.author_id == author_id) }
+  claim every id: Text {
+    result.has(id) == (opened(@puzzles.row(id))?.author_id == author_id)
+  }
 
   @puzzles.all_with_key(it => it.author, author_id).keys()
 }
@@ -225,7 +227,7 @@ fn all_attempt_changes(
 }
 
 fn State.has_copy_of(self, id: Str, puzzle: Puzzle) -> Bool {
-  @puzzle_ids_by(puzzle.author_id).any(other_id => {
+  @puzzles.all_with_key(it => it.author, puzzle.author_id).keys().any(other_id => {
     other_id != id and opened(@puzzles.get(other_id))?.answer == puzzle.answer
   })
 }

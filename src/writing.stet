@@ -3,7 +3,7 @@ import calls { Edit }
 import server/backend { Tx }
 import server/private_rows { Private }
 import ../share/streets { Street }
-import ../share/wording { Wording }
+import ../share/wording { repeated_answer, Wording }
 import ./access
 import ./puzzle { Puzzle }
 import ./state { State }
@@ -18,6 +18,7 @@ export mutation publish(edit db: State, edit tx: Tx, wording: Wording, answer: S
     fail calls.invalid("Each pupil can publish up to {max_puzzles_each} puzzles.")
   }
 
+  if access.has_published(db, tx, answer) { fail calls.invalid(repeated_answer) }
   id = tx.new_id()
   db.puzzles.insert(id, Private(tx.user_id, Puzzle(tx.user_id, wording, answer, tx.now)))
   id
