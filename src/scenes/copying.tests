@@ -1,15 +1,16 @@
 // A copy of a puzzle would have none of its challenges, so a pupil can only use an answer once.
 import sim { Seed }
 import tasks
-import server/scenarios { kill, start }
+import server/scenarios { anonymous, checkpoint, kill, start, write_file }
 import ../../share/streets { street }
-import ../account { joined, signed_in }
+import ../account { joined, mailed_code, signed_in }
 import ../board
-import ../catalog
+import ../catalog { sheet_for }
 import ../main { play }
+import ../reset
 import ../testing { tried }
-import ../vetting { withdraw_puzzle }
-import ../writing { answer, published, rival, worded }
+import ../vetting { accept_clues, withdraw_puzzle }
+import ../writing { answer, loose, published, repair_clues, rival, tight, worded }
 
 const refusal = "You've already published a puzzle with this answer. "
   + "Repair that one if it's still open, or choose a different answer."
@@ -64,4 +65,34 @@ test "if two tabs publish one answer at once, just one is saved" (_seed: Seed) w
     expect ann.send(Server.catalog.list()).map(it => it.wording.title)
       == [titles[winner], "Pet Parade"]
   })
+}
+
+// The data folder of a release that allowed copies. Ann has published the usual puzzle twice.
+const saved_copies = embed "saved_copies/"
+
+test "copies that were already saved work as before, but can't be added to" with scenarios {
+  play(() => {
+    kill()
+    for (name, bytes) in saved_copies { write_file("old/{name}", bytes) }
+    start(["DATA=old"])
+
+    // A test can't check a password that a real server hashed.
+    for name in ["admin", "Ann"] { reset_password(name) }
+    (ann, bo) = (signed_in("Ann"), joined("Bo"))
+    for puzzle in ann.send(Server.catalog.list()) {
+      expect sheet_for(ann, puzzle.id).answer == answer()
+      repair_clues(ann, puzzle.id, loose, tight)
+      expect tried(bo, puzzle.id, answer(), revision: 2) == :solved
+      accept_clues(signed_in("admin"), puzzle.id, tight)
+    }
+
+    expect published(ann) fails e and e.message == refusal
+    expect bo.send(Server.catalog.list()).map(it => it.status) == [:accepted, :accepted]
+  })
+}
+
+fn reset_password(name: Str) {
+  since = checkpoint()
+  anonymous().send(Server.reset.send_link("{name}@example.com"))
+  anonymous().send(Server.reset.set_password(mailed_code(name, since), "a-password"))
 }

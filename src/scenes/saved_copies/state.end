@@ -1,0 +1,2 @@
+
+3266551613 9765 14 2 5093
