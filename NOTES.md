@@ -33,6 +33,7 @@ Puzzles:
 - Neighbors and pets are listed alphabetically, so their order is no hint.
 - A puzzle has 1 to 15 clues, with none repeated word for word, and they only mention what's on its street.
 - A pupil can publish 200 puzzles, counting withdrawn ones. A puzzle can have 100 revisions, and takes 200 attempts from each tester, who can then still give up.
+- The writing screen warns of a repeated answer as soon as the street is filled in.
 - A repeated answer is refused before its clues are looked at, and the draft stays. A pupil who already has 200 puzzles is told that instead.
 - Copies that an earlier release saved work as any other puzzles do.
 - Changing the clues makes a new revision. Changing only the title or the story doesn't.

@@ -54,6 +54,12 @@ pub fn has_published(db: State, tx: Tx, answer: Street) -> Bool {
   answers_by(db, tx.user_id).has(answer)
 }
 
+pub fn own_answers(db: State, user: User) -> List<Street> {
+  claim every answer: Street { result.has(answer) == is_answer_by(db, user.id, answer) }
+
+  answers_by(db, user.id)
+}
+
 // Withdrawn puzzles count too.
 fn answers_by(db: State, author_id: Str) -> List<Street> {
   claim every answer: Street { result.has(answer) == is_answer_by(db, author_id, answer) }

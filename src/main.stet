@@ -21,6 +21,7 @@ import ./state { database }
 // Only these can look inside a saved puzzle or attempt.
 claim never uses private_rows.read_as except [
   access.has_published,
+  access.own_answers,
   access.own_attempts,
   access.puzzle_to,
   access.visible_attempts,

@@ -1,6 +1,6 @@
 // What an author does with their puzzle.
 import calls { Edit }
-import server/backend { Tx }
+import server/backend { Tx, User }
 import server/private_rows { Private }
 import ../share/streets { Street }
 import ../share/wording { repeated_answer, Wording }
@@ -10,6 +10,9 @@ import ./state { State }
 
 // Every screen that lists puzzles gets them all, and none is ever deleted.
 const max_puzzles_each = 200
+
+// The answers that `publish` would refuse from this user.
+export query used_answers(user: User, db: State) -> List<Street> { access.own_answers(db, user) }
 
 // Returns the new puzzle's id.
 export mutation publish(edit db: State, edit tx: Tx, wording: Wording, answer: Street) -> Text {

@@ -6,8 +6,8 @@ import icons { Icon }
 import random
 import router
 import widgets/toasts
-import ../../share/streets { Cast, max_houses, min_houses, Neighbor, Pet }
-import ../../share/wording { Wording }
+import ../../share/streets { Cast, max_houses, min_houses, Neighbor, Pet, Street }
+import ../../share/wording { repeated_answer, Wording }
 import ../../src/account
 import ../../src/writing
 import ./houses { StreetPicker }
@@ -17,10 +17,15 @@ import ./wording_fields { ClueFields, TitleFields }
 
 view WriteScreen() at "/write" in Shell {
   live is_teacher = await Server.account.is_teacher()
+  live used_answers = await Server.writing.used_answers()
 
   <title>"Write a puzzle"</title>
   <h1>"Write a puzzle"</h1>
-  if @is_teacher { <p class="empty">"Only pupils write puzzles."</p> } else { <NewPuzzleForm/> }
+  if @is_teacher {
+    <p class="empty">"Only pupils write puzzles."</p>
+  } else {
+    <NewPuzzleForm used_answers={@used_answers}/>
+  }
 }
 
 data NewPuzzle { wording: Wording, answer: List<Slot> }
@@ -31,16 +36,26 @@ fn publish(puzzle: NewPuzzle) -> Text {
   await Server.writing.publish(puzzle.wording, answer)
 }
 
-view NewPuzzleForm() {
+view NewPuzzleForm(used_answers: [Street]) {
   var draft = Draft<NewPuzzle>.blank().preset((edit new) => new.answer.set(slots.empty(min_houses)))
   live answer = @draft.answer.value() else []
+  live is_used = slots.street(@answer) is some(street) and used_answers.has(street)
+
+  // The form would go on showing this refusal after the answer had been changed.
+  var refused_answer: List<Slot>? = none
 
   <form
     class="full-width"
     edits={edit @draft}
     key={1}
     on.submit={
-      id = await publish(form)
+      sent = copy @answer
+      id = await publish(form) catch e {
+        if e.message != repeated_answer { fail e }
+        @refused_answer = sent
+        return
+      }
+
       form.reset()
       toasts.show("Published. Your classmates can test it now.", kind: :success)
       router.push("/puzzles/{id}")
@@ -50,7 +65,7 @@ view NewPuzzleForm() {
       <div class="card stack">
         <h2>"1. Name it"</h2><TitleFields wording={edit @draft.wording}/>
       </div>
-      <AnswerFields answer={@answer} on.change={@draft.answer.set(value)}/>
+      <AnswerFields answer={@answer} is_used={@is_used} on.change={@draft.answer.set(value)}/>
     </div>
     <div class="card stack">
       <hgroup>
@@ -60,10 +75,11 @@ view NewPuzzleForm() {
     </div>
     <drafts.Autosave name="new puzzle"/>
     <footer><button class="primary">"Publish for testing"</button></footer>
+    if @refused_answer == @answer { <p role="alert" class="form-error">{repeated_answer}</p> }
   </form>
 }
 
-view AnswerFields(answer: [Slot], on.change: List<Slot>) {
+view AnswerFields(answer: [Slot], is_used: Bool, on.change: List<Slot>) {
   <div class="card stack">
     <hgroup>
       <h2>"2. Choose the secret answer"</h2>
@@ -90,6 +106,9 @@ view AnswerFields(answer: [Slot], on.change: List<Slot>) {
       choices={Cast { neighbors: Neighbor.all, pets: Pet.all }}
       on.change={on.change(value)}
     />
+    if is_used {
+      <p role="alert" class="alert warning">{repeated_answer}</p>
+    }
   </div>
 }
 

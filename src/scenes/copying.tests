@@ -1,7 +1,8 @@
 // A copy of a puzzle would have none of its challenges, so a pupil can only use an answer once.
 import sim { Seed }
 import tasks
-import server/scenarios { anonymous, checkpoint, kill, start, write_file }
+import test_tabs { css }
+import server/scenarios { anonymous, becomes_true, checkpoint, kill, start, wait, write_file }
 import ../../share/streets { street }
 import ../account { joined, mailed_code, signed_in }
 import ../board
@@ -11,6 +12,8 @@ import ../reset
 import ../testing { tried }
 import ../vetting { accept_clues, withdraw_puzzle }
 import ../writing { answer, loose, published, repair_clues, rival, tight, worded }
+import ./authoring { write_puzzle }
+import ./solving { fill_in }
 
 const refusal = "You've already published a puzzle with this answer. "
   + "Repair that one if it's still open, or choose a different answer."
@@ -64,6 +67,54 @@ test "if two tabs publish one answer at once, just one is saved" (_seed: Seed) w
     expect outcomes[1 - winner] == refusal
     expect ann.send(Server.catalog.list()).map(it => it.wording.title)
       == [titles[winner], "Pet Parade"]
+  })
+}
+
+test "the writing screen warns of a used answer once it's filled in, and only its author"
+    with scenarios, test_tabs {
+  is_withdrawn = each(false, true)
+  play(() => {
+    ann = joined("Ann")
+    id = published(ann)
+    if is_withdrawn { withdraw_puzzle(ann, id) }
+
+    tab = ann.open_tab("/write")
+    expect not tab.is_visible(refusal)
+    fill_in(tab, answer())
+    expect tab.is_visible(refusal)
+    tab.click("4 houses")
+    expect not tab.is_visible(refusal)
+    tab.click("3 houses")
+    expect tab.is_visible(refusal)
+    tab.type("Pet in the red house", "cat")
+    expect tab.value("Pet in the green house") == "dog" and not tab.is_visible(refusal)
+
+    classmates_tab = joined("Bo").open_tab("/write")
+    fill_in(classmates_tab, answer())
+    expect not classmates_tab.is_visible(refusal)
+  })
+}
+
+test "a draft whose answer is used meanwhile is refused, and stays to be changed"
+    with scenarios, test_tabs {
+  play(() => {
+    ann = joined("Ann")
+    tab = ann.open_tab("/write")
+    write_puzzle(tab)
+    _ = published(ann, title: "Elsewhere")
+    expect becomes_true(15s, () => tab.is_visible(refusal))
+    tab.click("Publish for testing")
+    expect tab.texts(css(".form-error")) == [refusal]
+    if each(false, true) {
+      wait(2s)  // for the draft to be saved
+      tab.reload()
+    }
+
+    fill_in(tab, rival())
+    expect not tab.screen().contains(refusal)
+    tab.click("Publish for testing")
+    expect ann.send(Server.catalog.list()).map(it => it.wording)
+      == [worded(loose), worded(loose, title: "Elsewhere")]
   })
 }
 
