@@ -42,8 +42,11 @@ The proofs take Stet's store and sign-in on trust, and say nothing of a call tha
 - It doesn't cover mutations' replies, or how long a reply takes.
 - A new query can only look inside puzzles and attempts through the functions that these three use. It could still show who has attempted what, or a withdrawn puzzle's attempts, so it needs a proof and tests of its own.
 
+**For publishing, and the writing screen's list of used answers** (src/privacy.stet), a pupil gets the same reply or refusal, whatever anyone else has published.
+
 **For the functions that decide,** where passing them the right values is only tested:
 - A clue is marked as fitting just when it's true of the street. That its sentence says the same is only tested.
+- An answer counts as used just when one of the pupil's own puzzles has it.
 - Clues that keep the rule above are never refused, for a new puzzle or as the repair of an open one that has under 100 revisions. That a pupil gets all of their 200 puzzles is only tested.
 - Unless a puzzle is withdrawn, a classmate who is still trying can give up, and any street of its neighbors and pets gets a mark. Refusing a repeat, an attempt at old clues or one too many comes before that and is only tested.
 - Once they've finished, the same goes for any street but the answer and the challenges that only others have found, which are refused.

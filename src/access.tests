@@ -60,6 +60,22 @@ test "a classmate who is still trying can't tell which solution is the author's"
   })
 }
 
+test "publishing tells a pupil nothing about a classmate's answer" with scenarios {
+  set_time_limit(5m)
+  two_worlds.run(play, worlds => {
+    (ann, bo) = (joined("Ann"), joined("Bo"))
+    _ = worlds.secretly_either(
+      owner: ann,
+      outsiders: [bo],
+      () => ann.post_call(Server.writing.publish(worded(loose), answer())),
+      () => ann.post_call(Server.writing.publish(worded(loose), rival())),
+    )
+    _ = published(bo)
+    expect published(bo) fails _
+    pry(bo, bo.send(Server.catalog.list())[1].id, loose)
+  })
+}
+
 test "a classmate who is still trying can't tell what another's challenge was" with scenarios {
   set_time_limit(5m)
   two_worlds.run(play, worlds => {

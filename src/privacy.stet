@@ -1,14 +1,16 @@
 // Proves that what a classmate reads doesn't depend on what's hidden from them. Nothing calls this
 // code. Each query that reads puzzles or attempts needs a function here.
-import server/backend { User }
+import server/backend { Tx, User }
 import server/private_rows
 import ../share/clues { Clue, fits }
-import ../share/streets { cast_of }
+import ../share/streets { cast_of, Street }
+import ../share/wording { Wording }
 import ./access
 import ./board
 import ./catalog
 import ./puzzle { Challenge, Puzzle }
 import ./state { State }
+import ./writing
 
 // ## Each reply is the same, whatever the secrets are
 
@@ -44,6 +46,36 @@ pub fn board_hides_secrets(user: User, one: State, other: State) -> ProofOnly<Bo
   proof_only(identical(first, second))
 }
 
+pub fn used_answers_hide_secrets(user: User, one: State, other: State) -> ProofOnly<Bool>
+    fails nothing {
+  proved require own_puzzles_alike(user.id, one, other)
+  claim result
+
+  (these, those) = (one.puzzle_ids_by(user.id), other.puzzle_ids_by(user.id))
+  proof same_members_sorted(these, those, (a, b) => a < b)
+  prove every id in these { identical(one.puzzles.row(id), other.puzzles.row(id)) }
+  first = reply(() => writing.used_answers(user, one))
+  second = reply(() => writing.used_answers(user, other))
+  proof_only(identical(first, second))
+}
+
+pub fn publish_hides_secrets(
+  edit one: State,
+  edit other: State,
+  edit first_tx: Tx,
+  edit second_tx: Tx,
+  wording: Wording,
+  answer: Street,
+) -> ProofOnly<Bool> fails nothing {
+  proved require identical(first_tx, second_tx) and own_puzzles_alike(first_tx.user_id, one, other)
+  claim result
+
+  proof own_counts_agree(first_tx.user_id, one, other)
+  first = reply(() => writing.publish(edit one, edit first_tx, wording, answer))
+  second = reply(() => writing.publish(edit other, edit second_tx, wording, answer))
+  proof_only(identical(first, second))
+}
+
 // A refusal could give a secret away too.
 type Reply<T, E> = sent(T) | refused(E)
 
@@ -64,6 +96,14 @@ spec fn states_alike(user: User, one: State, other: State) -> Bool {
       identical(one.attempts.row(key), other.attempts.row(key))
         or (key.1 != user.id and puzzle_in(one, key.0) is some(it) and is_still_trying(user, it))
     }
+}
+
+// Everyone else may have published any puzzles at all.
+spec fn own_puzzles_alike(user_id: Str, one: State, other: State) -> Bool {
+  every id: Text {
+    identical(one.puzzles.row(id), other.puzzles.row(id))
+      or (puzzle_in(one, id)?.author_id != user_id and puzzle_in(other, id)?.author_id != user_id)
+  }
 }
 
 spec fn puzzles_alike(user: User, one: Puzzle?, other: Puzzle?) -> Bool {
@@ -159,6 +199,17 @@ proof fn puzzles_agree(user: User, one: State, other: State) {
   } by {
     puzzle_agrees(user, one, other, id)
   }
+}
+
+proof fn own_counts_agree(user_id: Str, one: State, other: State) {
+  require own_puzzles_alike(user_id, one, other)
+  claim one.puzzles.rows_with(it => it.author, user_id).size()
+    == other.puzzles.rows_with(it => it.author, user_id).size()
+
+  these = one.puzzles.rows_with(it => it.author, user_id)
+  those = other.puzzles.rows_with(it => it.author, user_id)
+  prove every id: Text { identical(these.get(id), those.get(id)) }
+  prove these.same_as(those)
 }
 
 proof fn attempts_agree(user: User, one: State, other: State, id: Text) {

@@ -41,6 +41,8 @@ pub fn State.puzzle_ids_by(self, author_id: Str) -> List<Text> {
     result.has(id) == (opened(@puzzles.row(id))?.author_id == author_id)
   }
 
+  claim result.strictly_sorted((a, b) => a < b)
+
   @puzzles.all_with_key(it => it.author, author_id).keys()
 }
 
