@@ -1,5 +1,6 @@
 import calls { Edit, Seen }
 import server/access_test { Customer }
+import server/backend
 import server/scenarios { TestClient, anonymous }
 import server/two_worlds
 import ../share/streets { street, Street }
@@ -7,6 +8,7 @@ import ./account { joined, signed_in }
 import ./catalog { sheet_for }
 import ./main { play }
 import ./people { invited }
+import ./puzzle { anns_puzzle }
 import ./testing { tried }
 import ./vetting { accept_clues, withdraw_puzzle }
 import ./writing {
@@ -192,6 +194,28 @@ test "classmates can't tell what a withdrawn puzzle became, even if they solved 
     ann.send(Server.vetting.withdraw(id, Seen.of(sheet_for(ann, id).summary.wording)))
     for classmate in [bo, cy] { pry(classmate, id, loose) }
   })
+}
+
+// The sheet refuses a classmate before it asks for these, but another query might not.
+test "a classmate gets no attempts at a withdrawn puzzle, even if they solved it" {
+  var db = State {}, puzzle = anns_puzzle()
+  for (tester_id, tried_street) in [("bo", rival()), ("cy", answer())] {
+    outcome = puzzle.attempt(tester_id, tried_street)
+    made = Attempt { street: tried_street, revision: 1, outcome, at: Moment.epoch() }
+    db.save_attempt("1", tester_id, "a", made)
+  }
+
+  db.save_puzzle("1", puzzle)
+  expect testers_shown(db, "cy") == ["bo", "cy"]
+
+  puzzle.withdraw()
+  db.save_puzzle("1", puzzle)
+  expect testers_shown(db, "ann") == ["bo", "cy"]
+  expect testers_shown(db, "cy").is_empty() and testers_shown(db, "bo").is_empty()
+}
+
+fn testers_shown(db: State, user_id: Str) -> List<Text> {
+  visible_attempts(db, backend.fake_user(user_id), "1").map(it => it.tester_id)
 }
 
 // Makes the calls that two_worlds can't make up. The repair is true of one solution only.

@@ -50,6 +50,19 @@ test "a puzzle's status follows what happens to it" with scenarios {
   })
 }
 
+test "only its author and the teachers see the attempts at a withdrawn puzzle" with scenarios {
+  play(() => {
+    (ann, bo, cy) = (joined("Ann"), joined("Bo"), joined("Cy"))
+    id = published(ann)
+    _ = (tried(bo, id, rival()), tried(cy, id, answer()))
+    withdraw_puzzle(ann, id)
+    expect sheet_for(cy, id) fails e and e.kind is :not_found
+    for insider in [ann, signed_in("admin")] {
+      expect sheet_for(insider, id).attempts.map(it => it.tester) == ["Bo", "Cy"]
+    }
+  })
+}
+
 test "classmates don't see a withdrawn puzzle, and strangers see none" with scenarios {
   play(() => {
     (ann, bo) = (joined("Ann"), joined("Bo"))
