@@ -25,6 +25,7 @@ Puzzles:
 - A challenge after acceptance reopens the puzzle, and nothing else does.
 - Withdrawing is final, and only a teacher can withdraw an accepted puzzle.
 - Classmates can't see the answer or other people's attempts until they solve the puzzle or give up.
+- A classmate gets nobody else's attempts at a withdrawn puzzle, even if they solved it.
 
 ## Other rules that you'd notice
 - People join by invitation only, since a second account would let an author test their own puzzle.

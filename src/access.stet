@@ -18,6 +18,11 @@ fn relation(user_id: Str, rank: Int, puzzle: Puzzle) -> Relation {
   if is_teacher(rank) { :teacher } else { :classmate }
 }
 
+// The rule as NOTES.md gives it, which the claims below hold the code to.
+spec fn may_see_puzzle(user_id: Str, rank: Int, puzzle: Puzzle) -> Bool {
+  puzzle.stage != :withdrawn or rank >= 1 or user_id == puzzle.author_id
+}
+
 // main.stet lists the functions that may reach this.
 fn opened<T: Copy + Owned>(row: Private<T>) -> T {
   row.read(private_rows.read_as(row.owner)) else never
@@ -79,6 +84,8 @@ spec fn is_answer_by(db: State, author_id: Str, answer: Street) -> Bool {
 
 // Returns the whole puzzle, answer and all. It takes a Tx so that no query can call it.
 pub fn puzzle_to(db: State, tx: Tx, action: Action, id: Str) -> Puzzle {
+  claim if succeeds { may_see_puzzle(tx.user_id, tx.role, result) }
+
   puzzle = opened(db.puzzles.get(id) else fail calls.not_found(no_such_puzzle))
   who = relation(tx.user_id, tx.role, puzzle)
   if refusal(action, who, puzzle.stage) is some(reason) { fail calls.forbidden(reason) }
@@ -123,8 +130,7 @@ fn may_see_answer(user: User, puzzle: Puzzle) -> Bool {
 
 pub fn visible_puzzle(db: State, user: User, id: Str) -> Visible? {
   claim (result is not none)
-    == (db.puzzles.get(id) is some(row)
-      and (opened(row).stage != :withdrawn or user.role >= 1 or user.id == opened(row).author_id))
+    == (db.puzzles.get(id) is some(row) and may_see_puzzle(user.id, user.role, opened(row)))
 
   visible = visible_part(user, opened(try db.puzzles.get(id)))
   if visible.status == :withdrawn and visible.relation == :classmate { none } else { visible }
@@ -168,8 +174,9 @@ pub data VisibleAttempt { id: Text, tester_id: Text, attempt: Attempt }
 
 pub fn visible_attempts(db: State, user: User, id: Str) -> List<VisibleAttempt> {
   claim every made in result {
-    made.tester_id == user.id
-      or (db.puzzles.get(id) is some(row) and may_see_answer(user, opened(row)))
+    db.puzzles.get(id) is some(row)
+      and may_see_puzzle(user.id, user.role, opened(row))
+      and (made.tester_id == user.id or may_see_answer(user, opened(row)))
   }
 
   visible_attempt_keys(db, user, id).map(key => visible_attempt(key, db.attempts.get(key)))

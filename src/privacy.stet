@@ -86,7 +86,7 @@ fn reply<T, E>(ask: fn() -> T fails E) -> Reply<T, E> {
 // ## What's secret
 // These don't call access.stet, so that they don't share its mistakes.
 
-// At the puzzles that the user is still trying, others may have made any attempts at all.
+// Others may have made any attempts at all at the puzzles that the user is kept out of.
 spec fn states_alike(user: User, one: State, other: State) -> Bool {
   identical(one.names, other.names)
     and (every id: Text {
@@ -94,7 +94,7 @@ spec fn states_alike(user: User, one: State, other: State) -> Bool {
     })
     and every key: (Text, Text, Text) {
       identical(one.attempts.row(key), other.attempts.row(key))
-        or (key.1 != user.id and puzzle_in(one, key.0) is some(it) and is_still_trying(user, it))
+        or (key.1 != user.id and puzzle_in(one, key.0) is some(it) and is_kept_out(user, it))
     }
 }
 
@@ -140,6 +140,11 @@ spec fn challenges_alike(
 
 spec fn is_still_trying(user: User, puzzle: Puzzle) -> Bool {
   user.role < 1 and user.id != puzzle.author_id and not puzzle.finishes.has(user.id)
+}
+
+spec fn is_kept_out(user: User, puzzle: Puzzle) -> Bool {
+  is_still_trying(user, puzzle)
+    or (puzzle.stage == :withdrawn and user.role < 1 and user.id != puzzle.author_id)
 }
 
 spec fn puzzle_in(db: State, id: Str) -> Puzzle? {
