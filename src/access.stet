@@ -132,8 +132,14 @@ pub fn visible_puzzle(db: State, user: User, id: Str) -> Visible? {
   claim (result is not none)
     == (db.puzzles.get(id) is some(row) and may_see_puzzle(user.id, user.role, opened(row)))
 
-  visible = visible_part(user, opened(try db.puzzles.get(id)))
-  if visible.status == :withdrawn and visible.relation == :classmate { none } else { visible }
+  visible_part(user, try puzzle_for(db, user, id))
+}
+
+// Returns the whole puzzle, or none if the user may see no part of it.
+fn puzzle_for(db: State, user: User, id: Str) -> Puzzle? {
+  puzzle = opened(try db.puzzles.get(id))
+  is_hidden = puzzle.stage == :withdrawn and relation(user.id, user.role, puzzle) == :classmate
+  if is_hidden { none } else { puzzle }
 }
 
 // Gives every id, oldest first, with what the user may see of that puzzle.
@@ -183,7 +189,7 @@ pub fn visible_attempts(db: State, user: User, id: Str) -> List<VisibleAttempt> 
 }
 
 pub fn visible_attempt_keys(db: State, user: User, id: Str) -> List<(Text, Text, Text)> {
-  sees_all = may_see_answer(user, opened(db.puzzles.get(id) else return []))
+  sees_all = may_see_answer(user, puzzle_for(db, user, id) else return [])
   db.attempts.keys_in(if sees_all { :under(id) } else { :under((id, user.id)) })
 }
 
