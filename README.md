@@ -36,11 +36,15 @@ The proofs take Stet's store and sign-in on trust, and say nothing of a call tha
 
 `State.rules` also checks its rules at run time, on every change. Neither that nor its proof covers rows that an earlier release saved.
 
-**For a puzzle's sheet, the list of puzzles and the board** (src/privacy.stet), a classmate who is still trying gets the same reply or refusal, whatever the answer is and whatever others have attempted.
+**For every query,** including any that's added later, since it can only look inside a puzzle, or list or count attempts, through the functions that src/main.stet names:
+- A classmate gets a puzzle just when it isn't withdrawn, and its author and the teachers always do. Putting it in the reply is only tested.
+- A classmate gets no attempts at a withdrawn puzzle, even if they solved it.
+- A classmate who is still trying gets only their own attempts, and nothing of who else has missed or how often.
+- That doesn't hide who has solved or challenged a puzzle, which the board's totals are made from, or that a withdrawn puzzle exists and whose it is. Nor does it cover a function that's added to src/state.stet to hand out the attempts.
+
+**For a puzzle's sheet, the list of puzzles and the board** (src/privacy.stet), a classmate who is still trying gets the same reply or refusal, whatever the answer is and whatever others have attempted. For a withdrawn puzzle's attempts, that goes for a classmate who has finished too.
 - The proof lets them know which neighbors and pets there are, who has finished or challenged, and which challenges still fit. After a repair, that can give a challenge away (see NOTES.md).
-- They get a puzzle just when it isn't withdrawn, and its author and the teachers always do. Putting it in the reply is only tested.
 - It doesn't cover mutations' replies, or how long a reply takes.
-- A new query can only look inside puzzles and attempts through the functions that these three use. It could still show who has attempted what, or a withdrawn puzzle's attempts, so it needs a proof and tests of its own.
 
 **For publishing, and the writing screen's list of used answers** (src/privacy.stet), a pupil gets the same reply or refusal, whatever anyone else has published.
 
@@ -56,6 +60,7 @@ The proofs take Stet's store and sign-in on trust, and say nothing of a call tha
 - That the server takes each fair request, and then shows each person the right status, revisions, answer and attempts. It's compared with a plain model, in src/scenes/model.tests.
 - That no mutation's reply gives a secret away, and that classmates can't see a withdrawn puzzle, an email address or, until they finish, who gave up. The tests play a scene with two different secrets and compare every reply, for new, repaired, solved, accepted and withdrawn puzzles.
 - That the page shows the next pupil at a shared computer no draft or answer from the last one. Drafts do stay in the browser's storage (see NOTES.md).
+- That copies which an earlier release saved still work, and that the writing screen warns of a used answer.
 - That unfinished work lasts through a reload, Back or a closed tab, and that a street can be filled in by keyboard.
 - That visitors and disabled members get nothing of the club, and who may manage accounts and roles.
 - The board's totals, and the teacher's count of solutions.

@@ -96,7 +96,12 @@ pub fn puzzle_to(db: State, tx: Tx, action: Action, id: Str) -> Puzzle {
 }
 
 pub fn own_attempts(db: State, tx: Tx, id: Str) -> List<Attempt> {
-  db.attempts.all().under((id, tx.user_id)).map(row => opened(row.value()))
+  claim result.size == db.all_attempts().count_in(:under((id, tx.user_id)))
+  claim every made in result {
+    any key, row in db.all_attempts().contents() { key.1 == tx.user_id and opened(row) == made }
+  }
+
+  db.all_attempts().all().under((id, tx.user_id)).values().map(row => opened(row))
 }
 
 // ## Seeing
@@ -185,12 +190,12 @@ pub fn visible_attempts(db: State, user: User, id: Str) -> List<VisibleAttempt> 
       and (made.tester_id == user.id or may_see_answer(user, opened(row)))
   }
 
-  visible_attempt_keys(db, user, id).map(key => visible_attempt(key, db.attempts.get(key)))
+  visible_attempt_keys(db, user, id).map(key => visible_attempt(key, db.all_attempts().get(key)))
 }
 
 pub fn visible_attempt_keys(db: State, user: User, id: Str) -> List<(Text, Text, Text)> {
   sees_all = may_see_answer(user, puzzle_for(db, user, id) else return [])
-  db.attempts.keys_in(if sees_all { :under(id) } else { :under((id, user.id)) })
+  db.all_attempts().keys_in(if sees_all { :under(id) } else { :under((id, user.id)) })
 }
 
 fn visible_attempt(key: (Text, Text, Text), row: Private<Attempt>?) -> VisibleAttempt {

@@ -9,6 +9,7 @@ import ./catalog { sheet_for }
 import ./main { play }
 import ./people { invited }
 import ./puzzle { anns_puzzle }
+import ./state { untested }
 import ./testing { tried }
 import ./vetting { accept_clues, withdraw_puzzle }
 import ./writing {
@@ -198,7 +199,7 @@ test "classmates can't tell what a withdrawn puzzle became, even if they solved 
 
 // The sheet refuses a classmate before it asks for these, but another query might not.
 test "a classmate gets no attempts at a withdrawn puzzle, even if they solved it" {
-  var db = State {}, puzzle = anns_puzzle()
+  var db = untested(), puzzle = anns_puzzle()
   for (tester_id, tried_street) in [("bo", rival()), ("cy", answer())] {
     outcome = puzzle.attempt(tester_id, tried_street)
     made = Attempt { street: tried_street, revision: 1, outcome, at: Moment.epoch() }

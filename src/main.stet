@@ -29,6 +29,9 @@ claim never uses private_rows.read_as except [
   state.State.rules,
 ]
 
+// Only these can tell which attempts there are.
+claim never uses state.State.all_attempts except [access.own_attempts, access.visible_attempts]
+
 fn main() {
   system.private_file_modes()  // so that this machine's other users can't read what it saves
   host = settings.host("HOST") else "127.0.0.1"

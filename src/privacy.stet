@@ -93,7 +93,7 @@ spec fn states_alike(user: User, one: State, other: State) -> Bool {
       puzzles_alike(user, puzzle_in(one, id), puzzle_in(other, id))
     })
     and every key: (Text, Text, Text) {
-      identical(one.attempts.row(key), other.attempts.row(key))
+      identical(one.all_attempts().row(key), other.all_attempts().row(key))
         or (key.1 != user.id and puzzle_in(one, key.0) is some(it) and is_kept_out(user, it))
     }
 }
@@ -225,8 +225,14 @@ proof fn attempts_agree(user: User, one: State, other: State, id: Text) {
 
   these = access.visible_attempt_keys(one, user, id)
   those = access.visible_attempt_keys(other, user, id)
-  prove every key in these { identical(one.attempts.row(key), other.attempts.row(key)) }
-  prove every key in those { identical(one.attempts.row(key), other.attempts.row(key)) }
+  prove every key in these {
+    identical(one.all_attempts().row(key), other.all_attempts().row(key))
+  }
+
+  prove every key in those {
+    identical(one.all_attempts().row(key), other.all_attempts().row(key))
+  }
+
   keys_are_sorted(one, user, id)
   keys_are_sorted(other, user, id)
   same_members_sorted(these, those, (a, b) => a < b)

@@ -16,6 +16,8 @@ pub type UserName = Text
 
 pub type Names = store.Table<Text, UserName>
 
+pub type Attempts = store.Table<(Text, Text, Text), Private<Attempt>>
+
 pub type State {
   // By user id. Show these to others, and not email addresses.
   pub names: store.Table<Text, UserName> = store.Table(),
@@ -23,8 +25,9 @@ pub type State {
   // By id. A puzzle holds its answer, so only access.stet and the rules can look inside one.
   pub puzzles: store.Table<Text, Private<Puzzle>, store.InMemory, PuzzleIndexes> = store.Table(),
 
-  // By the puzzle's id, the tester's and its own.
-  pub attempts: store.Table<(Text, Text, Text), Private<Attempt>> = store.Table(),
+  // By the puzzle's id, the tester's and its own. Even a key or a count says who has attempted
+  // what, so the whole table is private.
+  attempts: store.Table<(Text, Text, Text), Private<Attempt>> = store.Table(),
 }
 
 pub data PuzzleIndexes { author: store.Index<Text> }
@@ -49,6 +52,9 @@ pub fn State.puzzle_ids_by(self, author_id: Str) -> List<Text> {
 pub fn State.save_puzzle(edit self, id: Str, puzzle: Puzzle) {
   @puzzles.put(id, Private(puzzle.author_id, puzzle))
 }
+
+// main.stet lists the functions that may reach this.
+pub fn State.all_attempts(self) -> read Attempts { @attempts }
 
 pub fn State.save_attempt(edit self, id: Str, tester_id: Str, attempt_id: Str, made: Attempt) {
   claim @streets_tried(id, tester_id, made.revision).has(made.street)

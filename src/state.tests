@@ -19,7 +19,7 @@ fn broken(user_id: Str, before: State, after: State, role: Int = 0) -> Text? {
 }
 
 // A State that has just Ann's puzzle.
-fn untested() -> State {
+pub fn untested() -> State {
   var sample = State {}
   sample.save_puzzle("1", anns_puzzle())
   sample

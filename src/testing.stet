@@ -22,11 +22,11 @@ export mutation attempt(
     fail calls.invalid("The author has just changed the clues. Read them again, and then check.")
   }
 
-  if db.attempts.count_under((id, tx.user_id)) >= max_attempts {
+  tried = access.own_attempts(db, tx, id)
+  if tried.size >= max_attempts {
     fail calls.invalid("You've used all {max_attempts} of your attempts at this puzzle.")
   }
 
-  tried = access.own_attempts(db, tx, id)
   if tried.any(it => it.revision == revision and it.street == street) {
     fail calls.invalid("You've already tried that with these clues.")
   }
