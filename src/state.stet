@@ -234,6 +234,7 @@ fn all_attempt_changes(
   })
 }
 
+// The rule's proof can't see through a call of `puzzle_ids_by`, so this walks the index itself.
 fn State.has_copy_of(self, id: Str, puzzle: Puzzle) -> Bool {
   @puzzles.all_with_key(it => it.author, puzzle.author_id).keys().any(other_id => {
     other_id != id and opened(@puzzles.get(other_id))?.answer == puzzle.answer
