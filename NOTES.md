@@ -6,7 +6,7 @@ There are none.
 ## Rules that always hold
 Who may do what:
 - A pupil writes puzzles, repairs or withdraws their own, and tests their classmates'.
-- A teacher sees every answer and attempt, accepts or withdraws puzzles, and invites pupils. Teachers don't write or test puzzles.
+- A teacher sees every answer and attempt, accepts, sends back or withdraws puzzles, and invites pupils. Teachers don't write or test puzzles.
 - A lead teacher is a teacher who also gives out roles.
 - Someone who isn't signed in sees nothing of the club.
 
@@ -22,10 +22,19 @@ Puzzles:
 - You've only solved a puzzle if you entered its answer as a pupil, without having given up. A challenger hasn't, and goes on until they find the answer or give up.
 - Only a teacher accepts a puzzle, and never one that they wrote as a pupil.
 - A puzzle is only accepted if a classmate has solved it, and no challenge to any revision fits its clues.
-- A challenge after acceptance reopens the puzzle, and nothing else does.
+- A challenge or a send-back after acceptance reopens the puzzle, and nothing else does.
 - Withdrawing is final, and only a teacher can withdraw an accepted puzzle.
 - Classmates can't see the answer or other people's attempts until they solve the puzzle or give up.
 - A classmate gets nobody else's attempts at a withdrawn puzzle, even if they solved it.
+
+Send-backs:
+- No puzzle is accepted, or in the book, while a send-back stands. Only a teacher's Accept returns it to the book.
+- Only a teacher sends back or cancels, in their own name, and never on their own puzzle or a withdrawn one.
+- Only a puzzle's author and the teachers see its send-backs. Classmates see the status and nothing more, even after they've finished.
+- A send-back with a street stands whenever that street fits the present clues, and can't be canceled.
+- One without a street stands whenever the title, story and clues are those that were sent back, in any order of clues, until it's canceled. Canceling is final.
+- No send-back is ever deleted or reworded.
+- A teacher's street isn't a challenge, and counts in no total. A classmate who finds it is marked and credited as if it had never been attached.
 
 ## Other rules that you'd notice
 - People join by invitation only, since a second account would let an author test their own puzzle.
@@ -45,10 +54,22 @@ Puzzles:
 - Once you've seen the answer, you can still challenge the puzzle, but entering the answer, or a challenge that only others have found, is refused.
 - An accepted puzzle can still be played. Its author can't change or withdraw it.
 - Only its author and the teachers see a withdrawn puzzle, and it counts for nothing on the club board. A classmate who attempts one is told just that it has been withdrawn.
-- Only teachers are told how many solutions a puzzle really has. One that nobody has found doesn't block acceptance.
+- Only teachers are told how many solutions a puzzle really has, and not for their own or a withdrawn one. They also see the first three that aren't the answer, in alphabetical order of the neighbors from the red house, and then of the pets.
+- A solution that nobody has found or attached doesn't block acceptance, but Accept asks first if there's more than one.
+- A send-back has a note of up to 400 characters that isn't blank. It's refused if the title, story or clues have changed since they were shown, and the note stays on the screen.
+- It may have one street, which has to fit the clues, use just the puzzle's neighbors and pets, and differ from the answer. The page offers the solutions that it shows.
+- A puzzle can be sent back 20 times, counting canceled ones, and each is judged by itself.
+- While any stands, the status is "Sent back", which comes before "Challenged" but not before "Withdrawn". Testing goes on, and earlier solves still count.
+- Any teacher but the author can cancel a send-back that has no street, even one that's answered, so that it can't come back. The page asks first.
+- Send-backs are listed newest first on the puzzle's page, and on the repair screen, which retests them as the author edits.
+- The "Sent back" shelf has all such puzzles for a teacher. A pupil has it only while one of their own is sent back, and it has just those.
+- A puzzle's 100th revision is its last, so if that's sent back with a street, it can never be accepted.
 - What you may do goes by your present role, so a former teacher may test as any pupil may, even a puzzle whose answer they saw.
 - Totals are public: everyone sees how many solves and challenges each puzzle and each pupil has, but not what was entered. Misses aren't counted.
 - The count of a puzzle's challenges that still fit is public too. So when a repair rules one out, a classmate who is still trying may be able to work out what it was.
+- The status is public as well. So when a repair ends "Sent back", a classmate may be able to guess what the teacher objected to.
+- Until a classmate finishes, a puzzle's tabs are named "Your attempts" and "Your challenges".
+- The clue composer only says "That isn't true of your answer." once the author has made a choice in it.
 - The club board counts puzzles, so several challenges to one puzzle count once.
 - An unpublished puzzle or an unsaved repair is kept on its author's device, and shown only to them. It outlasts a sign-out, so the browser's developer tools can still read it.
 - A solver's unchecked street and scratchpad are kept on their device until they sign out.
