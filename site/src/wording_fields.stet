@@ -54,7 +54,7 @@ pub view ClueFields(edit wording: Draft<Wording>, answer: Street?) {
 // option.
 view ClueComposer(answer: Street, clues: [Clue], on.add: Clue) {
   var picked_subject: Thing? = none
-  var picked_kind = ClueKind.owns
+  var picked_kind: ClueKind? = none
   var picked_object: Thing? = none
 
   live things = things_on(answer)
@@ -64,7 +64,9 @@ view ClueComposer(answer: Street, clues: [Clue], on.add: Clue) {
   live kind = pick(@kinds, @picked_kind)
   live objects = objects_for(@subject, @kind, @things)
   live clue = Clue { subject: @subject, kind: @kind, object: pick(@objects, @picked_object) }
-  live obstacle = obstacle_to(@clue, clues, answer)
+  live has_chosen =
+    @picked_subject is not none or @picked_kind is not none or @picked_object is not none
+  live obstacle = obstacle_to(@clue, clues, answer, @has_chosen)
 
   <div class="composer" role="group" aria-label="New clue">
     <ThingSelect
@@ -116,9 +118,9 @@ fn pick<T: Equal + Copy + Owned>(options: [T], wanted: T?) -> T {
   options.first_where(it => it == wanted) else options[0]
 }
 
-fn obstacle_to(clue: Clue, clues: [Clue], answer: Street) -> Text? {
+fn obstacle_to(clue: Clue, clues: [Clue], answer: Street, has_chosen: Bool) -> Text? {
   if clues.size >= max_clues { return "A puzzle can have up to {max_clues} clues." }
   if clues.has(clue) { return "You have that clue." }
-  if not clue.holds(answer) { return "That isn't true of your answer." }
-  none
+  if clue.holds(answer) { return none }
+  if has_chosen { "That isn't true of your answer." } else { "Choose a clue to add." }
 }

@@ -69,6 +69,27 @@ test "an author is stopped from giving a false clue, or making one false"
   })
 }
 
+test "the composer doesn't call a clue false until the author has made a choice"
+    with scenarios, test_tabs {
+  (select, choice) = each<(Str, Str)>(
+    ("Who or what", "Ben"),
+    ("Kind of clue", "lives_in"),
+    ("Of whom or what", "the dog"),
+  )
+  play(() => {
+    bo = joined("Bo")
+    tab = bo.open_tab("/write")
+    fill_in(tab, answer())
+    for composer in [tab, bo.open_tab("/puzzles/{published(bo)}/repair")] {
+      // It opens on "Ada owns the cat".
+      expect composer.texts(css(".composer small")) == ["Choose a clue to add."]
+      expect composer.is_disabled("Add clue")
+      composer.type(select, choice)
+      expect composer.texts(css(".composer small")) == ["That isn't true of your answer."]
+    }
+  })
+}
+
 test "a bigger street has to be filled in, which Shuffle does" with scenarios, test_tabs {
   play(() => {
     tab = joined("Ann").open_tab("/write")
