@@ -25,6 +25,8 @@ pub view History(sheet: Sheet) {
   >
     view label(item) {
       match item {
+        :attempts if sheet.answer is none => "Your attempts ({sheet.attempts.size})"
+        :challenges if sheet.answer is none => "Your challenges ({sheet.challenges.size})"
         :attempts => "Attempts ({sheet.attempts.size})"
         :challenges => "Challenges ({sheet.challenges.size})"
         :revisions => "Revisions ({sheet.revisions.size})"

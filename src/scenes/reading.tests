@@ -1,5 +1,5 @@
 import test_tabs { BrowserTab, css }
-import server/scenarios
+import server/scenarios { becomes_true }
 import ../account { joined }
 import ../main { play }
 import ../testing { tried }
@@ -48,7 +48,22 @@ test "a classmate who is still trying sees neither the answer nor a challenge"
     tab = joined("Cy").open_tab("/puzzles/{id}")
     expect tab.is_visible("Challenged") and tab.is_visible("Ada owns the fish.")
     expect not tab.is_visible("The author's answer") and tab.is_visible("No attempts to show yet.")
-    tab.click("Challenges (0)")
+    tab.click("Your challenges (0)")
     expect tab.is_visible("No challenges to show yet.")
+  })
+}
+
+test "the tabs say that they have only a classmate's own, until they finish"
+    with scenarios, test_tabs {
+  play(() => {
+    (id, cy) = (published(joined("Ann")), joined("Cy"))
+    _ = (tried(joined("Bo"), id, rival()), tried(cy, id, wrong()), tried(cy, id, rival()))
+    tab = cy.open_tab("/puzzles/{id}")
+    expect tab.texts(css("[role=tab]"))
+      == ["Your attempts (2)", "Your challenges (1)", "Revisions (1)"]
+
+    cy.send(Server.testing.give_up(id))
+    expect becomes_true(15s, () => tab.is_visible("The author's answer"))
+    expect tab.texts(css("[role=tab]")) == ["Attempts (3)", "Challenges (2)", "Revisions (1)"]
   })
 }
