@@ -7,7 +7,7 @@ import ../share/wording { Wording }
 import ./access { Action, Relation, Visible, VisibleAttempt }
 import ./account { name_of }
 import ./puzzle { Ending, Outcome, Status }
-import ./solutions
+import ./solutions { Solutions }
 import ./state { Names, State }
 
 pub data Summary {
@@ -43,7 +43,7 @@ pub data Sheet {
   summary: Summary,
   allowed: List<Action>,
   answer: Street?,
-  solution_count: Int?,  // only for those who may accept it, since finding out is the game
+  solutions: Solutions?,  // only for those who may accept it, since finding out is the game
   revisions: List<ShownRevision>,
   attempts: List<ShownAttempt>,
   challenges: List<ShownChallenge>,
@@ -73,7 +73,7 @@ fn sheet_of(names: Names, user: User, id: Str, puzzle: Visible, made: [VisibleAt
     summary: summary(names, user, id, puzzle),
     allowed: puzzle.allowed,
     answer: puzzle.answer,
-    solution_count: solution_count(puzzle),
+    solutions: solutions_of(puzzle),
     revisions: List.filled_by(puzzle.revisions.size, i => {
       ShownRevision { number: i + 1, clues: puzzle.revisions[i].clues, at: puzzle.revisions[i].at }
     }),
@@ -108,9 +108,9 @@ fn summary(names: Names, user: User, id: Str, puzzle: Visible) -> Summary {
   }
 }
 
-fn solution_count(puzzle: Visible) -> Int? {
+fn solutions_of(puzzle: Visible) -> Solutions? {
   if not puzzle.allowed.has(:accept) { return none }
-  solutions.count(puzzle.cast, puzzle.wording.clues)
+  solutions.find(try puzzle.answer, puzzle.wording.clues)
 }
 
 fn attempts(names: Names, user: User, made: [VisibleAttempt]) -> List<ShownAttempt> {

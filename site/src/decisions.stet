@@ -5,6 +5,7 @@ import widgets/dialog
 import widgets/toasts
 import ../../src/catalog { Sheet, Summary }
 import ../../src/vetting
+import ./houses { StreetPicture }
 
 pub view Decisions(sheet: Sheet) {
   live puzzle = sheet.summary
@@ -23,6 +24,11 @@ pub view Decisions(sheet: Sheet) {
   }
 
   fn accept() {
+    if sheet.solutions?.count is some(count) and count > 1 {
+      question = "These clues have {count} solutions. Accept anyway?"
+      if not await dialog.confirm(question, accept: "Accept anyway") { return }
+    }
+
     await Server.vetting.accept(@puzzle.id, @decision.seen)
     toasts.show("It's in the puzzle book.", kind: :success)
   }
@@ -80,15 +86,25 @@ pub view TeachersAdvice(sheet: Sheet) {
   live is_latest_solved =
     sheet.finishes.any(it => it.ending == :solved and it.revision == @puzzle.revision)
 
-  if sheet.solution_count is some(count) {
+  if sheet.solutions is some(solutions) {
     <p class="alert advice">
       <span>
         <strong>"For teachers only: "</strong>
-        "these clues have {count.with_noun("solution", "solutions")}."
+        "these clues have {solutions.count.with_noun("solution", "solutions")}."
         if @puzzle.solve_count > 0 and not @is_latest_solved {
           " Only an earlier revision has been solved."
         }
       </span>
     </p>
+    if not solutions.others.is_empty() {
+      <div class="cards others">
+        for i, street in solutions.others key i {
+          <article class="card stack">
+            <h2>"Other solution {i + 1}"</h2>
+            <StreetPicture homes={street} label="Other solution {i + 1}" is_small={true}/>
+          </article>
+        }
+      </div>
+    }
   }
 }

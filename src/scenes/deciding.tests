@@ -1,10 +1,11 @@
 import test_tabs { BrowserTab, css }
-import server/scenarios { becomes_true }
+import server/scenarios { becomes_true, wait }
 import ../account { joined, signed_in }
 import ../catalog { sheet_for }
 import ../main { play }
 import ../testing { tried }
-import ../writing { answer, loose, published, repair_clues, rival, tight }
+import ../writing { answer, loose, published, repair_clues, rival, tight, vague }
+import ./reading { drawn }
 
 fn checklist_becomes(tab: BrowserTab, expected: List<Text>) -> Bool {
   becomes_true(15s, () => tab.texts(css(".checklist li")) == expected)
@@ -32,7 +33,7 @@ test "a teacher watches a puzzle become ready, and accepts it" with scenarios, t
     tab.click("Accept")
     expect tab.is_visible("Accepted") and buttons(tab) == ["Withdraw"]
     expect buttons(ann.open_tab("/puzzles/{id}")).is_empty()
-    expect [ann, bo].all(pupil => sheet_for(pupil, id).solution_count is none)
+    expect [ann, bo].all(pupil => sheet_for(pupil, id).solutions is none)
   })
 }
 
@@ -46,10 +47,65 @@ test "Accept is refused once if the clues changed while the screen was open"
     repair_clues(ann, id, loose, ["ada owns fish"])
     expect becomes_true(15s, () => tab.is_visible("By Ann · Revision 2"))
     tab.click("Accept")
+    tab.click("Accept anyway")
     expect tab.has_text(css("body"), "has changed since")
     expect sheet_for(ann, id).summary.status == :ready
     tab.click("Accept")
+    tab.click("Accept anyway")
     expect tab.is_visible("Accepted")
+  })
+}
+
+test "a teacher sees the other solutions, and is asked before accepting them"
+    with scenarios, test_tabs {
+  play(() => {
+    (ann, bo) = (joined("Ann"), joined("Bo"))
+    id = published(ann)
+    _ = tried(bo, id, answer())
+    tab = signed_in("admin").open_tab("/puzzles/{id}")
+    expect tab.has_text(css(".advice"), "these clues have 2 solutions.")
+    expect drawn(tab, ".others") == ["red Ben cat", "yellow Ada fish", "green Cleo dog"]
+    tab.click("Accept")
+    expect tab.is_visible("These clues have 2 solutions. Accept anyway?")
+    tab.click("Cancel")
+    expect sheet_for(ann, id).summary.status == :ready
+
+    bens: [Str] = ["ben lives_in red", "ben owns dog"]
+    repair_clues(ann, id, loose, bens)
+    expect becomes_true(15s, () => tab.has_text(css(".advice"), "these clues have 4 solutions."))
+    expect drawn(tab, ".others").chunks(3).map(it => it.join(", ")) == [
+      "red Ben dog, yellow Ada cat, green Cleo fish",
+      "red Ben dog, yellow Cleo cat, green Ada fish",
+      "red Ben dog, yellow Cleo fish, green Ada cat",
+    ]
+
+    repair_clues(ann, id, bens, ["ada does_not_own cat"])
+    expect becomes_true(15s, () => tab.has_text(css(".advice"), "these clues have 24 solutions."))
+    expect drawn(tab, ".others").chunks(3).map(it => it.join(", ")) == [
+      "red Ada dog, yellow Ben cat, green Cleo fish",
+      "red Ada dog, yellow Ben fish, green Cleo cat",
+      "red Ada fish, yellow Ben cat, green Cleo dog",
+    ]
+
+    for pupil in [ann, bo] {
+      expect sheet_for(pupil, id).solutions is none
+      expect pupil.open_tab("/puzzles/{id}").count(css(".advice, .others")) == 0
+    }
+  })
+}
+
+test "Accept is refused if the clues change while it's asking" with scenarios, test_tabs {
+  play(() => {
+    ann = joined("Ann")
+    id = published(ann)
+    _ = tried(joined("Bo"), id, answer())
+    tab = signed_in("admin").open_tab("/puzzles/{id}")
+    tab.click("Accept")
+    repair_clues(ann, id, loose, vague)
+    wait(15s)
+    tab.click("Accept anyway")
+    expect tab.has_text(css("body"), "has changed since")
+    expect sheet_for(ann, id).summary.status == :ready
   })
 }
 
