@@ -32,7 +32,7 @@ pub const no_such_puzzle = "There's no such puzzle. It may have been withdrawn."
 
 // ## Changing
 
-pub type Action = test | repair | accept | withdraw
+pub type Action = test | repair | accept | send_back | withdraw
 
 // The first row that matches wins.
 table refusal(action: Action, who: Relation, stage: Stage) -> Str? {
@@ -44,6 +44,9 @@ table refusal(action: Action, who: Relation, stage: Stage) -> Str? {
   :accept   | :teacher   | _         => none
   :accept   | :author    | _         => "You can't accept your own puzzle."
   :accept   | :classmate | _         => "Only a teacher can accept a puzzle."
+  :send_back | :teacher | _ => none
+  :send_back | :author | _ => "You can't send back your own puzzle."
+  :send_back | :classmate | _ => "Only a teacher can send a puzzle back."
   :withdraw | :classmate | _         => "Only its author or a teacher can withdraw a puzzle."
   :withdraw | :author    | :accepted => "Only a teacher can withdraw an accepted puzzle."
   :withdraw | _          | _         => none

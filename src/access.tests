@@ -11,7 +11,7 @@ import ./people { invited }
 import ./puzzle { anns_puzzle }
 import ./state { untested }
 import ./testing { tried }
-import ./vetting { accept_clues, withdraw_puzzle }
+import ./vetting { accept_clues, send_back_clues, withdraw_puzzle }
 import ./writing {
   answer, extended, loose, published, repair_clues, rival, tight, vague, worded, wrong,
 }
@@ -227,6 +227,7 @@ fn pry(classmate: TestClient, id: Str, clues: [Str]) {
 
   _ = classmate.post_call(Server.writing.repair(id, Edit.of(worded(clues), worded(tight))))
   _ = classmate.post_call(Server.vetting.accept(id, Seen.of(worded(clues))))
+  _ = classmate.post_call(Server.vetting.send_back(id, Seen.of(worded(clues)), rival(), "No"))
   _ = classmate.post_call(Server.vetting.withdraw(id, Seen.of(worded(clues))))
 }
 
@@ -275,12 +276,13 @@ fn set_up_users(name: Str) -> Customer {
   (id, tester, quitter) = (published(user), joined("tester-{name}"), joined("quitter-{name}"))
   _ = tried(tester, id, answer())
   quitter.send(Server.testing.give_up(id))
+  send_back_clues(clerk, id, loose, street: rival())
   repair_clues(user, id, loose, tight)
   accept_clues(clerk, id, tight)
   Customer {
     people: [user, tester, quitter],
     staff: [copy admin, copy clerk],  // They may see every user's data.
-    staff_only: ["/_calls/people/*", "/_calls/vetting/accept"],
+    staff_only: ["/_calls/people/*", "/_calls/vetting/* except /_calls/vetting/withdraw"],
     refused: [(signed_out, only_for_members), (clerk, only_for_admins)],
 
     // Don't pass a leaver's id to `set_role` above, or the test itself disables them too soon.

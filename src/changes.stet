@@ -2,7 +2,7 @@
 // don't call the code that makes the changes, so that they don't share its mistakes.
 import ../share/clues { fits }
 import ../share/streets { cast_of, Street }
-import ./puzzle { Attempt, Challenge, Puzzle }
+import ./puzzle { Attempt, Challenge, Puzzle, SendBack }
 
 pub fn keeps_history(was: Puzzle?, now: Puzzle) -> Bool {
   old_puzzle = was else return now.earlier.is_empty()
@@ -30,7 +30,8 @@ pub fn is_withdrawn_fairly(was: Puzzle?, now: Puzzle, user_id: Str, is_pupil: Bo
 // The wording has to stay, or its author could loosen the clues until an old challenge fits.
 pub fn is_reopened_fairly(was: Puzzle?, now: Puzzle) -> Bool {
   if was?.stage != :accepted or now.stage != :open { return true }
-  was?.wording() == now.wording() and now.challenges.any(it => fits(it.street, now.latest.clues))
+  is_challenged = now.challenges.any(it => fits(it.street, now.latest.clues))
+  was?.wording() == now.wording() and (is_challenged or not new_send_backs(was, now).is_empty())
 }
 
 // Any new challenge or finish is this user's, and they're a pupil.
@@ -91,4 +92,8 @@ pub fn is_credited(was: Puzzle, now: Puzzle, tester_id: Str, attempt: Attempt) -
       now.challenges.any(it => it.tester_id == tester_id and it.street == attempt.street)
     :solved => not was.finishes.has(tester_id) and now.finishes.get(tester_id)?.ending == :solved
   }
+}
+
+fn new_send_backs(was: Puzzle?, now: Puzzle) -> [SendBack] {
+  now.send_backs[min(was?.send_backs.size else 0, now.send_backs.size)..]
 }

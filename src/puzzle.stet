@@ -4,6 +4,7 @@ must not panic
 import calls
 import server/store
 import ../share/clues { Clue, fits }
+import ../share/objections { Note, Objection }
 import ../share/streets { cast_of, Street }
 import ../share/wording { can_publish, problem_with, Story, Title, Wording }
 import ./changes
@@ -17,6 +18,14 @@ pub data Challenge { tester_id: Text, street: Street, revision: Int }
 pub type Ending = solved | gave_up
 pub data Finish { ending: Ending, revision: Int }
 
+// A teacher's objection to the revision with this number.
+pub data SendBack { teacher_id: Text, note: Note, objection: Objection, revision: Int, at: Moment }
+
+// No verdict is saved, so undoing a repair brings a send-back back.
+pub fn SendBack.stands(self, title: Str, story: Str, clues: [Clue]) -> Bool {
+  @objection.applies_to(title, story, clues)
+}
+
 pub type Stage = open | accepted | withdrawn
 
 pub type Puzzle {
@@ -29,6 +38,7 @@ pub type Puzzle {
   pub readonly challenges: List<Challenge> = [],     // to every revision
   pub readonly finishes: Map<Text, Finish> = Map(),  // by tester's id
   pub readonly stage: Stage = :open,
+  pub readonly send_backs: List<SendBack> = [],  // oldest first
 }
   claim fits(@answer, @latest.clues)
   claim every challenge in @challenges { challenge.street != @answer }
@@ -42,6 +52,12 @@ pub type Puzzle {
   claim if @stage == :accepted {
     every challenge in @challenges { not fits(challenge.street, @latest.clues) }
   }
+  // No puzzle is accepted while a send-back stands.
+  claim if @stage == :accepted {
+    every sent in @send_backs { not sent.stands(@title, @story, @latest.clues) }
+  }
+  // No repair could rule out the answer itself.
+  claim every sent in @send_backs { sent.objection != :street(@answer) }
 
 pub Puzzle is store.Row
 
@@ -68,18 +84,26 @@ pub fn Puzzle.wording(self) -> Wording {
 // No verdict on a challenge is saved, so every revision is tested against all of them afresh.
 pub fn Puzzle.is_challenged(self) -> Bool { @challenges.any(it => fits(it.street, @latest.clues)) }
 
+pub fn Puzzle.is_sent_back(self) -> Bool {
+  @send_backs.any(it => it.stands(@title, @story, @latest.clues))
+}
+
 pub fn Puzzle.is_solved(self) -> Bool { @finishes.any((_, finish) => finish.ending == :solved) }
 
-pub type Status = testing | challenged | ready | accepted | withdrawn
+pub type Status = testing | sent_back | challenged | ready | accepted | withdrawn
 
 pub fn Puzzle.status(self) -> Status {
   // The book goes by the first, and hiding a puzzle from classmates by the second.
   claim (result == :accepted) == (@stage == :accepted)
   claim (result == :withdrawn) == (@stage == :withdrawn)
+  claim (result == :sent_back)
+    == (@stage != :withdrawn
+      and any sent in @send_backs { sent.stands(@title, @story, @latest.clues) })
 
   match @stage {
     :accepted => :accepted
     :withdrawn => :withdrawn
+    :open if @is_sent_back() => :sent_back
     :open if @is_challenged() => :challenged
     :open => if @is_solved() { :ready } else { :testing }
   }
@@ -102,6 +126,12 @@ fn judge(attempt: Street, clues: [Clue], answer: Street) -> Outcome {
 fn Puzzle.check_tester(self, tester_id: Str) {
   if tester_id == @author_id { fail calls.forbidden("You can't test your own puzzle.") }
   @check_not_withdrawn()
+}
+
+fn Puzzle.check_cast(self, street: Street) {
+  if cast_of(street) != cast_of(@answer) {
+    fail calls.invalid("Use each of this puzzle's neighbors and pets once.")
+  }
 }
 
 fn Puzzle.has_challenge(self, tester_id: Str, street: Street) -> Bool {
@@ -158,10 +188,7 @@ pub fn Puzzle.attempt(edit self, tester_id: Str, street: Street) -> Outcome {
   })
 
   @check_tester(tester_id)
-  if cast_of(street) != cast_of(@answer) {
-    fail calls.invalid("Use each of this puzzle's neighbors and pets once.")
-  }
-
+  @check_cast(street)
   if @is_copied(tester_id, street) {
     fail calls.invalid("A classmate has already found that one. Can you find another?")
   }
@@ -231,18 +258,71 @@ pub fn Puzzle.reword(edit self, wording: Wording, now: Moment) {
   }
 }
 
+// ## Sending back
+
+// A puzzle's sheet has every send-back, and none is ever deleted.
+const max_send_backs = 20
+
+pub fn Puzzle.send_back(edit self, teacher_id: Str, note: Note, street: Street?, now: Moment) {
+  claim succeeds
+    == (old @stage != :withdrawn
+      and (old @send_backs).size < 20
+      and if street is some(it) {
+        cast_of(it) == cast_of(@answer) and fits(it, @latest.clues) and it != @answer
+      } else {
+        true
+      })
+
+  claim if succeeds { @status() == :sent_back }
+
+  // It adds just what the teacher sent, and no challenge.
+  spec objection = if street is some(it) { Objection.street(it) } else { :wording(old @wording()) }
+  spec made = SendBack { teacher_id, note, objection, revision: old @revision(), at: now }
+  claim if succeeds { @send_backs == (old @send_backs) + [made] }
+  claim identical(self, Puzzle { ..old self, stage: @stage, send_backs: @send_backs })
+
+  @check_not_withdrawn()
+  if @send_backs.size >= max_send_backs {
+    fail calls.invalid("A puzzle can be sent back up to {max_send_backs} times.")
+  }
+
+  if street is some(attached) { @check_second_solution(attached) }
+  @stage = :open
+  @send_backs.push(SendBack {
+    teacher_id,
+    note,
+    objection: if street is some(attached) { :street(attached) } else { :wording(@wording()) },
+    revision: @revision(),
+    at: now,
+  })
+}
+
+fn Puzzle.check_second_solution(self, street: Street) {
+  @check_cast(street)
+  match judge(street, @latest.clues, @answer) {
+    :missed => fail calls.invalid("That street breaks a clue.")
+    :solved => fail calls.invalid("That street is the author's answer.")
+    :challenged => {}
+  }
+}
+
 // ## Accepting and withdrawing
 
 pub fn Puzzle.accept(edit self) {
   claim succeeds
     == (old @stage == :open
       and (any id, finish in @finishes { id != @author_id and finish.ending == :solved })
-      and every challenge in @challenges { not fits(challenge.street, @latest.clues) })
+      and (every challenge in @challenges { not fits(challenge.street, @latest.clues) })
+      and every sent in @send_backs { not sent.stands(@title, @story, @latest.clues) })
   claim succeeds == (old @status() == :ready)
   claim if succeeds { @stage == :accepted }
 
   @check_not_withdrawn()
   if @stage == :accepted { fail calls.invalid("This puzzle has already been accepted.") }
+  if @is_sent_back() {
+    fail calls.invalid("A send-back still stands, so this needs repairing.")
+  }
+
   if @is_challenged() {
     fail calls.invalid("A challenge still fits, so the clues need repairing.")
   }

@@ -1,5 +1,5 @@
 import ../share/streets { street }
-import ./writing { answer, loose, rival, tight, worded, wrong }
+import ./writing { answer, loose, rival, tight, vague, worded, wrong }
 
 pub fn anns_puzzle() -> Puzzle { Puzzle("ann", worded(loose), answer(), Moment.epoch()) }
 
@@ -88,4 +88,37 @@ test "a new title isn't a new revision" {
   var puzzle = anns_puzzle()
   puzzle.reword(worded(loose, title: "Fish Tale"), Moment.epoch())
   expect puzzle.title == "Fish Tale" and puzzle.revision() == 1
+}
+
+test "a send-back with a street stands while that fits, whatever else changes" {
+  var puzzle = anns_puzzle()
+  puzzle.send_back("tess", "Who has the dog?", rival(), Moment.epoch())
+  for (clues, is_sent_back) in [(vague, true), (tight, false), (loose, true)] {
+    puzzle.reword(worded(clues, title: "Fish Tale"), Moment.epoch())
+    expect puzzle.is_sent_back() == is_sent_back
+  }
+}
+
+test "a send-back with no street stands while the wording is the same, in any order of clues" {
+  var puzzle = anns_puzzle()
+  puzzle.send_back("tess", "Be kinder", none, Moment.epoch())
+  changed = each(
+    worded(loose, title: "Fish Tale"),
+    Wording { ..worded(loose), story: "Once." },
+    worded(tight),
+    worded(vague),
+  )
+  puzzle.reword(changed, Moment.epoch())
+  expect puzzle.status() == :testing
+  puzzle.reword(worded(loose.reversed()), Moment.epoch())
+  expect puzzle.status() == :sent_back
+}
+
+test "a teacher's street is no challenge until a classmate finds it, even one who has finished" {
+  var puzzle = anns_puzzle()
+  _ = puzzle.attempt("bo", answer())
+  puzzle.send_back("tess", "Who has the dog?", rival(), Moment.epoch())
+  expect not puzzle.is_challenged()
+  expect puzzle.attempt("bo", rival()) == :challenged
+  expect puzzle.challenges.map(it => it.tester_id) == ["bo"] and puzzle.status() == :sent_back
 }

@@ -122,7 +122,8 @@ pub State is saved_state.Stored {
     proved require kept_vetted
 
     is_reopened = all_puzzle_changes(before, after, changes.is_reopened_fairly)
-    kept_reopened = tx.keeps_rule("only a challenge that fits reopens a puzzle", is_reopened)
+    kept_reopened =
+      tx.keeps_rule("only a challenge that fits, or a send-back, reopens a puzzle", is_reopened)
     proved require kept_reopened
 
     may_withdraw = all_puzzle_changes(before, after, (was, now) => {

@@ -57,6 +57,10 @@ fn State.reworded(self, clues: [Str]) -> State {
   @changed(it => it.reword(worded(clues), Moment.epoch()))
 }
 
+fn State.sent_back(self, teacher_id: Str = "tess", street: Street? = none) -> State {
+  @changed(it => it.send_back(teacher_id, "Look again", street, Moment.epoch()))
+}
+
 fn State.accepted(self) -> State { @changed(it => it.accept()) }
 fn State.withdrawn(self) -> State { @changed(it => it.withdraw()) }
 fn State.reopened(self) -> State { @changed(it => forge_stage(edit it, :open)) }
@@ -112,13 +116,17 @@ test "accepting as a pupil or the author, or rewording what's accepted" {
 }
 
 test "reopening an accepted puzzle that no challenge fits" {
-  rule = "only a challenge that fits reopens a puzzle"
+  rule = "only a challenge that fits, or a send-back, reopens a puzzle"
   unsound = untested().solved_by("bo").accepted()
   expect broken("cy", unsound, unsound.challenged_by("cy")) is none
 
   sound = untested().challenged_by("bo").solved_by("bo").reworded(tight).accepted()
+  expect broken("tess", sound, sound.sent_back(), role: teacher) is none
   expect broken(each("ann", "cy"), sound, sound.reopened(), role: each(0, teacher)) == rule
   expect broken("ann", sound, sound.reopened().reworded(loose)) == rule
+
+  answered = untested().solved_by("bo").sent_back().reworded(tight).accepted()
+  expect broken("tess", answered, answered.reopened(), role: teacher) == rule
 }
 
 test "withdrawing as a classmate, or as the author of an accepted puzzle" {
@@ -140,6 +148,7 @@ test "bringing back, changing or testing a withdrawn puzzle" {
   expect broken("tess", gone, ready.accepted(), role: teacher) == rule
   expect broken("ann", gone, ready.reworded(tight).withdrawn()) == rule
   expect broken("cy", gone, ready.challenged_by("cy")) == rule
+  expect broken("tess", gone, ready.sent_back().withdrawn(), role: teacher) == rule
   expect broken("cy", gone, gone.with_row("cy", wrong(), :missed)) == rule
 }
 

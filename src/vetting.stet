@@ -1,6 +1,8 @@
-// Accepting a puzzle, or withdrawing it.
+// Accepting a puzzle, sending it back or withdrawing it.
 import calls { Seen }
 import server/backend { Staff, Tx }
+import ../share/objections { Note }
+import ../share/streets { Street }
 import ../share/wording { Wording }
 import ./access
 import ./state { State }
@@ -10,6 +12,21 @@ export mutation accept(_: Staff, edit db: State, edit tx: Tx, id: Text, seen: Se
   var puzzle = access.puzzle_to(db, tx, :accept, id)
   seen.check_unchanged(puzzle.wording())
   puzzle.accept()
+  db.save_puzzle(id, puzzle)
+}
+
+export mutation send_back(
+  _: Staff,
+  edit db: State,
+  edit tx: Tx,
+  id: Text,
+  seen: Seen<Wording>,
+  street: Street?,
+  note: Note,
+) {
+  var puzzle = access.puzzle_to(db, tx, :send_back, id)
+  seen.check_unchanged(puzzle.wording())
+  puzzle.send_back(tx.user_id, note, street, tx.now)
   db.save_puzzle(id, puzzle)
 }
 

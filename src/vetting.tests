@@ -1,12 +1,24 @@
 import server/scenarios { TestClient }
+import ../share/streets { street }
 import ./account { joined, signed_in }
+import ./catalog { sheet_for }
 import ./main { play }
 import ./people { invited }
 import ./testing { tried }
-import ./writing { answer, loose, published, repair_clues, rival, tight, worded }
+import ./writing { answer, extended, loose, published, repair_clues, rival, tight, worded }
 
 pub fn accept_clues(teacher: TestClient, id: Str, seen: [Str]) {
   teacher.send(Server.vetting.accept(id, Seen.of(worded(seen))))
+}
+
+pub fn send_back_clues(
+  teacher: TestClient,
+  id: Str,
+  seen: [Str],
+  street: Street? = none,
+  note: Note = "Look again",
+) {
+  teacher.send(Server.vetting.send_back(id, Seen.of(worded(seen)), street, note))
 }
 
 pub fn withdraw_puzzle(person: TestClient, id: Str, title: Str = "Pet Parade") {
@@ -66,5 +78,82 @@ test "only a teacher can withdraw an accepted puzzle" with scenarios {
     accept_clues(teacher, id, loose)
     expect withdraw_puzzle(ann, id) fails e and e.kind is :forbidden
     withdraw_puzzle(teacher, id)
+  })
+}
+
+// Ann has published the loose clues, Bo has solved them, and Tess is a teacher.
+pub data SolvedPuzzle { id: Text, ann: TestClient, bo: TestClient, tess: TestClient }
+
+pub fn solved_puzzle() -> SolvedPuzzle {
+  (ann, bo, (tess, _)) = (joined("Ann"), joined("Bo"), invited("Tess", :teacher))
+  id = published(ann)
+  expect tried(bo, id, answer()) == :solved
+  SolvedPuzzle { id, ann, bo, tess }
+}
+
+test "a send-back reopens a puzzle, which can't be accepted until it's answered" with scenarios {
+  attached = each<Street?>(none, rival())
+  play(() => {
+    SolvedPuzzle { id, ann, bo, tess } = solved_puzzle()
+    accept_clues(tess, id, loose)
+    send_back_clues(tess, id, loose, street: attached)
+    expect sheet_for(bo, id).summary.status == :sent_back
+    expect accept_clues(tess, id, loose) fails e and e.message.contains("send-back still stands")
+
+    repair_clues(ann, id, loose, tight)
+    expect sheet_for(bo, id).summary.status == :ready
+    expect send_back_clues(tess, id, loose) fails e and e.code == "changed_elsewhere"
+    accept_clues(tess, id, tight)
+  })
+}
+
+test "a pupil can't send a puzzle back, and nor can its author as a teacher" with scenarios {
+  play(() => {
+    ((ann, ann_id), bo) = (invited("Ann"), joined("Bo"))
+    id = published(ann)
+    for pupil in [ann, bo] {
+      expect send_back_clues(pupil, id, loose) fails e and e.kind is :forbidden
+    }
+
+    signed_in("admin").send(Server.people.set_role(ann_id, :teacher))
+    expect send_back_clues(ann, id, loose) fails e
+      and e.message == "You can't send back your own puzzle."
+    expect sheet_for(ann, id).summary.status == :testing
+  })
+}
+
+test "a street that isn't a second solution is refused, with the reason" with scenarios {
+  play(() => {
+    SolvedPuzzle { id, tess, .. } = solved_puzzle()
+    wrong_cast = "Use each of this puzzle's neighbors and pets once."
+    cases: List<(Street, Str)> = [
+      (answer(), "That street is the author's answer."),
+      (street("ada fish, ben dog, cleo cat"), "That street breaks a clue."),
+      (extended(rival(), 1), wrong_cast),
+      (street("ben rat, ada fish, cleo dog"), wrong_cast),
+    ]
+    for (attached, reason) in cases {
+      expect send_back_clues(tess, id, loose, street: attached) fails e and e.message == reason
+    }
+
+    expect sheet_for(tess, id).summary.status == :ready
+  })
+}
+
+test "a note has up to 400 characters, and isn't blank" with scenarios {
+  play(() => {
+    SolvedPuzzle { id, tess, .. } = solved_puzzle()
+
+    // Such a note isn't a Note, so it goes straight into the request.
+    body = tess.new_call(Server.vetting.send_back(id, Seen.of(worded(loose)), none, "NOTE")).body
+    for (i, note) in [(0, ""), (1, "   "), (2, "é".repeat(401))] {
+      reply = tess.with_header("idempotency-key", "note-{i}")
+        .post("/_calls/vetting/send_back", body.replace("NOTE", note))
+      expect reply.status() == 400 and reply.body.contains("Enter a note of up to 400 characters.")
+    }
+
+    expect sheet_for(tess, id).summary.status == :ready
+    send_back_clues(tess, id, loose, note: Note("é".repeat(400)))
+    expect sheet_for(tess, id).summary.status == :sent_back
   })
 }

@@ -18,7 +18,7 @@ view RepairScreen(id: Text) at "/puzzles/{id}/repair" in Shell {
   <h1>"Repair “{@sheet.summary.wording.title}”"</h1>
   if @sheet.summary.my_relation == :author and @sheet.answer is some(answer) {
     match @sheet.summary.status {
-      :testing | :challenged | :ready => <RepairForm sheet={@sheet} answer={answer}/>
+      :testing | :sent_back | :challenged | :ready => <RepairForm sheet={@sheet} answer={answer}/>
       :accepted => <p class="empty">"This puzzle has been accepted, so it can't change."</p>
       :withdrawn => <p class="empty">"This puzzle has been withdrawn."</p>
     }
