@@ -32,7 +32,7 @@ pub const no_such_puzzle = "There's no such puzzle. It may have been withdrawn."
 
 // ## Changing
 
-pub type Action = test | repair | accept | send_back | withdraw
+pub type Action = test | repair | accept | send_back | cancel | withdraw
 
 // The first row that matches wins.
 table refusal(action: Action, who: Relation, stage: Stage) -> Str? {
@@ -47,6 +47,9 @@ table refusal(action: Action, who: Relation, stage: Stage) -> Str? {
   :send_back | :teacher | _ => none
   :send_back | :author | _ => "You can't send back your own puzzle."
   :send_back | :classmate | _ => "Only a teacher can send a puzzle back."
+  :cancel | :teacher | _ => none
+  :cancel | :author | _ => "You can't cancel a send-back of your own puzzle."
+  :cancel | :classmate | _ => "Only a teacher can cancel a send-back."
   :withdraw | :classmate | _         => "Only its author or a teacher can withdraw a puzzle."
   :withdraw | :author    | :accepted => "Only a teacher can withdraw an accepted puzzle."
   :withdraw | _          | _         => none

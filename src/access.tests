@@ -11,7 +11,7 @@ import ./people { invited }
 import ./puzzle { anns_puzzle }
 import ./state { untested }
 import ./testing { tried }
-import ./vetting { accept_clues, send_back_clues, withdraw_puzzle }
+import ./vetting { accept_clues, cancel_number, send_back_clues, withdraw_puzzle }
 import ./writing {
   answer, extended, loose, published, repair_clues, rival, tight, vague, worded, wrong,
 }
@@ -228,6 +228,7 @@ fn pry(classmate: TestClient, id: Str, clues: [Str]) {
   _ = classmate.post_call(Server.writing.repair(id, Edit.of(worded(clues), worded(tight))))
   _ = classmate.post_call(Server.vetting.accept(id, Seen.of(worded(clues))))
   _ = classmate.post_call(Server.vetting.send_back(id, Seen.of(worded(clues)), rival(), "No"))
+  _ = classmate.post_call(Server.vetting.cancel_send_back(id, 1))
   _ = classmate.post_call(Server.vetting.withdraw(id, Seen.of(worded(clues))))
 }
 
@@ -277,6 +278,8 @@ fn set_up_users(name: Str) -> Customer {
   _ = tried(tester, id, answer())
   quitter.send(Server.testing.give_up(id))
   send_back_clues(clerk, id, loose, street: rival())
+  send_back_clues(clerk, id, loose)
+  cancel_number(clerk, id, 2)
   repair_clues(user, id, loose, tight)
   accept_clues(clerk, id, tight)
   Customer {

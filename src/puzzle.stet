@@ -19,11 +19,18 @@ pub type Ending = solved | gave_up
 pub data Finish { ending: Ending, revision: Int }
 
 // A teacher's objection to the revision with this number.
-pub data SendBack { teacher_id: Text, note: Note, objection: Objection, revision: Int, at: Moment }
+pub data SendBack {
+  teacher_id: Text,
+  note: Note,
+  objection: Objection,
+  revision: Int,
+  at: Moment,
+  canceled_by: Text? = none,  // a teacher's id
+}
 
 // No verdict is saved, so undoing a repair brings a send-back back.
 pub fn SendBack.stands(self, title: Str, story: Str, clues: [Clue]) -> Bool {
-  @objection.applies_to(title, story, clues)
+  @canceled_by is none and @objection.applies_to(title, story, clues)
 }
 
 pub type Stage = open | accepted | withdrawn
@@ -295,6 +302,26 @@ pub fn Puzzle.send_back(edit self, teacher_id: Str, note: Note, street: Street?,
     revision: @revision(),
     at: now,
   })
+}
+
+// Send-backs are numbered from 1.
+pub fn Puzzle.cancel_send_back(edit self, teacher_id: Str, number: Int) {
+  claim succeeds == (@stage != :withdrawn
+    and (old @send_backs).get(number - 1) is some(it) and it.objection is :wording(_) and it.canceled_by is none)
+  claim if succeeds { @send_backs.get(number - 1)?.canceled_by == teacher_id }
+  claim @send_backs.size == (old @send_backs).size
+  claim every i in 0..@send_backs.size { i == number - 1 or @send_backs[i] == (old @send_backs)[i] }
+  claim identical(self, Puzzle { ..old self, send_backs: @send_backs })
+
+  @check_not_withdrawn()
+  if not (1 <= number <= @send_backs.size) { fail calls.not_found("There's no such send-back.") }
+  edit sent = @send_backs[number - 1]
+  if sent.objection is :street(_) {
+    fail calls.invalid("A send-back with a street can't be canceled.")
+  }
+
+  if sent.canceled_by is not none { fail calls.invalid("That has already been canceled.") }
+  sent.canceled_by = teacher_id
 }
 
 fn Puzzle.check_second_solution(self, street: Street) {

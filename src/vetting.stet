@@ -30,6 +30,13 @@ export mutation send_back(
   db.save_puzzle(id, puzzle)
 }
 
+// A send-back is never reworded and keeps its number, so this needs no `Seen`.
+export mutation cancel_send_back(_: Staff, edit db: State, edit tx: Tx, id: Text, number: Int) {
+  var puzzle = access.puzzle_to(db, tx, :cancel, id)
+  puzzle.cancel_send_back(tx.user_id, number)
+  db.save_puzzle(id, puzzle)
+}
+
 export mutation withdraw(edit db: State, edit tx: Tx, id: Text, seen: Seen<Wording>) {
   var puzzle = access.puzzle_to(db, tx, :withdraw, id)
   seen.check_unchanged(puzzle.wording())

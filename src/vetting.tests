@@ -21,6 +21,10 @@ pub fn send_back_clues(
   teacher.send(Server.vetting.send_back(id, Seen.of(worded(seen)), street, note))
 }
 
+pub fn cancel_number(teacher: TestClient, id: Str, number: Int) {
+  teacher.send(Server.vetting.cancel_send_back(id, number))
+}
+
 pub fn withdraw_puzzle(person: TestClient, id: Str, title: Str = "Pet Parade") {
   person.send(Server.vetting.withdraw(id, Seen.of(worded(loose, title: title))))
 }
@@ -155,5 +159,45 @@ test "a note has up to 400 characters, and isn't blank" with scenarios {
     expect sheet_for(tess, id).summary.status == :ready
     send_back_clues(tess, id, loose, note: Note("é".repeat(400)))
     expect sheet_for(tess, id).summary.status == :sent_back
+  })
+}
+
+test "any teacher can cancel a send-back with no street, once and for good" with scenarios {
+  is_answered = each(false, true)
+  play(() => {
+    SolvedPuzzle { id, ann, bo, tess } = solved_puzzle()
+    accept_clues(tess, id, loose)
+    send_back_clues(tess, id, loose)
+    if is_answered { repair_clues(ann, id, loose, tight) }
+    cancel_number(signed_in("admin"), id, 1)
+    expect cancel_number(tess, id, 1) fails e and e.message == "That has already been canceled."
+    if is_answered { repair_clues(ann, id, tight, loose) }
+    expect sheet_for(bo, id).summary.status == :ready
+  })
+}
+
+test "a send-back can't be canceled if it has a street, or by a pupil or the author"
+    with scenarios {
+  play(() => {
+    ((ann, ann_id), bo, admin) = (invited("Ann"), joined("Bo"), signed_in("admin"))
+    id = published(ann)
+    send_back_clues(admin, id, loose, street: rival())
+    send_back_clues(admin, id, loose)
+    expect cancel_number(admin, id, 1) fails e
+      and e.message == "A send-back with a street can't be canceled."
+    for number in [Int.min_value(), 0, 3] {
+      expect cancel_number(admin, id, number) fails e and e.kind is :not_found
+    }
+
+    for pupil in [ann, bo] {
+      expect cancel_number(pupil, id, 2) fails e and e.kind is :forbidden
+    }
+
+    admin.send(Server.people.set_role(ann_id, :teacher))
+    expect cancel_number(ann, id, 2) fails e
+      and e.message == "You can't cancel a send-back of your own puzzle."
+
+    cancel_number(admin, id, 2)
+    expect sheet_for(bo, id).summary.status == :sent_back
   })
 }

@@ -1,5 +1,5 @@
-// Nothing is ever deleted, so there's a limit on each thing that a pupil can add. Each test has the
-// keenest pupil whom we expect, who then goes one step further.
+// Nothing is ever deleted, so there's a limit on each thing that can be added. Each test has the
+// keenest person whom we expect, who then goes one step further.
 import calls { Edit, Seen }
 import server/scenarios
 import ../../share/streets { cast_of, Home, Street }
@@ -7,7 +7,9 @@ import ../account { joined, signed_in }
 import ../catalog { sheet_for }
 import ../main { play }
 import ../testing { tried }
-import ../vetting { withdraw_puzzle }
+import ../vetting {
+  accept_clues, cancel_number, send_back_clues, solved_puzzle, SolvedPuzzle, withdraw_puzzle,
+}
 import ../writing { answer, extended, loose, published, repair_clues, rival, tight, worded }
 
 test "a pupil can publish every school week for five years, and no more" with scenarios {
@@ -75,5 +77,20 @@ test "a tester can try every short street on five revisions, but stops at 200 at
     expect tried(joined("Cy"), id, answer(), revision: 6) == :solved
     expect tried(bo, published(ann, solution: rival()), rival()) == :solved
     expect sheet_for(bo, id).attempts.size == 201
+  })
+}
+
+test "a puzzle can be sent back 20 times, counting canceled ones, and can then still be accepted"
+    with scenarios {
+  play(() => {
+    SolvedPuzzle { id, tess, .. } = solved_puzzle()
+    for number in 1..=20 {
+      send_back_clues(tess, id, loose)
+      cancel_number(tess, id, number)
+    }
+
+    expect send_back_clues(tess, id, loose) fails e
+      and e.message == "A puzzle can be sent back up to 20 times."
+    accept_clues(tess, id, loose)
   })
 }
