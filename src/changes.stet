@@ -94,6 +94,38 @@ pub fn is_credited(was: Puzzle, now: Puzzle, tester_id: Str, attempt: Attempt) -
   }
 }
 
+// Each keeps its place, and the only change is that one with no street is canceled, once.
+pub fn keeps_send_backs(was: Puzzle?, now: Puzzle) -> Bool {
+  old_puzzle = was else return true
+  old_puzzle.send_backs.size <= now.send_backs.size and every i in 0..old_puzzle.send_backs.size {
+    is_same_or_canceled(old_puzzle.send_backs[i], now.send_backs[i])
+  }
+}
+
+fn is_same_or_canceled(was: SendBack, now: SendBack) -> Bool {
+  now == was or (was.objection is :wording(_) and was == SendBack { ..now, canceled_by: none })
+}
+
+// Any new send-back or canceling is this user's, and they're a teacher who isn't the author.
+pub fn is_sent_back_fairly(was: Puzzle?, now: Puzzle, user_id: Str, is_pupil: Bool) -> Bool {
+  may_judge = not is_pupil and user_id != now.author_id
+  new_send_backs(was, now).all(it => may_judge and it.teacher_id == user_id)
+    and every i in 0..now.send_backs.size {
+      now.send_backs[i].canceled_by == was?.send_backs.get(i)?.canceled_by
+        or (may_judge and now.send_backs[i].canceled_by == user_id)
+    }
+}
+
+// A new send-back is about the puzzle as it is, so it stands. The type keeps out the answer.
+pub fn are_send_backs_true(was: Puzzle?, now: Puzzle) -> Bool {
+  new_send_backs(was, now).all(it => {
+    it.revision == now.revision() and it.canceled_by is none and match it.objection {
+      :street(street) => fits(street, now.latest.clues) and cast_of(street) == cast_of(now.answer)
+      :wording(wording) => wording == now.wording()
+    }
+  })
+}
+
 fn new_send_backs(was: Puzzle?, now: Puzzle) -> [SendBack] {
   now.send_backs[min(was?.send_backs.size else 0, now.send_backs.size)..]
 }

@@ -11,6 +11,7 @@ pub fn forge_revisions(edit puzzle: Puzzle, oldest_first: [[Str]]) {
 
 pub fn forge_stage(edit puzzle: Puzzle, stage: Stage) { puzzle.stage = stage }
 pub fn forge_challenges(edit puzzle: Puzzle, all: [Challenge]) { puzzle.challenges = all }
+pub fn forge_send_backs(edit puzzle: Puzzle, all: [SendBack]) { puzzle.send_backs = all }
 pub fn forge_finish(edit puzzle: Puzzle, id: Str, finish: Finish) { puzzle.finishes[id] = finish }
 
 test "an attempt misses, challenges or solves, and only solving ends the tester's turn" {

@@ -178,6 +178,27 @@ pub State is saved_state.Stored {
     kept_earned = tx.keeps_rule("a solve or a challenge is earned by a saved attempt", is_earned)
     proved require kept_earned
 
+    has_send_backs = all_puzzle_changes(before, after, changes.keeps_send_backs)
+    kept_send_backs = tx.keeps_rule(
+      "a send-back never changes, unless one with no street is canceled",
+      has_send_backs,
+    )
+    proved require kept_send_backs
+
+    is_by_teacher = all_puzzle_changes(before, after, (was, now) => {
+      changes.is_sent_back_fairly(was, now, user_id, is_pupil)
+    })
+
+    kept_by_teacher = tx.keeps_rule(
+      "only a teacher sends back or cancels, in their own name, and never their own puzzle",
+      is_by_teacher,
+    )
+    proved require kept_by_teacher
+
+    is_current = all_puzzle_changes(before, after, changes.are_send_backs_true)
+    kept_current = tx.keeps_rule("a new send-back is true of the latest revision", is_current)
+    proved require kept_current
+
     is_frozen =
       all_puzzle_changes(before, after, (was, now) => was?.stage != :withdrawn or was == now)
     is_closed = all_attempt_changes(before, after, (was, _, _, _) => was.stage != :withdrawn)
@@ -197,6 +218,13 @@ pub State is saved_state.Stored {
 
     kept_few_revisions = tx.keeps_rule("a puzzle has at most 100 revisions", has_few_revisions)
     proved require kept_few_revisions
+
+    has_few_send_backs = all_puzzle_changes(before, after, (was, now) => {
+      was?.send_backs.size == now.send_backs.size or now.send_backs.size <= 20
+    })
+
+    kept_few_send_backs = tx.keeps_rule("a puzzle has at most 20 send-backs", has_few_send_backs)
+    proved require kept_few_send_backs
 
     has_few_attempts = attempts.all_changes(before.attempts, ((id, tester_id, _), _, _) => {
       attempts.count_under((id, tester_id)) <= 200

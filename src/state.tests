@@ -4,8 +4,8 @@
 import calls { CallError }
 import ../share/streets { street, Street }
 import ./puzzle {
-  anns_puzzle, Challenge, Finish, forge_challenges, forge_finish, forge_revisions, forge_stage,
-  Outcome,
+  anns_puzzle, Challenge, Finish, forge_challenges, forge_finish, forge_revisions, forge_send_backs,
+  forge_stage, Outcome, SendBack,
 }
 import ./writing { answer, extended, loose, rival, tight, vague, worded, wrong }
 
@@ -313,6 +313,82 @@ test "adding a challenge that its tester has already made, or been shown" {
     after = before.with_row(id, rival(), :challenged).with_challenge(id, rival())
     expect broken(id, before, after) == if id == "di" { none } else { earning_rule }
   }
+}
+
+fn State.canceled(self, teacher_id: Str = "tess") -> State {
+  @changed(it => it.cancel_send_back(teacher_id, 1))
+}
+
+fn with_send_backs(all: [SendBack]) -> State {
+  untested().changed(it => forge_send_backs(edit it, all))
+}
+
+fn from_tess(street: Street? = none) -> SendBack {
+  var puzzle = anns_puzzle()
+  puzzle.send_back("tess", "Look again", street, Moment.epoch())
+  puzzle.send_backs[0]
+}
+
+test "deleting, rewording or moving a send-back, or canceling what can't be" {
+  (plain, attached) = (from_tess(), from_tess(street: rival()))
+  canceled = SendBack { ..plain, canceled_by: "uma" }
+  before = with_send_backs([plain, attached, canceled])
+  expect broken("tess", before, before.canceled().sent_back(), role: teacher) is none
+
+  forgeries: List<List<SendBack>> = [
+    [plain, attached],
+    [attached, plain, canceled],
+    [SendBack { ..plain, note: "Never mind" }, attached, canceled],
+    [SendBack { ..plain, note: "Never mind", canceled_by: "tess" }, attached, canceled],
+    [plain, SendBack { ..attached, canceled_by: "tess" }, canceled],
+    [plain, attached, plain],
+    [plain, attached, SendBack { ..plain, canceled_by: "tess" }],
+  ]
+  for all in forgeries {
+    expect broken("tess", before, with_send_backs(all), role: teacher)
+      == "a send-back never changes, unless one with no street is canceled"
+  }
+}
+
+test "sending back or canceling as a pupil, as the author, or in someone else's name" {
+  rule = "only a teacher sends back or cancels, in their own name, and never their own puzzle"
+  before = untested().sent_back()
+  is_canceling = each(false, true)
+  for (user_id, role, name, is_allowed) in [
+    ("uma", teacher, "uma", true),
+    ("uma", teacher, "tess", false),
+    ("ann", teacher, "ann", false),
+    ("bo", 0, "bo", false),
+  ] {
+    after = if is_canceling {
+      before.canceled(teacher_id: name)
+    } else {
+      before.sent_back(teacher_id: name)
+    }
+
+    expect broken(user_id, before, after, role: role) == if is_allowed { none } else { rule }
+  }
+
+  expect broken("ann", State {}, before) == rule
+}
+
+test "adding a send-back that's about another revision, wording or cast, or that doesn't stand" {
+  forged = each(
+    SendBack { ..from_tess(), revision: 2 },
+    SendBack { ..from_tess(), canceled_by: "tess" },
+    SendBack { ..from_tess(), objection: :wording(worded(tight)) },
+    SendBack { ..from_tess(), objection: :street(wrong()) },
+    SendBack { ..from_tess(), objection: :street(extended(rival(), 1)) },
+  )
+  expect broken("tess", untested(), with_send_backs([forged]), role: teacher)
+    == "a new send-back is true of the latest revision"
+}
+
+test "saving a 21st send-back" {
+  (full, over) =
+    (with_send_backs(List.filled(20, from_tess())), with_send_backs(List.filled(21, from_tess())))
+  expect broken("tess", untested(), full, role: teacher) is none
+  expect broken("tess", full, over, role: teacher) == "a puzzle has at most 20 send-backs"
 }
 
 test "publishing a 201st puzzle" {
