@@ -15,9 +15,10 @@ pub type Objection = street(Street) | wording(Wording)
 pub fn Objection.applies_to(self, title: Str, story: Str, clues: [Clue]) -> Bool {
   claim if self is :street(street) { result == fits(street, clues) }
   claim if self is :wording(sent) {
-    result == (sent.title == title
-      and sent.story == story
-      and every clue: Clue { sent.clues.has(clue) == clues.has(clue) })
+    result
+      == (sent.title == title
+        and sent.story == story
+        and every clue: Clue { sent.clues.has(clue) == clues.has(clue) })
   }
 
   match self {

@@ -6,7 +6,7 @@ import server/private_rows { Private }
 import ../share/clues { fits }
 import ../share/streets { Cast, cast_of, Street }
 import ../share/wording { Wording }
-import ./puzzle { Attempt, Challenge, Finish, Puzzle, Revision, Stage, Status }
+import ./puzzle { Attempt, Challenge, Finish, Puzzle, Revision, SendBack, Stage, Status }
 import ./roles { is_teacher }
 import ./state { State }
 
@@ -36,23 +36,23 @@ pub type Action = test | repair | accept | send_back | cancel | withdraw
 
 // The first row that matches wins.
 table refusal(action: Action, who: Relation, stage: Stage) -> Str? {
-  :test     | :classmate | _         => none
-  :test     | :author    | _         => "You can't test your own puzzle."
-  :test     | :teacher   | _         => "Teachers can see the answer, so only pupils test puzzles."
-  :repair   | :author    | _         => none
-  :repair   | _          | _         => "Only its author can change a puzzle."
-  :accept   | :teacher   | _         => none
-  :accept   | :author    | _         => "You can't accept your own puzzle."
-  :accept   | :classmate | _         => "Only a teacher can accept a puzzle."
-  :send_back | :teacher | _ => none
-  :send_back | :author | _ => "You can't send back your own puzzle."
-  :send_back | :classmate | _ => "Only a teacher can send a puzzle back."
-  :cancel | :teacher | _ => none
-  :cancel | :author | _ => "You can't cancel a send-back of your own puzzle."
-  :cancel | :classmate | _ => "Only a teacher can cancel a send-back."
-  :withdraw | :classmate | _         => "Only its author or a teacher can withdraw a puzzle."
-  :withdraw | :author    | :accepted => "Only a teacher can withdraw an accepted puzzle."
-  :withdraw | _          | _         => none
+  :test      | :classmate | _         => none
+  :test      | :author    | _         => "You can't test your own puzzle."
+  :test      | :teacher   | _         => "Teachers can see the answer, so only pupils test puzzles."
+  :repair    | :author    | _         => none
+  :repair    | _          | _         => "Only its author can change a puzzle."
+  :accept    | :teacher   | _         => none
+  :accept    | :author    | _         => "You can't accept your own puzzle."
+  :accept    | :classmate | _         => "Only a teacher can accept a puzzle."
+  :send_back | :teacher   | _         => none
+  :send_back | :author    | _         => "You can't send back your own puzzle."
+  :send_back | :classmate | _         => "Only a teacher can send a puzzle back."
+  :cancel    | :teacher   | _         => none
+  :cancel    | :author    | _         => "You can't cancel a send-back of your own puzzle."
+  :cancel    | :classmate | _         => "Only a teacher can cancel a send-back."
+  :withdraw  | :classmate | _         => "Only its author or a teacher can withdraw a puzzle."
+  :withdraw  | :author    | :accepted => "Only a teacher can withdraw an accepted puzzle."
+  :withdraw  | _          | _         => none
 }
 
 pub fn check_may_write(tx: Tx) {
@@ -131,6 +131,9 @@ pub data Visible {
   answer: Street?,
   challenges: List<Challenge>,
   finishes: Map<Text, Finish>,
+
+  // A classmate gets none, even after finishing.
+  send_backs: List<SendBack>,
 }
 
 fn may_see_answer(user: User, puzzle: Puzzle) -> Bool {
@@ -142,6 +145,15 @@ fn may_see_answer(user: User, puzzle: Puzzle) -> Bool {
 pub fn visible_puzzle(db: State, user: User, id: Str) -> Visible? {
   claim (result is not none)
     == (db.puzzles.get(id) is some(row) and may_see_puzzle(user.id, user.role, opened(row)))
+
+  // Only its author and the teachers see a puzzle's send-backs, and they see them all.
+  claim if result is some(shown) and db.puzzles.get(id) is some(row) {
+    if user.role >= 1 or user.id == opened(row).author_id {
+      shown.send_backs == opened(row).send_backs
+    } else {
+      shown.send_backs.is_empty()
+    }
+  }
 
   visible_part(user, try puzzle_for(db, user, id))
 }
@@ -184,6 +196,7 @@ pub fn visible_part(user: User, puzzle: Puzzle) -> Visible {
     answer: if sees_all { puzzle.answer } else { none },
     challenges: puzzle.challenges.filter(it => sees_all or it.tester_id == user.id),
     finishes: if sees_all { puzzle.finishes } else { Map() },
+    send_backs: if who == :classmate { [] } else { puzzle.send_backs },
   }
 }
 

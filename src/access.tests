@@ -197,6 +197,35 @@ test "classmates can't tell what a withdrawn puzzle became, even if they solved 
   })
 }
 
+test "classmates can't tell who sent a puzzle back, how often or why, even if they've finished"
+    with scenarios {
+  set_time_limit(5m)
+  other_street = each<Street?>(none, street("ada fish, ben dog, cleo cat"))
+  two_worlds.run(play, worlds => {
+    (bo, cy, (tess, _), admin) =
+      (joined("Bo"), joined("Cy"), invited("Tess", :teacher), signed_in("admin"))
+    id = joined("Ann").send(Server.writing.publish(worded(vague), answer()))
+    _ = tried(bo, id, answer())
+    seen = Seen.of(worded(vague))
+    _ = worlds.secretly_either(
+      owner: tess,
+      outsiders: [bo, cy, anonymous()],
+      () => tess.post_call(
+        Server.vetting.send_back(id, seen, rival(), "Ben has the dog, but say so")
+      ),
+      () => {
+        send_back_clues(tess, id, vague)
+        cancel_number(tess, id, 1)
+        admin.post_call(Server.vetting.send_back(id, seen, other_street, "Be kinder"))
+      },
+    )
+    for classmate in [cy, bo] {
+      pry(classmate, id, vague)
+      _ = classmate.post_call(Server.testing.attempt(id, 1, rival()))
+    }
+  })
+}
+
 // The sheet refuses a classmate before it asks for these, but another query might not.
 test "a classmate gets no attempts at a withdrawn puzzle, even if they solved it" {
   var db = untested(), puzzle = anns_puzzle()

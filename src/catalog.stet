@@ -2,11 +2,12 @@
 import calls
 import server/backend { User }
 import ../share/clues { Clue }
+import ../share/objections { Objection }
 import ../share/streets { Cast, Street }
 import ../share/wording { Wording }
 import ./access { Action, Relation, Visible, VisibleAttempt }
 import ./account { name_of }
-import ./puzzle { Ending, Outcome, Status }
+import ./puzzle { Ending, Outcome, SendBack, Status }
 import ./solutions { Solutions }
 import ./state { Names, State }
 
@@ -38,12 +39,23 @@ pub data ShownRevision { key number: Int, clues: List<Clue>, at: Moment }
 pub data ShownChallenge { tester: Text, street: Street, revision: Int }
 pub data ShownFinish { tester: Text, ending: Ending, revision: Int }
 
+pub data ShownSendBack {
+  key number: Int,
+  teacher: Text,
+  note: Text,
+  objection: Objection,
+  revision: Int,
+  at: Moment,
+  is_canceled: Bool,
+}
+
 // Each list has the oldest first. While `answer` is none, the last three have only the user's own.
 pub data Sheet {
   summary: Summary,
   allowed: List<Action>,
   answer: Street?,
   solutions: Solutions?,  // only for those who may accept it, since finding out is the game
+  send_backs: List<ShownSendBack>,  // only for its author and the teachers
   revisions: List<ShownRevision>,
   attempts: List<ShownAttempt>,
   challenges: List<ShownChallenge>,
@@ -74,6 +86,7 @@ fn sheet_of(names: Names, user: User, id: Str, puzzle: Visible, made: [VisibleAt
     allowed: puzzle.allowed,
     answer: puzzle.answer,
     solutions: solutions_of(puzzle),
+    send_backs: send_backs(names, puzzle.send_backs),
     revisions: List.filled_by(puzzle.revisions.size, i => {
       ShownRevision { number: i + 1, clues: puzzle.revisions[i].clues, at: puzzle.revisions[i].at }
     }),
@@ -111,6 +124,18 @@ fn summary(names: Names, user: User, id: Str, puzzle: Visible) -> Summary {
 fn solutions_of(puzzle: Visible) -> Solutions? {
   if not puzzle.allowed.has(:accept) { return none }
   solutions.find(try puzzle.answer, puzzle.wording.clues)
+}
+
+fn send_backs(names: Names, sent: [SendBack]) -> List<ShownSendBack> {
+  List.filled_by(sent.size, i => ShownSendBack {
+    number: i + 1,
+    teacher: name_of(names, sent[i].teacher_id),
+    note: sent[i].note,
+    objection: sent[i].objection,
+    revision: sent[i].revision,
+    at: sent[i].at,
+    is_canceled: sent[i].canceled_by is not none,
+  })
 }
 
 fn attempts(names: Names, user: User, made: [VisibleAttempt]) -> List<ShownAttempt> {

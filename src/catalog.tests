@@ -1,8 +1,10 @@
 import server/scenarios { TestClient, anonymous }
 import ./account { joined, signed_in }
+import ./board
 import ./main { play }
+import ./people { invited }
 import ./testing { tried }
-import ./vetting { accept_clues, withdraw_puzzle }
+import ./vetting { accept_clues, send_back_clues, withdraw_puzzle }
 import ./writing { answer, loose, published, repair_clues, rival, tight, wrong }
 
 pub fn sheet_for(person: TestClient, id: Str) -> Sheet { person.send(Server.catalog.sheet(id)) }
@@ -73,5 +75,31 @@ test "classmates don't see a withdrawn puzzle, and strangers see none" with scen
     expect sheet_for(bo, id) fails e and e.kind is :not_found
     expect bo.send(Server.catalog.list()).is_empty()
     expect sheet_for(ann, id).allowed.is_empty()
+  })
+}
+
+test "classmates see only a send-back's status, and its street is still theirs to find"
+    with scenarios {
+  play(() => {
+    (ann, bo, cy) = (joined("Ann"), joined("Bo"), joined("Cy"))
+    (id, (tess, tess_id), admin) = (published(ann), invited("Tess", :teacher), signed_in("admin"))
+    _ = tried(bo, id, answer())
+    send_back_clues(tess, id, loose, street: rival(), note: "Ben has the dog, but say so")
+    for insider in [ann, tess, admin] {
+      expect sheet_for(insider, id).send_backs.map(it => (it.teacher, it.note, it.objection))
+        == [("Tess", "Ben has the dog, but say so", :street(rival()))]
+    }
+
+    expect sheet_for(bo, id).summary.challenge_count == 0
+    expect tried(bo, id, rival()) == :challenged
+    expect bo.send(Server.board.totals()).map(it => (it.name, it.challenged)).sorted()
+      == [("Ann", 0), ("Bo", 1)]
+
+    admin.send(Server.people.set_role(tess_id, :pupil))
+    for classmate in [bo, cy, tess] {
+      shown = sheet_for(classmate, id)
+      expect shown.send_backs.is_empty() and shown.solutions is none
+      expect shown.summary.status == :sent_back and shown.summary.challenge_count == 1
+    }
   })
 }

@@ -107,21 +107,39 @@ spec fn own_puzzles_alike(user_id: Str, one: State, other: State) -> Bool {
 }
 
 spec fn puzzles_alike(user: User, one: Puzzle?, other: Puzzle?) -> Bool {
-  identical(one, other) or (one is some(a) and other is some(b) and differ_in_secrets(user, a, b))
+  identical(one, other)
+    or (one is some(a)
+      and other is some(b)
+      and (differ_in_secrets(user, a, b) or differ_in_send_backs(user, a, b)))
+}
+
+// Even a classmate who has finished only learns whether any send-back stands.
+spec fn differ_in_send_backs(user: User, one: Puzzle, other: Puzzle) -> Bool {
+  user.role < 1
+    and user.id != one.author_id
+    and look_alike(one, other)
+    and identical(one.answer, other.answer)
+    and identical(one.challenges, other.challenges)
 }
 
 // The answers may be any two that have the same neighbors and pets.
 spec fn differ_in_secrets(user: User, one: Puzzle, other: Puzzle) -> Bool {
   is_still_trying(user, one)
-    and one.author_id == other.author_id
+    and look_alike(one, other)
+    and identical(cast_of(one.answer), cast_of(other.answer))
+    and challenges_alike(one.challenges, other.challenges, user.id, one.latest.clues)
+}
+
+// This leaves out the answer and the challenges. The send-backs may be any that give one status.
+spec fn look_alike(one: Puzzle, other: Puzzle) -> Bool {
+  one.author_id == other.author_id
     and one.title == other.title
     and one.story == other.story
     and identical(one.latest, other.latest)
     and identical(one.earlier, other.earlier)
     and identical(one.finishes, other.finishes)
     and one.stage == other.stage
-    and identical(cast_of(one.answer), cast_of(other.answer))
-    and challenges_alike(one.challenges, other.challenges, user.id, one.latest.clues)
+    and one.is_sent_back() == other.is_sent_back()
 }
 
 // The club sees who made each challenge and how many still fit, but not their streets.
@@ -169,7 +187,7 @@ proof fn challenges_agree(these: [Challenge], those: [Challenge], user_id: Str, 
 }
 
 proof fn parts_agree(user: User, one: Puzzle, other: Puzzle) {
-  require differ_in_secrets(user, one, other)
+  require differ_in_secrets(user, one, other) or differ_in_send_backs(user, one, other)
   claim identical(access.visible_part(user, one), access.visible_part(user, other))
 
   challenges_agree(one.challenges, other.challenges, user.id, one.latest.clues)

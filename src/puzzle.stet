@@ -306,8 +306,11 @@ pub fn Puzzle.send_back(edit self, teacher_id: Str, note: Note, street: Street?,
 
 // Send-backs are numbered from 1.
 pub fn Puzzle.cancel_send_back(edit self, teacher_id: Str, number: Int) {
-  claim succeeds == (@stage != :withdrawn
-    and (old @send_backs).get(number - 1) is some(it) and it.objection is :wording(_) and it.canceled_by is none)
+  claim succeeds
+    == (@stage != :withdrawn
+      and (old @send_backs).get(number - 1) is some(it)
+      and it.objection is :wording(_)
+      and it.canceled_by is none)
   claim if succeeds { @send_backs.get(number - 1)?.canceled_by == teacher_id }
   claim @send_backs.size == (old @send_backs).size
   claim every i in 0..@send_backs.size { i == number - 1 or @send_backs[i] == (old @send_backs)[i] }
