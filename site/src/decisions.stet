@@ -40,7 +40,7 @@ pub view Decisions(sheet: Sheet) {
     if sheet.allowed.has(:repair) and @puzzle.status != :accepted {
       <a
         class="button"
-        class.primary={@puzzle.status == :challenged}
+        class.primary={@puzzle.status is :sent_back | :challenged}
         href="/puzzles/{@puzzle.id}/repair"
       >
         <Icon name={icons.wrench}/>"Repair clues"
@@ -70,6 +70,9 @@ pub view Checklist(puzzle: Summary) {
         "No challenges so far"
       }
     </Condition>
+    if puzzle.status == :sent_back {
+      <Condition is_met={false}>"A send-back still stands"</Condition>
+    }
   </ul>
 }
 

@@ -6,6 +6,7 @@ import ./decisions { Checklist, Decisions, TeachersAdvice }
 import ./history { History }
 import ./houses { StreetPicture }
 import ./layout { Shell }
+import ./send_backs { SendBacks }
 import ./solver { Solver }
 import ./status { StatusBadge }
 
@@ -37,6 +38,12 @@ view PuzzleScreen(id: Text) at "/puzzles/{id}" in Shell {
       if @sheet.answer is some(answer) { <Answer answer={answer} is_small={false}/> }
     </div>
   }
+  <SendBacks
+    sheet={@sheet}
+    title={@puzzle.wording.title}
+    story={@puzzle.wording.story}
+    clues={@puzzle.wording.clues}
+  />
   <History sheet={@sheet}/>
 }
 

@@ -1,4 +1,4 @@
-// Changing a puzzle's clues, with every challenge retested as they change.
+// Changing a puzzle's clues, with every challenge and send-back retested as they change.
 import drafts
 import editing { Draft }
 import router
@@ -9,6 +9,7 @@ import ../../src/writing
 import ./history { Challenges }
 import ./houses { StreetPicture }
 import ./layout { Shell }
+import ./send_backs { SendBacks }
 import ./wording_fields { ClueFields, TitleFields }
 
 view RepairScreen(id: Text) at "/puzzles/{id}/repair" in Shell {
@@ -47,6 +48,12 @@ view RepairForm(sheet: Sheet, answer: Street) {
         <div class="card stack">
           <h2>"Clues"</h2><ClueFields wording={edit @draft} answer={copy answer}/>
         </div>
+        <SendBacks
+          sheet={sheet}
+          title={@draft.title.text()}
+          story={@draft.story.text()}
+          clues={@clues}
+        />
         if not sheet.challenges.is_empty() {
           <h2 aria-live="polite">
             "Challenges ruled out: {@ruled_out} of {sheet.challenges.size}"

@@ -1,0 +1,1 @@
+.note { white-space: pre-line; overflow-wrap: anywhere }
