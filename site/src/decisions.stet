@@ -7,7 +7,7 @@ import ../../src/catalog { Sheet, Summary }
 import ../../src/vetting
 import ./houses { StreetPicture }
 
-pub view Decisions(sheet: Sheet) {
+pub view Decisions(sheet: Sheet, on.send_back) {
   live puzzle = sheet.summary
   live decision = calls.deciding_on(@puzzle.wording)
 
@@ -45,6 +45,9 @@ pub view Decisions(sheet: Sheet) {
       >
         <Icon name={icons.wrench}/>"Repair clues"
       </a>
+    }
+    if sheet.allowed.has(:send_back) {
+      <button on.click={on.send_back()}><Icon name={icons.undo_2}/>"Send back"</button>
     }
     if sheet.allowed.has(:accept) and @puzzle.status != :accepted {
       <button class="primary" disabled={@puzzle.status != :ready} on.click={await accept()}>

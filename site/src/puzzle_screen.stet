@@ -6,6 +6,7 @@ import ./decisions { Checklist, Decisions, TeachersAdvice }
 import ./history { History }
 import ./houses { StreetPicture }
 import ./layout { Shell }
+import ./send_back_form { SendBackForm }
 import ./send_backs { SendBacks }
 import ./solver { Solver }
 import ./status { StatusBadge }
@@ -13,6 +14,7 @@ import ./status { StatusBadge }
 view PuzzleScreen(id: Text) at "/puzzles/{id}" in Shell {
   live sheet = await Server.catalog.sheet(id)
   live puzzle = @sheet.summary
+  var is_sending_back = false
 
   <title>{@puzzle.wording.title}</title>
   <header>
@@ -23,10 +25,17 @@ view PuzzleScreen(id: Text) at "/puzzles/{id}" in Shell {
         <span>"By {@puzzle.author} · Revision {@puzzle.revision}"</span>
       </p>
     </hgroup>
-    <Decisions sheet={@sheet}/>
+    <Decisions sheet={@sheet} on.send_back={@is_sending_back = true}/>
   </header>
   if not @puzzle.wording.story.is_blank() { <p class="story">{@puzzle.wording.story}</p> }
   if @puzzle.status != :withdrawn { <Checklist puzzle={@puzzle}/> }
+  <SendBackForm sheet={@sheet} is_open={edit @is_sending_back}/>
+  <SendBacks
+    sheet={@sheet}
+    title={@puzzle.wording.title}
+    story={@puzzle.wording.story}
+    clues={@puzzle.wording.clues}
+  />
   <TeachersAdvice sheet={@sheet}/>
   if @sheet.allowed.has(:test) {
     <Solver sheet={@sheet}>
@@ -38,12 +47,6 @@ view PuzzleScreen(id: Text) at "/puzzles/{id}" in Shell {
       if @sheet.answer is some(answer) { <Answer answer={answer} is_small={false}/> }
     </div>
   }
-  <SendBacks
-    sheet={@sheet}
-    title={@puzzle.wording.title}
-    story={@puzzle.wording.story}
-    clues={@puzzle.wording.clues}
-  />
   <History sheet={@sheet}/>
 }
 

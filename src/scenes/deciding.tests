@@ -31,7 +31,7 @@ test "a teacher watches a puzzle become ready, and accepts it" with scenarios, t
     expect tab.has_text(css(".advice"), "1 solution. Only an earlier revision has been solved.")
     tab.reload()  // The next test has a teacher who doesn't.
     tab.click("Accept")
-    expect tab.is_visible("Accepted") and buttons(tab) == ["Withdraw"]
+    expect tab.is_visible("Accepted") and buttons(tab) == ["Withdraw", "Send back"]
     expect buttons(ann.open_tab("/puzzles/{id}")).is_empty()
     expect [ann, bo].all(pupil => sheet_for(pupil, id).solutions is none)
   })

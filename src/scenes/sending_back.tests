@@ -1,19 +1,24 @@
 // A teacher says what's wrong with a puzzle, and its author answers.
-import calls { Edit, Seen }
+import calls { Seen }
 import test_tabs { BrowserTab, css }
-import server/scenarios { becomes_true, kill, start }
+import server/scenarios { becomes_true, kill, start, wait }
 import ../account { joined, signed_in }
 import ../board
 import ../catalog { sheet_for }
 import ../main { play }
 import ../vetting { accept_clues, cancel_number, send_back_clues, solved_puzzle, SolvedPuzzle }
-import ../writing { loose, repair_clues, rival, tight, worded }
+import ../writing { loose, repair_clues, rival, tight }
 import ./authoring { add_clue }
 import ./reading { drawn }
 
 fn status(tab: BrowserTab) -> Text { tab.texts(css("main > header .badge")).join("") }
 fn verdicts(tab: BrowserTab) -> List<Text> { tab.texts(css(".send-back .badge")) }
 fn notes(tab: BrowserTab) -> List<Text> { tab.texts(css(".send-back .note")) }
+
+pub fn write_note(tab: BrowserTab, note: Str) {
+  tab.click("Send back")
+  tab.type("What's wrong?", note)
+}
 
 // Starts and ends on the puzzle's page.
 fn retitle(tab: BrowserTab, title: Str, verdict_before_saving: Str) {
@@ -27,8 +32,11 @@ test "a send-back with a street is answered just while the clues rule that stree
     with scenarios, test_tabs {
   play(() => {
     SolvedPuzzle { id, ann, tess, .. } = solved_puzzle()
-    send_back_clues(tess, id, loose, street: rival(), note: "Who has the dog?")
-    (tab, desk) = (ann.open_tab("/puzzles/{id}"), tess.open_tab("/puzzles/{id}"))
+    desk = tess.open_tab("/puzzles/{id}")
+    write_note(desk, "Who has the dog?")
+    desk.click("Attach solution 1")
+    desk.click("Send it back")
+    tab = ann.open_tab("/puzzles/{id}")
     for reader in [tab, desk] {
       expect status(reader) == "Sent back" and notes(reader) == ["Who has the dog?"]
       expect drawn(reader, ".send-back") == ["red Ben cat", "yellow Ada fish", "green Cleo dog"]
@@ -131,5 +139,78 @@ test "a classmate's page has the status, and nothing of the send-back" with scen
     }
 
     expect trying.texts(css("[role=tab]"))[..2] == ["Your attempts (0)", "Your challenges (0)"]
+  })
+}
+
+test "the form refuses a blank or long note, and is fresh after each send-back"
+    with scenarios, test_tabs {
+  play(() => {
+    SolvedPuzzle { id, tess, .. } = solved_puzzle()
+    desk = tess.open_tab("/puzzles/{id}")
+    for note in [Text("   "), "x".repeat(401)] {
+      write_note(desk, note)
+      desk.click("Send it back")
+      expect desk.is_visible("Enter a note of up to 400 characters.") and notes(desk).is_empty()
+    }
+
+    write_note(desk, "x".repeat(400))
+    desk.click("Attach solution 1")
+    desk.set_network(:lost_reply(1))
+    desk.click("Send it back")
+    wait(45s)
+    expect notes(desk) == ["x".repeat(400)] and not desk.is_visible("What's wrong?")
+
+    desk.click("Send back")
+    expect desk.value("What's wrong?") == "" and desk.is_checked("No street")
+    desk.type("What's wrong?", "Be kinder")
+    desk.click("Send it back")
+    expect sheet_for(tess, id).send_backs.map(it => it.objection is :street(_)) == [true, false]
+  })
+}
+
+type Timing = before_the_form_opens | while_typing | just_before_sending
+
+test "a send-back is refused once if the clues have changed, and its note stays"
+    with scenarios, test_tabs {
+  timing = Timing.all[each(0..Timing.all.size)]
+  play(() => {
+    SolvedPuzzle { id, ann, tess, .. } = solved_puzzle()
+    desk = tess.open_tab("/puzzles/{id}")
+    if timing != :before_the_form_opens {
+      write_note(desk, "Who has the dog?")
+      desk.click("Attach solution 1")
+    }
+
+    if timing == :just_before_sending { desk.set_network(:offline) }
+    repair_clues(ann, id, loose, tight)
+    if timing != :just_before_sending {
+      expect becomes_true(15s, () => desk.is_visible("By Ann · Revision 2"))
+    }
+
+    if timing == :before_the_form_opens { write_note(desk, "Who has the dog?") }
+    expect desk.is_visible("By Ann · Revision 1") == (timing == :just_before_sending)
+    desk.click("Send it back")
+    desk.set_network(:ok)
+    expect becomes_true(30s, () => desk.has_text(css("body"), "has changed since"))
+    expect desk.value("What's wrong?") == "Who has the dog?"
+    expect sheet_for(tess, id).send_backs.is_empty()
+
+    desk.click("Send it back")
+    expect notes(desk) == ["Who has the dog?"] and drawn(desk, ".send-back").is_empty()
+  })
+}
+
+test "the chosen street stays chosen if a repair moves it among those offered"
+    with scenarios, test_tabs {
+  play(() => {
+    SolvedPuzzle { id, ann, tess, .. } = solved_puzzle()
+    desk = tess.open_tab("/puzzles/{id}")
+    write_note(desk, "Who has the dog?")
+    desk.click("Attach solution 1")
+    repair_clues(ann, id, loose, ["ben lives_in red", "ada left_of cleo"])
+    expect becomes_true(15s, () => desk.is_visible("Attach solution 3"))
+    expect desk.is_checked("Attach solution 2")
+    for _ in 0..2 { desk.click("Send it back") }
+    expect sheet_for(tess, id).send_backs.map(it => it.objection) == [:street(rival())]
   })
 }

@@ -3,9 +3,11 @@ import test_tabs { BrowserTab, open_tab }
 import server/scenarios { becomes_true, day, move_clock, wait }
 import ../account { joined, sign_in_by_form }
 import ../main { play }
+import ../people { invited }
 import ../writing { answer, published }
 import ./authoring { add_clue, write_puzzle }
 import ./returning { cross_out_fish, crossed_out_count }
+import ./sending_back { write_note }
 import ./solving { fill_in }
 
 type Leaving = signs_out | signs_out_in_another_tab | lets_the_session_end
@@ -63,6 +65,17 @@ test "an unsaved repair is hidden from the next pupil, and kept for its author"
 
     hand_over(tab, :signs_out, "Ann")
     expect tab.is_visible("Ben owns the dog.")
+  })
+}
+
+test "a teacher's unsent note is hidden from the next pupil" with scenarios, test_tabs {
+  leaving = any_leaving()
+  play(() => {
+    (id, _, _) = (published(joined("Ann")), joined("Bo"), invited("Tess", :teacher))
+    tab = sit_down("Tess", "/puzzles/{id}")
+    write_note(tab, "Say who has the fish")
+    hand_over(tab, leaving, "Bo")
+    expect tab.screen() == sit_down("Bo", tab.address(), computer: "unused").screen()
   })
 }
 

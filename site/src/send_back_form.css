@@ -1,0 +1,1 @@
+.offer { gap: .25rem }
