@@ -13,13 +13,23 @@ table Shelf  | label: Str   | when_empty: Str {
   everything | "All"        | "There are no puzzles yet."
   to_try     | "To try"     | "There's nothing new to try. Why not write one?"
   mine       | "Mine"       | "You haven't written a puzzle yet."
-  ready      | "Ready"      | "A puzzle is ready once it's solved and no challenge fits."
-  challenged | "Challenged" | "No puzzle needs repairing."
+  ready      | "Ready"      | "A puzzle is ready once it's solved and nothing needs repairing."
+  challenged | "Challenged" | "No puzzle needs repairing, unless it's been sent back."
+  sent_back  | "Sent back"  | "No puzzle is sent back."
   withdrawn  | "Withdrawn"  | "No puzzle has been withdrawn."
 }
 
 const pupils_shelves: List<Shelf> = [:everything, :to_try, :mine]
-const teachers_shelves: List<Shelf> = [:everything, :ready, :challenged, :withdrawn]
+const teachers_shelves: List<Shelf> = [:everything, :ready, :challenged, :sent_back, :withdrawn]
+
+fn shelves_for(is_teacher: Bool, puzzles: [Summary]) -> List<Shelf> {
+  if is_teacher { return teachers_shelves }
+  if puzzles.any(it => Shelf.sent_back.has(it)) {
+    pupils_shelves + [:sent_back]
+  } else {
+    pupils_shelves
+  }
+}
 
 fn Shelf.has(self, puzzle: Summary) -> Bool {
   match self {
@@ -28,6 +38,7 @@ fn Shelf.has(self, puzzle: Summary) -> Bool {
     :mine => puzzle.my_relation == :author
     :ready => puzzle.status == :ready
     :challenged => puzzle.status == :challenged
+    :sent_back => puzzle.status == :sent_back and puzzle.my_relation != :classmate
     :withdrawn => puzzle.status == :withdrawn
   }
 }
@@ -35,8 +46,16 @@ fn Shelf.has(self, puzzle: Summary) -> Bool {
 view WorkshopScreen(edit shelf: Shelf = :everything) at "/" in Shell {
   live puzzles = await Server.catalog.list()
   live is_teacher = await Server.account.is_teacher()
-  live shelves = if @is_teacher { teachers_shelves } else { pupils_shelves }
-  live shown = @puzzles.filter(it => @shelf.has(it))
+  live shelves = shelves_for(@is_teacher, @puzzles)
+
+  // A pupil's "Sent back" shelf can go while the address still names it.
+  live open = if @shelf == :sent_back and not @shelves.has(@shelf) {
+    Shelf.everything
+  } else {
+    @shelf
+  }
+
+  live shown = @puzzles.filter(it => @open.has(it))
 
   <title>"Workshop"</title>
   <header>
@@ -52,13 +71,13 @@ view WorkshopScreen(edit shelf: Shelf = :everything) at "/" in Shell {
     id="shelves"
     aria-label="Puzzles"
     items={@shelves}
-    selected={@shelf}
+    selected={@open}
     on.select={@shelf = value}
   >
     view label(item) { "{item.label} ({@puzzles.count(it => item.has(it))})" }
   </tabs.Tabs>
   <tabs.Panel id="shelves">
-    if @shown.is_empty() { <p class="empty">{@shelf.when_empty}</p> }
+    if @shown.is_empty() { <p class="empty">{@open.when_empty}</p> }
     <div class="puzzles">
       for puzzle in @shown { <PuzzleCard puzzle={puzzle}/> }
     </div>

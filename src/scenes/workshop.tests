@@ -1,10 +1,11 @@
+import calls { Seen }
 import test_tabs { css }
 import server/scenarios { becomes_true }
 import ../account { joined, signed_in }
 import ../main { play }
 import ../testing { tried }
-import ../vetting { withdraw_puzzle }
-import ../writing { answer, published, rival, wrong }
+import ../vetting { send_back_clues, solved_puzzle, SolvedPuzzle, withdraw_puzzle }
+import ../writing { answer, loose, published, repair_clues, rival, tight, worded, wrong }
 
 test "the workshop counts solves and challenges, and sorts puzzles onto shelves"
     with scenarios, test_tabs {
@@ -34,7 +35,7 @@ test "the workshop counts solves and challenges, and sorts puzzles onto shelves"
 
     desk = signed_in("admin").open_tab("/?shelf=ready")
     expect desk.texts(css("[role=tab]"))
-      == ["All (3)", "Ready (1)", "Challenged (1)", "Withdrawn (1)"]
+      == ["All (3)", "Ready (1)", "Challenged (1)", "Sent back (0)", "Withdrawn (1)"]
     expect desk.texts(css(".puzzle h2")) == ["First"]
   })
 }
@@ -45,5 +46,35 @@ test "an empty workshop says so, and shows a puzzle once it's published" with sc
     expect tab.is_visible("There are no puzzles yet.")
     _ = published(joined("Ann"))
     expect becomes_true(15s, () => tab.is_visible("Pet Parade"))
+  })
+}
+
+test "the Sent back shelf has all such puzzles for a teacher, and a pupil's own while there are any"
+    with scenarios, test_tabs {
+  play(() => {
+    SolvedPuzzle { id, ann, bo, tess } = solved_puzzle()
+    cys = published(joined("Cy"), title: "Cy's")
+    _ = (published(ann, title: "Fine", solution: rival()), tried(bo, cys, rival()))
+    send_back_clues(tess, id, loose, street: rival())
+    tess.send(
+      Server.vetting.send_back(cys, Seen.of(worded(loose, title: "Cy's")), none, "Rename it")
+    )
+
+    desk = tess.open_tab("/")
+    expect desk.texts(css("[role=tab]"))
+      == ["All (3)", "Ready (0)", "Challenged (0)", "Sent back (2)", "Withdrawn (0)"]
+    desk.click("Sent back (2)")
+    expect desk.texts(css(".puzzle h2")) == ["Cy's", "Pet Parade"]
+
+    classmates = bo.open_tab("/?shelf=sent_back")
+    expect classmates.texts(css("[role=tab]")) == ["All (3)", "To try (2)", "Mine (0)"]
+    expect classmates.texts(css(".puzzle .badge")) == ["Needs testers", "Sent back", "Sent back"]
+
+    tab = ann.open_tab("/")
+    tab.click("Sent back (1)")
+    expect tab.texts(css(".puzzle h2")) == ["Pet Parade"]
+    repair_clues(ann, id, loose, tight)
+    expect becomes_true(15s, () => tab.count(css("[role=tab]")) == 3)
+    expect tab.texts(css("[aria-selected=true]")) == ["All (3)"] and tab.count(css(".puzzle")) == 3
   })
 }
