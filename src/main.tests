@@ -7,7 +7,7 @@ import server/scenarios { kill, start }
 import ./account { joined, signed_in }
 import ./catalog { sheet_for }
 import ./testing { tried }
-import ./vetting { accept_clues }
+import ./vetting { accept_clues, solved_puzzle, SolvedPuzzle }
 import ./writing { answer, loose, published, rival, tight, worded }
 
 // Starts the server and runs a scene. Put any settings that the server needs here, as in "LIMIT=5".
@@ -59,6 +59,25 @@ test "if a repair races the teacher's acceptance, just one goes through" (_seed:
     expect (puzzle.status, puzzle.revision) is (:accepted, 1) | (:ready, 2)
     expect replies.map(it => it.status())
       == if puzzle.revision == 1 { [200, 400] } else { [400, 200] }
+  })
+}
+
+test "if a send-back races another teacher's acceptance, the puzzle ends up sent back" (_seed: Seed)
+    with scenarios {
+  set_time_limit(120s)
+  play(() => {
+    SolvedPuzzle { id, ann, tess, .. } = solved_puzzle()
+    (other, seen) = (signed_in("admin"), Seen.of(worded(loose)))
+    replies = simulate(only: [], () => tasks.map_index(2, i => {
+      if i == 0 {
+        return tess.post_call(Server.vetting.send_back(id, seen, none, "Look again"))
+      }
+
+      other.post_call(Server.vetting.accept(id, seen))
+    }))
+
+    expect replies.map(it => it.status()) is [200, 200] | [200, 400]
+    expect ann.send(Server.catalog.list()).map(it => it.status) == [:sent_back]
   })
 }
 

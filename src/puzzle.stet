@@ -317,7 +317,7 @@ pub fn Puzzle.cancel_send_back(edit self, teacher_id: Str, number: Int) {
   claim identical(self, Puzzle { ..old self, send_backs: @send_backs })
 
   @check_not_withdrawn()
-  if not (1 <= number <= @send_backs.size) { fail calls.not_found("There's no such send-back.") }
+  if not (1 <= number <= @send_backs.size) { fail calls.invalid("There's no such send-back.") }
   edit sent = @send_backs[number - 1]
   if sent.objection is :street(_) {
     fail calls.invalid("A send-back with a street can't be canceled.")

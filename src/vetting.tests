@@ -186,7 +186,7 @@ test "a send-back can't be canceled if it has a street, or by a pupil or the aut
     expect cancel_number(admin, id, 1) fails e
       and e.message == "A send-back with a street can't be canceled."
     for number in [Int.min_value(), 0, 3] {
-      expect cancel_number(admin, id, number) fails e and e.kind is :not_found
+      expect cancel_number(admin, id, number) fails e and e.message == "There's no such send-back."
     }
 
     for pupil in [ann, bo] {

@@ -3,7 +3,7 @@
 import calls { Edit, Seen }
 import server/scenarios { TestClient, kill, start }
 import ../../share/streets { street, Street }
-import ../../share/wording { Wording }
+import ../../share/wording { Title, Wording }
 import ../account { joined, signed_in }
 import ../catalog { sheet_for }
 import ../main { play }
@@ -15,8 +15,20 @@ import ../writing { answer, extended, loose, rival, tight, vague, worded, wrong 
 // Ann is the author, and Tess is a teacher.
 pub type Person = bo | cy | ann | tess
 pub type Guess = answer | rival | distant | wrong
-pub type Clues = vague | loose | tight
-pub type Move = attempt(Guess) | give_up | repair(Clues) | accept | withdraw | publish_copy
+pub type Clues = vague | loose | reordered | tight
+
+pub type Move =
+  | attempt(Guess)
+  | give_up
+  | repair(Clues)
+  | rename
+  | accept
+  | send_back(Guess?)
+  | cancel(SendBackNumber)
+  | withdraw
+  | publish_copy
+
+pub type SendBackNumber = Int where 1 <= it <= 3
 pub type Step = (Person, Move)
 pub type Reply = refused | done | marked(Outcome)
 
@@ -28,27 +40,31 @@ table Guess.street(self) -> Street {
 }
 
 table Clues.wording(self) -> Wording {
-  :vague => worded(vague)
-  :loose => worded(loose)
-  :tight => worded(tight)
+  :vague     => worded(vague)
+  :loose     => worded(loose)
+  :reordered => worded(loose.reversed())
+  :tight     => worded(tight)
 }
 
 // These were worked out by hand.
 table outcome_of(guess: Guess, clues: Clues) -> Outcome {
-  :answer  | _                => :solved
-  :rival   | :vague or :loose => :challenged
-  :distant | :vague           => :challenged
-  _        | _                => :missed
+  :answer  | _                              => :solved
+  :rival   | :vague or :loose or :reordered => :challenged
+  :distant | :vague                         => :challenged
+  _        | _                              => :missed
 }
 
 // ## The model
 
 data Entry { who: Person, guess: Guess, revision: Int, outcome: Outcome }
+data Objected { guess: Guess?, clues: Clues, title: Text, revision: Int, is_canceled: Bool = false }
 
 pub type Model {
   number: Int,  // how many puzzles Ann had before it, since each needs its own answer
   revisions: List<Clues> = [:vague],
+  title: Text = "Pet Parade",
   entries: List<Entry> = [],
+  send_backs: List<Objected> = [],
   finished: List<Person> = [],
   publishers: List<Person> = [:ann],  // of a puzzle with this answer
   is_accepted: Bool = false,
@@ -59,9 +75,22 @@ fn Model.clues(self) -> Clues { @revisions.last() else panic("it starts with one
 
 fn Model.street(self, guess: Guess) -> Street { extended(guess.street(), @number) }
 
+fn Model.wording(self) -> Wording { Wording { ..@clues().wording(), title: Title(@title) } }
+
+fn Model.other_title(self) -> Text {
+  if @title == "Pet Parade" { "Fish Tale" } else { "Pet Parade" }
+}
+
+fn Model.stands(self, sent: Objected) -> Bool {
+  if sent.guess is some(guess) { return outcome_of(guess, @clues()) == :challenged }
+  are_both_loose = sent.clues is :loose | :reordered and @clues() is :loose | :reordered
+  not sent.is_canceled and sent.title == @title and (sent.clues == @clues() or are_both_loose)
+}
+
 fn Model.status(self) -> Status {
   if @is_withdrawn { return :withdrawn }
   if @is_accepted { return :accepted }
+  if @send_backs.any(it => @stands(it)) { return :sent_back }
   challenges = @entries.filter(it => it.outcome == :challenged)
   if challenges.any(it => outcome_of(it.guess, @clues()) == :challenged) { return :challenged }
   if @entries.any(it => it.outcome == :solved) { :ready } else { :testing }
@@ -70,13 +99,30 @@ fn Model.status(self) -> Status {
 // `seen` is the puzzle as it was on the person's screen.
 pub fn Model.apply(edit self, step: Step, seen: Model) -> Reply {
   (who, move) = step
-  (is_tester, is_current) = (who is :bo | :cy, seen.clues() == @clues())
+  (is_tester, is_current) = (who is :bo | :cy, seen.wording() == @wording())
   if @is_withdrawn and move is not :withdraw | :publish_copy { return :refused }
   match move {
     :attempt(guess) if is_tester and seen.revisions == @revisions => return @attempt(who, guess)
     :give_up if is_tester and not @finished.has(who) => @finished.push(who)
     :repair(clues) if who == :ann and is_current and not @is_accepted => {
       if clues != @clues() { @revisions.push(clues) }
+    }
+    :rename if who == :ann and is_current and not @is_accepted => @title = @other_title()
+    :send_back(guess) if who == :tess and is_current and @send_backs.size < 20 => {
+      if guess is some(it) and outcome_of(it, @clues()) != :challenged { return :refused }
+      @send_backs.push(Objected {
+        guess,
+        clues: @clues(),
+        title: @title,
+        revision: @revisions.size,
+      })
+
+      @is_accepted = false
+    }
+    :cancel(number) if who == :tess and number <= @send_backs.size => {
+      edit sent = @send_backs[number - 1]
+      if sent.guess is not none or sent.is_canceled { return :refused }
+      sent.is_canceled = true
     }
     :accept if who == :tess and is_current and @status() == :ready => @is_accepted = true
     :withdraw if is_current and (who == :tess or (who == :ann and @status() != :accepted)) => {
@@ -108,6 +154,7 @@ pub data Sight {
   revisions: List<Wording>,
   answer: Street?,
   attempts: List<(Text, Street, Int, Outcome)>,
+  send_backs: List<(Street?, Int, Bool)>,  // with its revision, and whether it's canceled
 }
 
 pub fn Model.sights(self) -> List<Sight?> {
@@ -115,11 +162,15 @@ pub fn Model.sights(self) -> List<Sight?> {
     if @is_withdrawn and who is :bo | :cy { return none }
     sees_all = @finished.has(who) or who is :ann | :tess
     shown = @entries.filter(it => sees_all or it.who == who)
+    sent: [Objected] = if who is :ann | :tess { @send_backs } else { [] }
     some(Sight {
       status: @status(),
-      revisions: @revisions.map(it => it.wording()),
+      revisions: @revisions.map(it => Wording { ..it.wording(), title: Title(@title) }),
       answer: if sees_all { @street(:answer) } else { none },
       attempts: shown.map(it => (Text(it.who.name), @street(it.guess), it.revision, it.outcome)),
+      send_backs: sent.map(
+        it => (it.guess.map(guess => @street(guess)), it.revision, it.is_canceled)
+      ),
     })
   })
 }
@@ -142,11 +193,23 @@ pub fn Club.apply(self, step: Step, seen: Model) -> Reply {
 }
 
 fn Club.send(self, client: TestClient, move: Move, seen: Model) -> Reply {
-  wording = seen.clues().wording()
+  wording = seen.wording()
   match move {
     :attempt(guess) => return :marked(tried(client, @id, seen.street(guess), seen.revisions.size))
     :give_up => client.send(Server.testing.give_up(@id))
-    :repair(clues) => _ = client.send(Server.writing.repair(@id, Edit.of(wording, clues.wording())))
+    :repair(clues) => {
+      repaired = Wording { ..wording, clues: clues.wording().clues }
+      _ = client.send(Server.writing.repair(@id, Edit.of(wording, repaired)))
+    }
+    :rename => {
+      renamed = Wording { ..wording, title: Title(seen.other_title()) }
+      _ = client.send(Server.writing.repair(@id, Edit.of(wording, renamed)))
+    }
+    :send_back(guess) => {
+      attached = guess.map(it => seen.street(it))
+      client.send(Server.vetting.send_back(@id, Seen.of(wording), attached, "Look again"))
+    }
+    :cancel(number) => client.send(Server.vetting.cancel_send_back(@id, number))
     :accept => client.send(Server.vetting.accept(@id, Seen.of(wording)))
     :withdraw => client.send(Server.vetting.withdraw(@id, Seen.of(wording)))
     :publish_copy => _ = client.send(Server.writing.publish(wording, seen.street(:answer)))
@@ -167,6 +230,10 @@ pub fn Club.sights(self) -> List<Sight?> {
       revisions: sheet.revisions.map(it => Wording { ..sheet.summary.wording, clues: it.clues }),
       answer: sheet.answer,
       attempts: sheet.attempts.map(it => (it.tester, it.street, it.revision, it.outcome)),
+      send_backs: sheet.send_backs.map(it => {
+        attached: Street? = if it.objection is :street(street) { street } else { none }
+        (attached, it.revision, it.is_canceled)
+      }),
     })
   })
 }
@@ -180,6 +247,9 @@ const usual_life: List<Step> = [
   (:bo, :attempt(:answer)),
   (:tess, :accept),
   (:cy, :attempt(:rival)),
+  (:tess, :send_back(none)),
+  (:ann, :rename),
+  (:tess, :send_back(some(:rival))),
   (:ann, :repair(:tight)),
   (:tess, :accept),
   (:tess, :withdraw),
@@ -193,6 +263,9 @@ pub type Opening =
   | ready
   | accepted
   | reopened
+  | sent_back
+  | renamed
+  | sent_back_with_street
   | sound
   | accepted_again
   | withdrawn
@@ -219,7 +292,9 @@ fn take_step(club: Club, edit model: Model, step: Step) -> Reply {
 
 const every_move: List<Move> = Guess.all.map(it => Move.attempt(it))
   + Clues.all.map(it => Move.repair(it))
-  + [Move.give_up, :accept, :withdraw, :publish_copy]
+  + Guess.all.map(it => Move.send_back(it))
+  + [Move.send_back(none), :cancel(1), :cancel(2)]
+  + [Move.give_up, :rename, :accept, :withdraw, :publish_copy]
 
 test "each move, by each person, does what the model says" with scenarios {
   set_time_limit(120s)

@@ -3,7 +3,7 @@
 import tasks
 import server/scenarios { set_disk_fault, wait }
 import ../main { play }
-import ./model { Club, everyone, Model, new_puzzle, Opening, Reply, Step }
+import ./model { Club, everyone, Model, Move, new_puzzle, Opening, Person, Reply, Step }
 
 // Each step is sent after its delay, from a screen that shows `before`.
 fn race(club: Club, before: Model, steps: [(Step, Duration)]) -> List<Reply> {
@@ -30,8 +30,11 @@ fn orders(count: Int) -> List<List<Int>> {
 // What each person might really do.
 const fair_steps: List<Step> = [
   (:tess, :accept),
+  (:tess, :send_back(none)),
+  (:tess, :send_back(some(:rival))),
   (:tess, :withdraw),
   (:ann, :withdraw),
+  (:ann, :rename),
   (:ann, :repair(:tight)),
   (:ann, :repair(:vague)),
   (:bo, :attempt(:rival)),
@@ -53,13 +56,16 @@ test "each step sees one that's just ahead of it, and still being saved" with sc
   })
 }
 
-type StepNumber = Int where 0 <= it < fair_steps.size
+// Later in a puzzle's life there's a send-back to cancel.
+const later_steps: List<Step> = fair_steps + [(Person.tess, Move.cancel(1))]
+
+type StepNumber = Int where 0 <= it < later_steps.size
 type DelayMs = Int where 0 <= it <= 5
 
 test "three people act at once" (opening: Opening, chosen: [(StepNumber, DelayMs); 3])
     with scenarios {
   set_time_limit(120s)
-  steps = chosen.map(((number, delay)) => (fair_steps[number], 1ms * delay))
+  steps = chosen.map(((number, delay)) => (later_steps[number], 1ms * delay))
   play(() => {
     (club, before) = new_puzzle(everyone(), opening)
     _ = simulate(only: [], () => race(club, before, steps))
