@@ -142,7 +142,7 @@ test "copies that were already saved work as before, but can't be added to" with
   })
 }
 
-fn reset_password(name: Str) {
+pub fn reset_password(name: Str) {
   since = checkpoint()
   anonymous().send(Server.reset.send_link("{name}@example.com"))
   anonymous().send(Server.reset.set_password(mailed_code(name, since), "a-password"))

@@ -1,7 +1,7 @@
 // A teacher says what's wrong with a puzzle, and its author answers.
 import calls { Seen }
 import test_tabs { BrowserTab, css }
-import server/scenarios { becomes_true, kill, start, wait }
+import server/scenarios { becomes_true, kill, start, wait, write_file }
 import ../account { joined, signed_in }
 import ../board
 import ../catalog { sheet_for }
@@ -9,6 +9,7 @@ import ../main { play }
 import ../vetting { accept_clues, cancel_number, send_back_clues, solved_puzzle, SolvedPuzzle }
 import ../writing { loose, repair_clues, rival, tight }
 import ./authoring { add_clue }
+import ./copying { reset_password }
 import ./reading { drawn }
 
 fn status(tab: BrowserTab) -> Text { tab.texts(css("main > header .badge")).join("") }
@@ -212,5 +213,27 @@ test "the chosen street stays chosen if a repair moves it among those offered"
     expect desk.is_checked("Attach solution 2")
     for _ in 0..2 { desk.click("Send it back") }
     expect sheet_for(tess, id).send_backs.map(it => it.objection) == [:street(rival())]
+  })
+}
+
+// The data folder of the release before send-backs. Ann's usual puzzle is solved and accepted.
+const saved_book = embed "saved_book/"
+
+test "a puzzle that was already accepted is still in the book, and can be sent back"
+    with scenarios, test_tabs {
+  play(() => {
+    kill()
+    for (name, bytes) in saved_book { write_file("old/{name}", bytes) }
+    start(["DATA=old"])
+    reset_password("admin")
+    teacher = signed_in("admin")
+    expect teacher.open_tab("/book").texts(css(".book-page h2")) == ["Pet Parade"]
+
+    id = copy teacher.send(Server.catalog.list())[0].id
+    expect sheet_for(teacher, id).send_backs.is_empty()
+    send_back_clues(teacher, id, loose, street: rival())
+    kill()
+    start(["DATA=old"])
+    expect sheet_for(teacher, id).summary.status == :sent_back
   })
 }

@@ -1,0 +1,2 @@
+
+655177318 12988 20 2 5093
