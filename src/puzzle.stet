@@ -63,6 +63,17 @@ pub type Puzzle {
   claim if @stage == :accepted {
     every sent in @send_backs { not sent.stands(@title, @story, @latest.clues) }
   }
+  // Whatever `stands` says, the book never has a second solution that a teacher pointed out, or
+  // words that one objected to.
+  claim every sent in @send_backs {
+    match sent.objection {
+      :street(street) =>
+        sent.canceled_by is none and (@stage != :accepted or not fits(street, @latest.clues))
+      :wording(wording) => @stage != :accepted
+        or sent.canceled_by is not none
+        or wording != Wording { title: @title, story: @story, clues: @latest.clues }
+    }
+  }
   // No repair could rule out the answer itself.
   claim every sent in @send_backs { sent.objection != :street(@answer) }
 
