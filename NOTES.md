@@ -1,7 +1,7 @@
 # Notes
 
 ## Open questions
-There are none.
+- Should a puzzle's 100th revision take a send-back with a street? It does, as the ticket says, but its clues can't change again and that send-back can't be canceled, so it can never be accepted.
 
 ## Rules that always hold
 Who may do what:
@@ -62,8 +62,9 @@ Send-backs:
 - While any stands, the status is "Sent back", which comes before "Challenged" but not before "Withdrawn". Testing goes on, and earlier solves still count.
 - Any teacher but the author can cancel a send-back that has no street, even one that's answered, so that it can't come back. The page asks first.
 - Send-backs are listed newest first on the puzzle's page, and on the repair screen, which retests them as the author edits.
-- The "Sent back" shelf has all such puzzles for a teacher. A pupil has it only while one of their own is sent back, and it has just those.
-- A puzzle's 100th revision is its last, so if that's sent back with a street, it can never be accepted.
+- The "Sent back" shelf has all such puzzles for a teacher. A pupil has it only while one of their own is sent back, and it has just those. When it goes, they're shown "All".
+- If a repair takes a teacher's chosen street out of those offered, their form goes back to "No street".
+- A teacher's unsent note is kept on their device for up to a day, until they sign out.
 - What you may do goes by your present role, so a former teacher may test as any pupil may, even a puzzle whose answer they saw.
 - Totals are public: everyone sees how many solves and challenges each puzzle and each pupil has, but not what was entered. Misses aren't counted.
 - The count of a puzzle's challenges that still fit is public too. So when a repair rules one out, a classmate who is still trying may be able to work out what it was.

@@ -1,6 +1,6 @@
 # Puzzle Club
 
-A school club's workshop for small logic puzzles about who lives in which house with which pet. Pupils write puzzles, and classmates solve them, or challenge them by finding a second solution. Authors repair their clues, and a teacher accepts the sound ones into a book that can be printed. NOTES.md has the rules.
+A school club's workshop for small logic puzzles about who lives in which house with which pet. Pupils write puzzles, and classmates solve them, or challenge them by finding a second solution. Authors repair their clues, and a teacher accepts the sound ones into a book that can be printed, or sends a puzzle back with a note. NOTES.md has the rules.
 
 A pupil can't publish the same answer twice, since a copy would have none of the first puzzle's challenges. That doesn't catch every disguised copy: a different answer or author makes a new puzzle, even if only a pet was renamed.
 
@@ -21,7 +21,11 @@ The proofs take Stet's store and sign-in on trust, and say nothing of a call tha
 
 **For every mutation,** including any that's added later (src/state.stet, and the type in src/puzzle.stet):
 - An accepted puzzle has been solved by someone other than its author, and no challenge to any of its revisions fits its clues.
-- Only a teacher accepts a puzzle, and never their own. Its wording then can't change, and it only reopens by a challenge that fits.
+- No puzzle is accepted while a send-back stands.
+- Only a teacher accepts a puzzle, and never their own. Its wording then can't change, and it only reopens by a challenge that fits or a new send-back.
+- Only a teacher sends back or cancels, in their own name, and never on their own puzzle.
+- A new send-back names the latest revision, and has either the present wording or a street that fits the clues, uses just the puzzle's neighbors and pets, and isn't the answer.
+- No send-back is lost, moved or reworded. Only one with no street is ever canceled, and that's never undone.
 - Only a pupil publishes a puzzle, in their own name, and only its author rewords it.
 - No pupil publishes an answer that another of their puzzles has, even a withdrawn one.
 - Only a teacher withdraws a puzzle, or its author while it isn't accepted. After that it never changes, and takes no attempts.
@@ -31,7 +35,7 @@ The proofs take Stet's store and sign-in on trust, and say nothing of a call tha
 - A challenge has its tester's saved attempt, and fits the revision that it names. It isn't one that they've already made, or been shown by finishing.
 - Each revision has 1 to 15 different clues of the club's kinds, all true of the answer. Which things each kind may mention is only tested.
 - The answer never changes. No revision, attempt, challenge, solve or giving up is changed or lost, and revisions and challenges keep their order.
-- Nobody adds a pupil's 201st puzzle, a puzzle's 101st revision, or a tester's 201st attempt at a puzzle.
+- Nobody adds a pupil's 201st puzzle, a puzzle's 101st revision or 21st send-back, or a tester's 201st attempt at a puzzle.
 - Only a teacher sets someone else's name.
 
 `State.rules` also checks its rules at run time, on every change. Neither that nor its proof covers rows that an earlier release saved.
@@ -39,11 +43,12 @@ The proofs take Stet's store and sign-in on trust, and say nothing of a call tha
 **For every query,** including any that's added later, since it can only look inside a puzzle, or list or count attempts, through the functions that src/main.stet names:
 - A classmate gets a puzzle just when it isn't withdrawn, and its author and the teachers always do. Putting it in the reply is only tested.
 - A classmate gets no attempts at a withdrawn puzzle, even if they solved it.
+- A classmate gets none of a puzzle's send-backs, even after finishing, and its author and the teachers get them all. Putting them in the reply is only tested.
 - A classmate who is still trying gets only their own attempts, and nothing of who else has missed or how often.
 - That doesn't hide who has solved or challenged a puzzle, which the board's totals are made from, or that a withdrawn puzzle exists and whose it is. Nor does it cover a function that's added to src/state.stet to hand out the attempts.
 
-**For a puzzle's sheet, the list of puzzles and the board** (src/privacy.stet), a classmate who is still trying gets the same reply or refusal, whatever the answer is and whatever others have attempted. For a withdrawn puzzle's attempts, that goes for a classmate who has finished too.
-- The proof lets them know which neighbors and pets there are, who has finished or challenged, and which challenges still fit. After a repair, that can give a challenge away (see NOTES.md).
+**For a puzzle's sheet, the list of puzzles and the board** (src/privacy.stet), a classmate who is still trying gets the same reply or refusal, whatever the answer is and whatever others have attempted. For a withdrawn puzzle's attempts, that goes for a classmate who has finished too. And every classmate gets the same whatever the send-backs are, apart from whether any stands.
+- The proof lets them know which neighbors and pets there are, who has finished or challenged, which challenges still fit, and whether the puzzle is sent back. After a repair, that can give away a challenge, or what a teacher objected to (see NOTES.md).
 - It doesn't cover mutations' replies, or how long a reply takes.
 
 **For publishing, and the writing screen's list of used answers** (src/privacy.stet), a pupil gets the same reply or refusal, whatever anyone else has published.
@@ -54,22 +59,25 @@ The proofs take Stet's store and sign-in on trust, and say nothing of a call tha
 - Clues that keep the rule above are never refused, for a new puzzle or as the repair of an open one that has under 100 revisions. That a pupil gets all of their 200 puzzles is only tested.
 - Unless a puzzle is withdrawn, a classmate who is still trying can give up, and any street of its neighbors and pets gets a mark. Refusing a repeat, an attempt at old clues or one too many comes before that and is only tested.
 - Once they've finished, the same goes for any street but the answer and the challenges that only others have found, which are refused.
-- A puzzle that's solved, that no challenge fits, and that's neither accepted nor withdrawn can always be accepted. Its status is "ready" just then, and "accepted" just while it's accepted.
+- A send-back's street counts against a puzzle just when it fits the clues. Its wording counts just when the title, story and clues are the same, in any order of clues. Unless a puzzle is withdrawn, its status is "sent back" just while such a send-back hasn't been canceled.
+- A puzzle that isn't withdrawn can always be sent back, up to 20 times, with no street or with any second solution. That adds no challenge, and changes no attempt's mark. A send-back with no street can then always be canceled, once, which changes no other. Refusing a bad note, or a wording that the teacher wasn't shown, comes before that and is only tested.
+- A puzzle that's solved, that no challenge fits, that isn't sent back, and that's neither accepted nor withdrawn can always be accepted. Its status is "ready" just then, and "accepted" just while it's accepted.
 
 ## What's only tested
-- That the server takes each fair request, and then shows each person the right status, revisions, answer and attempts. It's compared with a plain model, in src/scenes/model.tests.
-- That no mutation's reply gives a secret away, and that classmates can't see a withdrawn puzzle, an email address or, until they finish, who gave up. The tests play a scene with two different secrets and compare every reply, for new, repaired, solved, accepted and withdrawn puzzles.
-- That the page shows the next pupil at a shared computer no draft or answer from the last one. Drafts do stay in the browser's storage (see NOTES.md).
-- That copies which an earlier release saved still work, and that the writing screen warns of a used answer.
+- That the server takes each fair request, and then shows each person the right status, revisions, answer, attempts and send-backs. It's compared with a plain model, in src/scenes/model.tests.
+- That no mutation's reply gives a secret away, and that classmates can't see a withdrawn puzzle, an email address or, until they finish, who gave up. The tests play a scene with two different secrets and compare every reply, for new, repaired, solved, accepted, sent back and withdrawn puzzles.
+- That the page shows the next pupil at a shared computer no draft or answer from the last one, and no teacher's unsent note. Drafts do stay in the browser's storage (see NOTES.md).
+- That copies and accepted puzzles which an earlier release saved still work, and that the writing screen warns of a used answer.
 - That unfinished work lasts through a reload, Back or a closed tab, and that a street can be filled in by keyboard.
 - That visitors and disabled members get nothing of the club, and who may manage accounts and roles.
-- The board's totals, and the teacher's count of solutions.
+- The board's totals, that the book lists just the accepted puzzles, and the teacher's count and list of solutions.
 - Races between two or three people, screens that are out of date, lost replies and crashes.
 - All that the page shows.
 
 ## The page's parts
 It uses Stet's look, data_table, tabs, dialog, toasts, menus, relative_time, avatar and icons. It leaves these:
 - extra/sortable, since a street starts empty and moving someone swaps two houses, where a sortable list would shift the rest. The order of clues means nothing.
+- dialog, for the send-back form, since the teacher has to be able to read the puzzle while writing, and again if it changes.
 - extra/diff_view, since clues are only added or removed whole, and it compares words and lines.
 
 ## Putting it online
