@@ -270,6 +270,19 @@ fn State.has_copy_of(self, id: Str, puzzle: Puzzle) -> Bool {
   })
 }
 
+pub spec fn State.puzzle_at(self, id: Str) -> Puzzle? { opened(@puzzles.row(id)) }
+
+// Takes publishing from what it has tested to what the rule against copies asks.
+pub proof fn is_no_copy(db: State, id: Str, puzzle: Puzzle) {
+  require every other_id: Text {
+    if other_id != id and db.puzzle_at(other_id) is some(other) {
+      other.author_id != puzzle.author_id or other.answer != puzzle.answer
+    }
+  }
+
+  claim not db.has_copy_of(id, puzzle)
+}
+
 fn State.streets_tried(self, id: Str, tester_id: Str, revision: Int) -> List<Street> {
   claim every street: Street {
     result.has(street) == any key, row in @attempts.contents() {

@@ -3,6 +3,7 @@ import calls
 import server/backend { Tx }
 import ../share/streets { Street }
 import ./access
+import ./changes
 import ./puzzle { Attempt, Outcome }
 import ./state { State }
 
@@ -31,11 +32,17 @@ export mutation attempt(
     fail calls.invalid("You've already tried that with these clues.")
   }
 
+  // The proof steps here are for the rule on an attempt's mark and credit, in `State.rules`.
+  spec was = puzzle
+  prove identical(db.puzzle_at(id), some(was))
   outcome = puzzle.attempt(tx.user_id, street)
   if outcome != :missed { db.save_puzzle(id, puzzle) }
   made = Attempt { street, revision, outcome, at: tx.now }
+  prove changes.is_marked_rightly(made, puzzle)
+  prove changes.is_credited(was, puzzle, tx.user_id, made)
   attempt_id = tx.new_id()
   db.save_attempt(id, tx.user_id, attempt_id, made)
+  prove identical(db.puzzle_at(id), some(puzzle))
   outcome
 }
 

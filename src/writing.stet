@@ -23,7 +23,10 @@ export mutation publish(edit db: State, edit tx: Tx, wording: Wording, answer: S
 
   if access.has_published(db, tx, answer) { fail calls.invalid(repeated_answer) }
   id = tx.new_id()
-  db.puzzles.insert(id, Private(tx.user_id, Puzzle(tx.user_id, wording, answer, tx.now)))
+  puzzle = Puzzle(tx.user_id, wording, answer, tx.now)
+  spec published = puzzle
+  db.puzzles.insert(id, Private(tx.user_id, puzzle))
+  proof state.is_no_copy(db, id, published)
   id
 }
 
