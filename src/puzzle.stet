@@ -115,8 +115,9 @@ pub fn Puzzle.status(self) -> Status {
   claim (result == :accepted) == (@stage == :accepted)
   claim (result == :withdrawn) == (@stage == :withdrawn)
   claim (result == :sent_back)
-    == (@stage != :withdrawn
-      and any sent in @send_backs { sent.stands(@title, @story, @latest.clues) })
+    == (@stage != :withdrawn and any sent in @send_backs {
+      sent.canceled_by is none and sent.objection.applies_to(@title, @story, @latest.clues)
+    })
 
   match @stage {
     :accepted => :accepted
