@@ -1,7 +1,7 @@
 # Notes
 
 ## Open questions
-- Should a puzzle's 100th revision take a send-back with a street? It does, as the ticket says, but its clues can't change again and that send-back can't be canceled, so it can never be accepted.
+- Should the back of the book show every answer to every pupil? It doesn't, since SPEC.md hides an answer from a classmate until they solve the puzzle or give up, and an accepted puzzle can still be played. So a pupil's copy can lack some answers, and the complete one to take home is a teacher's.
 
 ## Rules that always hold
 Who may do what:
@@ -24,7 +24,7 @@ Puzzles:
 - A puzzle is only accepted if a classmate has solved it, and no challenge to any revision fits its clues.
 - A challenge or a send-back after acceptance reopens the puzzle, and nothing else does.
 - Withdrawing is final, and only a teacher can withdraw an accepted puzzle.
-- Classmates can't see the answer or other people's attempts until they solve the puzzle or give up.
+- Classmates can't see the answer or other people's attempts until they solve the puzzle or give up. That goes for the book too.
 - A classmate gets nobody else's attempts at a withdrawn puzzle, even if they solved it.
 
 Send-backs:
@@ -35,6 +35,11 @@ Send-backs:
 - One without a street stands whenever the title, story and clues are those that were sent back, in any order of clues, until it's canceled. Canceling is final.
 - No send-back is ever deleted or reworded.
 - A teacher's street isn't a challenge, and counts in no total. A classmate who finds it is marked and credited as if it had never been attached.
+
+The book:
+- An answer at the back is always the author's answer to the puzzle that has its number.
+- Only puzzles that are in the book have an entry.
+- Opening or printing the book changes nothing that's saved.
 
 ## Other rules that you'd notice
 - People join by invitation only, since a second account would let an author test their own puzzle.
@@ -58,11 +63,13 @@ Send-backs:
 - A solution that nobody has found or attached doesn't block acceptance, but Accept asks first if there's more than one.
 - A send-back has a note of up to 400 characters that isn't blank. It's refused if the title, story or clues have changed since they were shown, and the note stays on the screen.
 - It may have one street, which has to fit the clues, use just the puzzle's neighbors and pets, and differ from the answer. The page offers the solutions that it shows.
+- A 100th revision can be sent back with a street, and can then never be accepted, just as if it had been challenged.
 - A puzzle can be sent back 20 times, counting canceled ones, and each is judged by itself.
 - While any stands, the status is "Sent back", which comes before "Challenged" but not before "Withdrawn". Testing goes on, and earlier solves still count.
 - Any teacher but the author can cancel a send-back that has no street, even one that's answered, so that it can't come back. The page asks first.
-- Send-backs are listed newest first on the puzzle's page, and on the repair screen, which retests them as the author edits.
+- Send-backs are listed newest first on the puzzle's page, and on the repair screen, which retests them as the author edits. A street has the caption "The clues should rule out this street:".
 - The "Sent back" shelf has all such puzzles for a teacher. A pupil has it only while one of their own is sent back, and it has just those. When it goes, they're shown "All".
+- On a phone, the shelves wrap onto more rows, so that all of them show.
 - If a repair takes a teacher's chosen street out of those offered, their form goes back to "No street".
 - A teacher's unsent note is kept on their device for up to a day, until they sign out.
 - What you may do goes by your present role, so a former teacher may test as any pupil may, even a puzzle whose answer they saw.
@@ -71,6 +78,10 @@ Send-backs:
 - The status is public as well. So when a repair ends "Sent back", a classmate may be able to guess what the teacher objected to.
 - Until a classmate finishes, a puzzle's tabs are named "Your attempts" and "Your challenges".
 - The clue composer only says "That isn't true of your answer." once the author has made a choice in it.
+- Anyone in the club can open and print the book. Its puzzles are numbered from 1 with no gaps, the latest published first, so the numbers change when one joins or leaves.
+- "Answers" follows the last puzzle, unless the book is empty. Each puzzle has an entry there, in the same order, with its number, title, author and answer.
+- A classmate who is still trying a puzzle gets its entry with "Solve this puzzle or give up to see its answer." in place of the street, on paper too.
+- On paper, "Answers" starts a new page, and no entry is split between pages.
 - The club board counts puzzles, so several challenges to one puzzle count once.
 - An unpublished puzzle or an unsaved repair is kept on its author's device, and shown only to them. It outlasts a sign-out, so the browser's developer tools can still read it.
 - A solver's unchecked street and scratchpad are kept on their device until they sign out.
