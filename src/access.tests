@@ -143,7 +143,13 @@ test "the answer stays secret at each milestone, even from a challenger" with sc
 
   // Left to itself, two_worlds has Bo copy Di's solve, which is meant to tell. He makes his other
   // attempts in the scene.
-  two_worlds.run(play, except: ["POST /_calls/testing/attempt"], worlds => {
+  var telling: List<Str> = ["POST /_calls/testing/attempt"]
+
+  // So is reading the book after giving up. He gives up on an accepted puzzle in the scene instead,
+  // and it leaves the book before he looks.
+  if milestone == :accepted { telling.push("POST /_calls/testing/give_up") }
+  gives_up = milestone == :accepted and each(false, true)
+  two_worlds.run(play, except: telling, worlds => {
     ann = joined("Ann")
     bo = seasoned_outsider(ann)
     var solution = answer()
@@ -160,6 +166,10 @@ test "the answer stays secret at each milestone, even from a challenger" with sc
     expect tried(bo, id, street("ada fish, ben dog, cleo cat")) == :challenged
     advance(ann, id, solution, milestone)
     pry(bo, id, loose)
+    if gives_up {
+      bo.send(Server.testing.give_up(id))
+      withdraw_puzzle(signed_in("admin"), id)
+    }
   })
 }
 

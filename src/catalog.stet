@@ -62,6 +62,9 @@ pub data Sheet {
   finishes: List<ShownFinish>,
 }
 
+// `answer` is none for a classmate who is still trying, as it is on the puzzle's sheet.
+pub data BookPuzzle { key id: Text, number: Int, summary: Summary, answer: Street? }
+
 // Gives the newest first.
 export query list(user: User, db: State) -> List<Summary> {
   summaries(db.names, user, access.visible_puzzles(db, user))
@@ -72,11 +75,33 @@ export query sheet(user: User, db: State, id: Text) -> Sheet {
   sheet_of(db.names, user, id, puzzle, access.visible_attempts(db, user, id))
 }
 
+// Gives the accepted puzzles, newest first. Each comes with its answer, so the front and the back
+// of the book can't get out of step.
+export query book(user: User, db: State) -> List<BookPuzzle> {
+  book_of(db.names, user, access.visible_puzzles(db, user))
+}
+
 // The rest aren't given the State, so privacy.stet's proofs needn't look inside them.
 
 fn summaries(names: Names, user: User, puzzles: [(Text, Visible?)]) -> List<Summary> {
   var found = puzzles.filter_map(((id, puzzle)) => summary(names, user, id, try puzzle))
   found.reverse()
+  found
+}
+
+fn book_of(names: Names, user: User, puzzles: [(Text, Visible?)]) -> List<BookPuzzle> {
+  var found = List<BookPuzzle>()
+  for (id, visible) in reverse puzzles {
+    if visible is some(puzzle) and puzzle.status == :accepted {
+      found.push(BookPuzzle {
+        id,
+        number: found.size + 1,
+        summary: summary(names, user, id, puzzle),
+        answer: puzzle.answer,
+      })
+    }
+  }
+
   found
 }
 

@@ -36,6 +36,31 @@ test "a classmate sees only their own attempts until they solve it or give up" w
   })
 }
 
+fn answers_for(person: TestClient) -> List<(Int, Text, Street?)> {
+  person.send(Server.catalog.book()).map(it => (it.number, it.summary.author, it.answer))
+}
+
+test "the book has an answer just for those who may see it on the puzzle's sheet" with scenarios {
+  play(() => {
+    (ann, bo, cy, (tess, tess_id)) =
+      (joined("Ann"), joined("Bo"), joined("Cy"), invited("Tess", :teacher))
+    (anns, _, bos) = (published(ann), published(cy), published(bo, solution: rival()))
+    _ = (tried(bo, anns, answer()), tried(cy, bos, rival()), tried(cy, anns, wrong()))
+    for id in [bos, anns] { accept_clues(tess, id, loose) }
+
+    whole: List<(Int, Text, Street?)> = [(1, "Bo", rival()), (2, "Ann", answer())]
+    expect answers_for(tess) == whole and answers_for(bo) == whole
+    expect answers_for(ann) == [(1, "Bo", none), (2, "Ann", answer())]
+    expect answers_for(cy) == [(1, "Bo", rival()), (2, "Ann", none)]
+    expect answers_for(anonymous()) fails e and e.kind is :signed_out
+
+    cy.send(Server.testing.give_up(anns))
+    expect answers_for(cy) == whole
+    signed_in("admin").send(Server.people.set_role(tess_id, :pupil))
+    expect answers_for(tess) == [(1, "Bo", none), (2, "Ann", none)]
+  })
+}
+
 test "a puzzle's status follows what happens to it" with scenarios {
   play(() => {
     (ann, bo) = (joined("Ann"), joined("Bo"))

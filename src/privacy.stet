@@ -36,6 +36,16 @@ pub fn list_hides_secrets(user: User, one: State, other: State) -> ProofOnly<Boo
   proof_only(identical(first, second))
 }
 
+pub fn book_hides_secrets(user: User, one: State, other: State) -> ProofOnly<Bool> fails nothing {
+  proved require states_alike(user, one, other)
+  claim result
+
+  proof puzzles_agree(user, one, other)
+  first = reply(() => catalog.book(user, one))
+  second = reply(() => catalog.book(user, other))
+  proof_only(identical(first, second))
+}
+
 pub fn board_hides_secrets(user: User, one: State, other: State) -> ProofOnly<Bool> fails nothing {
   proved require states_alike(user, one, other)
   claim result

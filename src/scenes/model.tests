@@ -153,6 +153,7 @@ pub data Sight {
   status: Status,
   revisions: List<Wording>,
   answer: Street?,
+  book_entry: (Text, Street?)?,  // its title and answer
   attempts: List<(Text, Street, Int, Outcome)>,
   send_backs: List<(Street?, Int, Bool)>,  // with its revision, and whether it's canceled
 }
@@ -163,10 +164,12 @@ pub fn Model.sights(self) -> List<Sight?> {
     sees_all = @finished.has(who) or who is :ann | :tess
     shown = @entries.filter(it => sees_all or it.who == who)
     sent: [Objected] = if who is :ann | :tess { @send_backs } else { [] }
+    shown_answer: Street? = if sees_all { @street(:answer) } else { none }
     some(Sight {
       status: @status(),
       revisions: @revisions.map(it => Wording { ..it.wording(), title: Title(@title) }),
-      answer: if sees_all { @street(:answer) } else { none },
+      answer: shown_answer,
+      book_entry: if @status() == :accepted { some((@title, shown_answer)) } else { none },
       attempts: shown.map(it => (Text(it.who.name), @street(it.guess), it.revision, it.outcome)),
       send_backs: sent.map(
         it => (it.guess.map(guess => @street(guess)), it.revision, it.is_canceled)
@@ -220,8 +223,10 @@ fn Club.send(self, client: TestClient, move: Move, seen: Model) -> Reply {
 
 pub fn Club.sights(self) -> List<Sight?> {
   @clients.map(client => {
+    book = client.send(Server.catalog.book())
+    entry = book.first_where(it => it.id == @id)
     sheet = sheet_for(client, @id) catch e {
-      expect e.kind is :not_found
+      expect e.kind is :not_found and entry is none
       return none
     }
 
@@ -229,6 +234,7 @@ pub fn Club.sights(self) -> List<Sight?> {
       status: sheet.summary.status,
       revisions: sheet.revisions.map(it => Wording { ..sheet.summary.wording, clues: it.clues }),
       answer: sheet.answer,
+      book_entry: entry.map(it => (Text(it.summary.wording.title), it.answer)),
       attempts: sheet.attempts.map(it => (it.tester, it.street, it.revision, it.outcome)),
       send_backs: sheet.send_backs.map(it => {
         attached: Street? = if it.objection is :street(street) { street } else { none }
