@@ -32,7 +32,8 @@ article.card > * { margin-block: 0 }
 .cards header { flex-wrap: nowrap; align-items: start }
 .cards header .badge { flex: none }
 .cards hgroup p { font-size: .875rem }
-.book-page { break-inside: avoid }
+.book-page, .book-answer { break-inside: avoid }
+.book-answers { break-before: page }
 .story { max-width: 46rem; font-size: 1.05rem; white-space: pre-line; overflow-wrap: anywhere }
 
 .clues { display: grid; gap: .6rem; margin: 0; padding: 0; list-style: none; counter-reset: clue }

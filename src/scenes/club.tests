@@ -15,8 +15,8 @@ test "the book has an accepted puzzle until it's challenged" with scenarios, tes
     _ = (tried(bo, id, answer()), tried(bo, only_ready, rival()))
     accept_clues(signed_in("admin"), id, loose)
     tab = ann.open_tab("/book")
-    expect tab.texts(css("article h2")) == ["Pet Parade"]
-    expect tab.texts(css(".roof")) == ["red", "yellow", "green"]
+    expect tab.texts(css("article h2")) == ["1. Pet Parade"]
+    expect tab.texts(css(".book-page .roof")) == ["red", "yellow", "green"]
       and tab.count(css(".clues li")) == 3
 
     _ = tried(bo, id, rival())

@@ -227,7 +227,9 @@ test "a puzzle that was already accepted is still in the book, and can be sent b
     start(["DATA=old"])
     reset_password("admin")
     teacher = signed_in("admin")
-    expect teacher.open_tab("/book").texts(css(".book-page h2")) == ["Pet Parade"]
+    book = teacher.open_tab("/book")
+    expect book.texts(css(".book-page h2")) == ["1. Pet Parade"]
+    expect drawn(book, ".book-answer") == ["red Ben dog", "yellow Ada fish", "green Cleo cat"]
 
     id = copy teacher.send(Server.catalog.list())[0].id
     expect sheet_for(teacher, id).send_backs.is_empty()

@@ -1,10 +1,11 @@
 // Pupils share computers, and what one leaves on a screen or in a draft may be a secret answer.
-import test_tabs { BrowserTab, open_tab }
+import test_tabs { BrowserTab, css, open_tab }
 import server/scenarios { becomes_true, day, move_clock, wait }
 import ../account { joined, sign_in_by_form }
 import ../main { play }
 import ../people { invited }
-import ../writing { answer, published }
+import ../vetting { accept_clues, solved_puzzle, SolvedPuzzle }
+import ../writing { answer, loose, published }
 import ./authoring { add_clue, write_puzzle }
 import ./returning { cross_out_fish, crossed_out_count }
 import ./sending_back { write_note }
@@ -76,6 +77,19 @@ test "a teacher's unsent note is hidden from the next pupil" with scenarios, tes
     write_note(tab, "Say who has the fish")
     hand_over(tab, leaving, "Bo")
     expect tab.screen() == sit_down("Bo", tab.address(), computer: "unused").screen()
+  })
+}
+
+test "the book's answers are hidden from the next pupil" with scenarios, test_tabs {
+  leaving = any_leaving()
+  play(() => {
+    SolvedPuzzle { id, tess, .. } = solved_puzzle()
+    accept_clues(tess, id, loose)
+    _ = joined("Cy")
+    tab = sit_down("Tess", "/book")
+    expect tab.count(css(".book-answer .street")) == 1
+    hand_over(tab, leaving, "Cy")
+    expect tab.screen() == sit_down("Cy", tab.address(), computer: "unused").screen()
   })
 }
 

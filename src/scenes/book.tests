@@ -1,0 +1,165 @@
+// The book's numbers, and the answers at its back.
+import calls { Edit, Seen }
+import test_tabs { BrowserTab, css }
+import server/scenarios { TestClient, becomes_true, kill, start }
+import ../../share/streets { street, Street }
+import ../../share/wording { Wording }
+import ../account { joined }
+import ../board
+import ../catalog { sheet_for }
+import ../main { play }
+import ../people { invited }
+import ../testing { tried }
+import ../vetting { accept_clues, send_back_clues }
+import ../writing { answer, loose, published, rival, worded }
+import ./reading { drawn }
+
+pub data SmallBook {
+  ann: TestClient,
+  bo: TestClient,
+  tess: TestClient,
+  parade_id: Text,
+  cat_id: Text,
+}
+
+fn cat_first(title: Str = "Cat First") -> Wording {
+  worded(loose + ["cat left_of dog"], title: title)
+}
+
+// Ann's "Pet Parade" and then Bo's "Cat First", each solved by the other. They're accepted in the
+// other order.
+pub fn small_book() -> SmallBook {
+  (ann, bo, (tess, _)) = (joined("Ann"), joined("Bo"), invited("Tess", :teacher))
+  (parade_id, cat_id) = (published(ann), bo.send(Server.writing.publish(cat_first(), rival())))
+  expect tried(bo, parade_id, answer()) == :solved and tried(ann, cat_id, rival()) == :solved
+  tess.send(Server.vetting.accept(cat_id, Seen.of(cat_first())))
+  accept_clues(tess, parade_id, loose)
+  SmallBook { ann, bo, tess, parade_id, cat_id }
+}
+
+const street_a = "red Ben dog, yellow Ada fish, green Cleo cat"
+const street_b = "red Ben cat, yellow Ada fish, green Cleo dog"
+
+fn headings(tab: BrowserTab) -> List<Text> { tab.texts(css("main h2")) }
+
+// Gives each entry's words, and then its street.
+fn entries(tab: BrowserTab) -> List<Text> {
+  List.filled_by(tab.count(css(".book-answer")), i => {
+    entry = ".book-answer:nth-child({i + 1})"
+    (tab.texts(css("{entry} h3, {entry} p")) + drawn(tab, entry)).join(", ")
+  })
+}
+
+test "the book numbers its puzzles, and has their authors' answers at the back"
+    with scenarios, test_tabs {
+  play(() => {
+    SmallBook { ann, bo, tess, parade_id, cat_id } = small_book()
+    totals = tess.send(Server.board.totals())
+    sheets = [parade_id, cat_id].map(id => sheet_for(tess, id))
+    for reader in [tess, ann, bo] {
+      tab = reader.open_tab("/book")
+      expect headings(tab) == ["1. Cat First", "2. Pet Parade", "Answers"]
+      expect entries(tab)
+        == ["1. Cat First, By Bo, {street_b}", "2. Pet Parade, By Ann, {street_a}"]
+      expect tab.texts(css(".book-page .window")).join("") == "??????"
+      expect tab.count(css(".book-page .house strong")) == 0
+
+      tab.set_printing(true)
+      tab.set_printing(false)
+      tab.click("Cat First")
+      expect tab.address() == "/puzzles/{cat_id}"
+    }
+
+    expect tess.send(Server.board.totals()) == totals
+    expect [parade_id, cat_id].map(id => sheet_for(tess, id)) == sheets
+  })
+}
+
+test "the numbers follow as a puzzle leaves and returns, even with another's title"
+    with scenarios, test_tabs {
+  play(() => {
+    SmallBook { bo, tess, cat_id, .. } = small_book()
+    tab = tess.open_tab("/book")
+    tess.send(Server.vetting.send_back(cat_id, Seen.of(cat_first()), none, "Rename it"))
+    expect becomes_true(15s, () => headings(tab) == ["1. Pet Parade", "Answers"])
+    expect entries(tab) == ["1. Pet Parade, By Ann, {street_a}"]
+
+    renamed = cat_first(title: "Pet Parade")
+    _ = bo.send(Server.writing.repair(cat_id, Edit.of(cat_first(), renamed)))
+    expect sheet_for(tess, cat_id).summary.status == :ready
+    expect entries(tess.open_tab("/book")) == ["1. Pet Parade, By Ann, {street_a}"]
+
+    tess.send(Server.vetting.accept(cat_id, Seen.of(renamed)))
+    expect becomes_true(15s, () => headings(tab) == ["1. Pet Parade", "2. Pet Parade", "Answers"])
+    expect tab.texts(css(".book-page hgroup p")) == ["By Bo", "By Ann"]
+    expect entries(tab) == ["1. Pet Parade, By Bo, {street_b}", "2. Pet Parade, By Ann, {street_a}"]
+  })
+}
+
+test "a challenged or withdrawn puzzle has no entry, and an empty book has no answers"
+    with scenarios, test_tabs {
+  play(() => {
+    SmallBook { bo, tess, parade_id, cat_id, .. } = small_book()
+    expect tried(bo, parade_id, rival()) == :challenged
+    tab = tess.open_tab("/book")
+    expect headings(tab) == ["1. Cat First", "Answers"]
+    expect entries(tab) == ["1. Cat First, By Bo, {street_b}"]
+
+    tess.send(Server.vetting.withdraw(cat_id, Seen.of(cat_first())))
+    expect becomes_true(
+      15s,
+      () => tab.is_visible("Puzzles appear here once a teacher accepts them."),
+    )
+    expect headings(tab).is_empty() and entries(tab).is_empty()
+  })
+}
+
+test "a five-house answer fits on a phone, and the entries last through a restart"
+    with scenarios, test_tabs {
+  play(() => {
+    SmallBook { ann, bo, tess, .. } = small_book()
+    wording = worded(["elsa owns bird"], title: "Long Street")
+    long = street("elsa bird, dev rabbit, ada cat, cleo dog, ben fish")
+    id = ann.send(Server.writing.publish(wording, long))
+    expect entries(tess.open_tab("/book")).size == 2
+
+    _ = tried(bo, id, long)
+    tess.send(Server.vetting.accept(id, Seen.of(wording)))
+    expected: List<Text> = [
+      "1. Long Street, By Ann, red Elsa bird, yellow Dev rabbit, green Ada cat, blue Cleo dog, "
+        + "purple Ben fish",
+      "2. Cat First, By Bo, {street_b}",
+      "3. Pet Parade, By Ann, {street_a}",
+    ]
+
+    tab = tess.open_tab("/book")
+    tab.resize(390, 800)
+    expect entries(tab) == expected
+    expect not tab.overflows_horizontally(css("html, .book-answer, .book-answer :is(ol, li, div)"))
+
+    kill()
+    start([])
+    expect entries(tess.open_tab("/book")) == expected
+  })
+}
+
+test "a classmate's book has no answer to a puzzle until they solve it or give up"
+    with scenarios, test_tabs {
+  play(() => {
+    SmallBook { parade_id, cat_id, .. } = small_book()
+    cy = joined("Cy")
+    tab = cy.open_tab("/book")
+    locked = "Solve this puzzle or give up to see its answer."
+    expect headings(tab) == ["1. Cat First", "2. Pet Parade", "Answers"]
+    expect entries(tab) == ["1. Cat First, By Bo, {locked}", "2. Pet Parade, By Ann, {locked}"]
+    expect sheet_for(cy, cat_id).summary.my_ending is none
+
+    expect tried(cy, parade_id, answer()) == :solved
+    expect becomes_true(15s, () => tab.count(css(".book-answer .street")) == 1)
+    expect entries(tab) == ["1. Cat First, By Bo, {locked}", "2. Pet Parade, By Ann, {street_a}"]
+
+    cy.send(Server.testing.give_up(cat_id))
+    expect becomes_true(15s, () => tab.count(css(".book-answer .street")) == 2)
+    expect entries(tab) == ["1. Cat First, By Bo, {street_b}", "2. Pet Parade, By Ann, {street_a}"]
+  })
+}
