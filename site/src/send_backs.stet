@@ -39,6 +39,7 @@ view SendBackCard(sent: ShownSendBack, applies: Bool, children: view()) {
     </header>
     <p class="note">{sent.note}</p>
     if sent.objection is :street(street) {
+      <p>"The clues should rule out this street:"</p>
       <StreetPicture homes={street} label="{sent.teacher}'s street" is_small={true}/>
     }
     children()

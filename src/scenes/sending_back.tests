@@ -129,6 +129,22 @@ test "each send-back is judged by itself, and its author still sees them after w
   })
 }
 
+test "just a send-back with a street has a caption, which is above it" with scenarios, test_tabs {
+  play(() => {
+    SolvedPuzzle { id, ann, tess, .. } = solved_puzzle()
+    accept_clues(tess, id, loose)
+    send_back_clues(tess, id, loose, street: rival())
+    send_back_clues(tess, id, loose)
+    caption = css("p", text: "The clues should rule out this street:")
+    for tab in [ann.open_tab("/puzzles/{id}"), ann.open_tab("/puzzles/{id}/repair")] {
+      expect tab.count(css(".send-back")) == 2 and tab.count(caption) == 1
+      expect drawn(tab, ".send-back") == ["red Ben cat", "yellow Ada fish", "green Cleo dog"]
+      (words, picture) = (tab.bounding_box(caption), tab.bounding_box(css(".send-back .street")))
+      expect words.x == picture.x and words.y + words.height <= picture.y
+    }
+  })
+}
+
 test "a classmate's page has the status, and nothing of the send-back" with scenarios, test_tabs {
   play(() => {
     SolvedPuzzle { id, bo, tess, .. } = solved_puzzle()
