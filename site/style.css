@@ -53,6 +53,7 @@ article.card > * { margin-block: 0 }
   background: color-mix(in oklab, var(--primary) 12%, var(--card));
 }
 
+.shelves { flex-wrap: wrap; row-gap: 0 }
 .short-form { max-width: 28rem }
 
 .porch { max-width: 28rem; margin-inline: auto; padding: clamp(1.5rem, 7vh, 4rem) 1rem }

@@ -69,6 +69,7 @@ view WorkshopScreen(edit shelf: Shelf = :everything) at "/" in Shell {
   </header>
   <tabs.Tabs
     id="shelves"
+    class="shelves"
     aria-label="Puzzles"
     items={@shelves}
     selected={@open}

@@ -6,6 +6,7 @@ import ../main { play }
 import ../testing { tried }
 import ../vetting { send_back_clues, solved_puzzle, SolvedPuzzle, withdraw_puzzle }
 import ../writing { answer, loose, published, repair_clues, rival, tight, worded, wrong }
+import ./book { small_book, SmallBook }
 
 test "the workshop counts solves and challenges, and sorts puzzles onto shelves"
     with scenarios, test_tabs {
@@ -76,5 +77,21 @@ test "the Sent back shelf has all such puzzles for a teacher, and a pupil's own 
     repair_clues(ann, id, loose, tight)
     expect becomes_true(15s, () => tab.count(css("[role=tab]")) == 3)
     expect tab.texts(css("[aria-selected=true]")) == ["All (3)"] and tab.count(css(".puzzle")) == 3
+  })
+}
+
+test "a teacher sees all five shelves on a phone, without scrolling sideways"
+    with scenarios, test_tabs {
+  play(() => {
+    SmallBook { tess, parade_id, .. } = small_book()
+    send_back_clues(tess, parade_id, loose, street: rival())
+    send_back_clues(tess, parade_id, loose)
+    desk = tess.open_tab("/")
+    desk.resize(390, 800)
+    expect desk.texts(css("[role=tab]"))
+      == ["All (2)", "Ready (0)", "Challenged (0)", "Sent back (1)", "Withdrawn (0)"]
+    expect desk.bounding_boxes(css("[role=tab]"))
+      .all(it => it.x >= 0.0 and it.x + it.width <= 390.0)
+    expect not desk.overflows_horizontally(css("html, [role=tablist], [role=tab]"))
   })
 }
