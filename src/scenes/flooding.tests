@@ -10,7 +10,7 @@ import ../testing { tried }
 import ../vetting {
   accept_clues, cancel_number, send_back_clues, solved_puzzle, SolvedPuzzle, withdraw_puzzle,
 }
-import ../writing { answer, extended, loose, published, repair_clues, rival, tight, worded }
+import ../writing { answer, extended, loose, published, repair_clues, rival, tight, vague, worded }
 
 test "a pupil can publish every school week for five years, and no more" with scenarios {
   set_time_limit(120s)
@@ -47,6 +47,23 @@ test "a puzzle can have 100 revisions, and can then still be renamed and accepte
     expect ann.send(Server.writing.repair(id, Edit.of(worded(tight), renamed))) == renamed
     _ = tried(joined("Bo"), id, answer(), revision: 100)
     signed_in("admin").send(Server.vetting.accept(id, Seen.of(renamed)))
+  })
+}
+
+test "a 100th revision that's sent back with a street can never be accepted" with scenarios {
+  set_time_limit(120s)
+  play(() => {
+    SolvedPuzzle { id, ann, tess, .. } = solved_puzzle()
+    for revision in 2..=99 {
+      repair_clues(ann, id, clues_of(revision - 1), clues_of(revision))
+    }
+
+    repair_clues(ann, id, loose, vague)
+    send_back_clues(tess, id, vague, street: rival())
+
+    expect repair_clues(ann, id, vague, tight) fails e and e.message.contains("100 revisions")
+    expect cancel_number(tess, id, 1) fails e and e.message.contains("can't be canceled")
+    expect accept_clues(tess, id, vague) fails e and e.message.contains("send-back still stands")
   })
 }
 
