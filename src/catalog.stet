@@ -7,7 +7,8 @@ import ../share/streets { Cast, Street }
 import ../share/wording { Wording }
 import ./access { Action, Relation, Visible, VisibleAttempt }
 import ./account { name_of }
-import ./puzzle { Ending, Outcome, SendBack, Status }
+import ./privacy { puzzle_in }
+import ./puzzle { Ending, Outcome, Puzzle, SendBack, Status }
 import ./solutions { Solutions }
 import ./state { Names, State }
 
@@ -78,10 +79,30 @@ export query sheet(user: User, db: State, id: Text) -> Sheet {
 // Gives the accepted puzzles, newest first. Each comes with its answer, so the front and the back
 // of the book can't get out of step.
 export query book(user: User, db: State) -> List<BookPuzzle> {
+  // It has just the accepted puzzles, in order, and numbered with no gaps.
+  claim if succeeds {
+    every id: Text {
+      result.any(it => it.id == id) == (puzzle_in(db, id)?.stage == :accepted)
+    }
+  }
+
+  claim if succeeds {
+    every i in 1..result.size { result[i].id < result[i - 1].id }
+  }
+
+  claim if succeeds {
+    every i in 0..result.size { result[i].number == i + 1 }
+  }
+
+  claim if succeeds {
+    every entry in result { is_true_to_its_puzzle(entry, user, db) }
+  }
+
+  proof listed_as_saved(db, user)
   book_of(db.names, user, access.visible_puzzles(db, user))
 }
 
-// The rest aren't given the State, so privacy.stet's proofs needn't look inside them.
+// These helpers aren't given the State, so privacy.stet's proofs needn't look inside them.
 
 fn summaries(names: Names, user: User, puzzles: [(Text, Visible?)]) -> List<Summary> {
   var found = puzzles.filter_map(((id, puzzle)) => summary(names, user, id, try puzzle))
@@ -90,19 +111,38 @@ fn summaries(names: Names, user: User, puzzles: [(Text, Visible?)]) -> List<Summ
 }
 
 fn book_of(names: Names, user: User, puzzles: [(Text, Visible?)]) -> List<BookPuzzle> {
-  var found = List<BookPuzzle>()
-  for (id, visible) in reverse puzzles {
-    if visible is some(puzzle) and puzzle.status == :accepted {
-      found.push(BookPuzzle {
-        id,
-        number: found.size + 1,
-        summary: summary(names, user, id, puzzle),
-        answer: puzzle.answer,
-      })
+  claim every entry in result {
+    any it in puzzles {
+      it.0 == entry.id
+        and it.1 is some(puzzle)
+        and puzzle.status == :accepted
+        and entry.summary.id == entry.id
+        and entry.summary.wording == puzzle.wording
+        and entry.summary.author == name_of(names, puzzle.author_id)
+        and entry.answer == puzzle.answer
     }
   }
 
-  found
+  claim every it in puzzles {
+    it.1?.status != :accepted or result.any(entry => entry.id == it.0)
+  }
+
+  claim every i in 0..result.size { result[i].number == i + 1 }
+  claim if puzzles.strictly_sorted((a, b) => a.0 < b.0) {
+    every i in 1..result.size { result[i].id < result[i - 1].id }
+  }
+
+  accepted = puzzles.filter(((_, it)) => it?.status == :accepted)
+  List.filled_by(accepted.size, i => {
+    (id, visible) = accepted[accepted.size - 1 - i]
+    puzzle = visible else panic("it has a status")
+    BookPuzzle {
+      id,
+      number: i + 1,
+      summary: summary(names, user, id, puzzle),
+      answer: puzzle.answer,
+    }
+  })
 }
 
 fn sheet_of(names: Names, user: User, id: Str, puzzle: Visible, made: [VisibleAttempt]) -> Sheet {
@@ -172,4 +212,51 @@ fn attempts(names: Names, user: User, made: [VisibleAttempt]) -> List<ShownAttem
     outcome: it.attempt.outcome,
     at: it.attempt.at,
   })
+}
+
+// ## For the book's claims
+
+spec fn is_true_to_its_puzzle(entry: BookPuzzle, user: User, db: State) -> Bool {
+  saved = puzzle_in(db, entry.id) else return false
+  entry.summary.id == entry.id
+    and entry.summary.wording == saved.wording()
+    and entry.summary.author == name_of(db.names, saved.author_id)
+    and is_answer_for(user, saved, entry.answer)
+}
+
+// This doesn't call access.stet, so that it doesn't share its mistakes.
+spec fn is_answer_for(user: User, saved: Puzzle, shown: Street?) -> Bool {
+  if user.role >= 1 or user.id == saved.author_id or saved.finishes.has(user.id) {
+    shown == saved.answer
+  } else {
+    shown is none
+  }
+}
+
+spec fn is_as_saved(shown: Visible?, user: User, saved: Puzzle?) -> Bool {
+  puzzle = saved else return shown is none
+  part = shown else return puzzle.stage != :accepted
+  (part.status == :accepted) == (puzzle.stage == :accepted)
+    and part.wording == puzzle.wording()
+    and part.author_id == puzzle.author_id
+    and is_answer_for(user, puzzle, part.answer)
+}
+
+proof fn shown_as_saved(db: State, user: User, id: Text) {
+  claim is_as_saved(access.visible_puzzle(db, user, id), user, puzzle_in(db, id))
+}
+
+proof fn listed_as_saved(db: State, user: User) {
+  spec puzzles = access.visible_puzzles(db, user)
+  claim puzzles.strictly_sorted((a, b) => a.0 < b.0)
+  claim every id: Text { puzzle_in(db, id) is none or puzzles.any(it => it.0 == id) }
+  claim every it in puzzles { is_as_saved(it.1, user, puzzle_in(db, it.0)) }
+
+  ids = db.puzzles.keys_in(:all)
+  prove puzzles.size == ids.size and every i in 0..ids.size { puzzles[i].0 == ids[i] }
+  prove ids.strictly_sorted((a, b) => a < b)
+  prove every it in puzzles { identical(it.1, access.visible_puzzle(db, user, it.0)) }
+  prove every it in puzzles { is_as_saved(it.1, user, puzzle_in(db, it.0)) } by {
+    shown_as_saved(db, user, it.0)
+  }
 }

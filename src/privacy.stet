@@ -175,7 +175,7 @@ spec fn is_kept_out(user: User, puzzle: Puzzle) -> Bool {
     or (puzzle.stage == :withdrawn and user.role < 1 and user.id != puzzle.author_id)
 }
 
-spec fn puzzle_in(db: State, id: Str) -> Puzzle? {
+pub spec fn puzzle_in(db: State, id: Str) -> Puzzle? {
   row = try db.puzzles.row(id)
   row.read(private_rows.read_as(row.owner))
 }

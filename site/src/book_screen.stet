@@ -17,7 +17,9 @@ view BookScreen() at "/book" in Shell {
   if @book.is_empty() {
     <p class="empty">"Puzzles appear here once a teacher accepts them."</p>
   }
-  for puzzle in @book { <BookPage number={puzzle.number} puzzle={puzzle.summary}/> }
+  for puzzle in @book {
+    <BookPage number={puzzle.number} puzzle={puzzle.summary}/>
+  }
   if not @book.is_empty() {
     <section class="book-answers">
       <h2>"Answers"</h2>
