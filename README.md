@@ -2,6 +2,8 @@
 
 A school club's workshop for small logic puzzles about who lives in which house with which pet. Pupils write puzzles, and classmates solve them, or challenge them by finding a second solution. Authors repair their clues, and a teacher accepts the sound ones into a book that can be printed, or sends a puzzle back with a note. NOTES.md has the rules.
 
+The book has its answers at the back. A pupil's copy only has those of the puzzles that they wrote, solved or gave up on, so print the complete book from a teacher's account.
+
 A pupil can't publish the same answer twice, since a copy would have none of the first puzzle's challenges. That doesn't catch every disguised copy: a different answer or author makes a new puzzle, even if only a pet was renamed.
 
     ADMIN_EMAIL=you@example.com ADMIN_PASSWORD=a-long-password stet run --watch
@@ -9,7 +11,7 @@ A pupil can't publish the same answer twice, since a copy would have none of the
 Open http://127.0.0.1:8081 and sign in with those, as the lead teacher. Invite pupils under People, since nobody can join by themselves. `stet run` prints each invitation's link. Lead teachers give roles, and can demote or disable each other. `--watch` and the tests need Node 22.15 or later.
 
     stet prove             # proves the claims
-    stet test --scripts    # runs the tests, and opens the built page in Chromium
+    stet test --scripts    # runs the tests, and opens and prints the built page in Chromium
     stet accept            # records the saved types, after they change
 
 If you disable or demote a lead teacher, check People for their invitations and for any other accounts of theirs. Those go on working until you cancel or disable them.
@@ -47,9 +49,14 @@ The proofs take Stet's store and sign-in on trust, and say nothing of a call tha
 - A classmate who is still trying gets only their own attempts, and nothing of who else has missed or how often.
 - That doesn't hide who has solved or challenged a puzzle, which the board's totals are made from, or that a withdrawn puzzle exists and whose it is. Nor does it cover a function that's added to src/state.stet to hand out the attempts.
 
-**For a puzzle's sheet, the list of puzzles and the board** (src/privacy.stet), a classmate who is still trying gets the same reply or refusal, whatever the answer is and whatever others have attempted. For a withdrawn puzzle's attempts, that goes for a classmate who has finished too. And every classmate gets the same whatever the send-backs are, apart from whether any stands.
+**For a puzzle's sheet, the list of puzzles, the book and the board** (src/privacy.stet), a classmate who is still trying gets the same reply or refusal, whatever the answer is and whatever others have attempted. For a withdrawn puzzle's attempts, that goes for a classmate who has finished too. And every classmate gets the same whatever the send-backs are, apart from whether any stands.
 - The proof lets them know which neighbors and pets there are, who has finished or challenged, which challenges still fit, and whether the puzzle is sent back. After a repair, that can give away a challenge, or what a teacher objected to (see NOTES.md).
 - It doesn't cover mutations' replies, or how long a reply takes.
+
+**For the book that the server sends** (src/catalog.stet), where drawing it is only tested:
+- It has just the accepted puzzles, each once, numbered from 1 with no gaps. They're in reverse order of their ids. That this puts the latest published first is only tested.
+- Each number has its own puzzle's title, story, clues and author's name.
+- It also has that author's answer for a teacher, the author, and a classmate who has solved it or given up. Anyone else gets no answer.
 
 **For publishing, and the writing screen's list of used answers** (src/privacy.stet), a pupil gets the same reply or refusal, whatever anyone else has published.
 
@@ -64,13 +71,15 @@ The proofs take Stet's store and sign-in on trust, and say nothing of a call tha
 - A puzzle that's solved, that no challenge fits, that isn't sent back, and that's neither accepted nor withdrawn can always be accepted. Its status is "ready" just then, and "accepted" just while it's accepted.
 
 ## What's only tested
-- That the server takes each fair request, and then shows each person the right status, revisions, answer, attempts and send-backs. It's compared with a plain model, in src/scenes/model.tests.
+- That the server takes each fair request, and then shows each person the right status, revisions, answer, attempts, send-backs and entry in the book. It's compared with a plain model, in src/scenes/model.tests.
 - That no mutation's reply gives a secret away, and that classmates can't see a withdrawn puzzle, an email address or, until they finish, who gave up. The tests play a scene with two different secrets and compare every reply, for new, repaired, solved, accepted, sent back and withdrawn puzzles.
 - That the page shows the next pupil at a shared computer no draft or answer from the last one, and no teacher's unsent note. Drafts do stay in the browser's storage (see NOTES.md).
 - That copies and accepted puzzles which an earlier release saved still work, and that the writing screen warns of a used answer.
 - That unfinished work lasts through a reload, Back or a closed tab, and that a street can be filled in by keyboard.
 - That visitors and disabled members get nothing of the club, and who may manage accounts and roles.
-- The board's totals, that the book lists just the accepted puzzles, and the teacher's count and list of solutions.
+- The board's totals, and the teacher's count and list of solutions.
+- That reading the book leaves the totals and attempts as they were. It's a query, so the compiler lets it save nothing.
+- That on paper the answers start a new page and no entry is split. test/print.mjs checks that in Chromium alone, on A4, A5 and Letter.
 - Races between two or three people, screens that are out of date, lost replies and crashes.
 - All that the page shows.
 
