@@ -33,6 +33,7 @@ article.card > * { margin-block: 0 }
 .cards header .badge { flex: none }
 .cards hgroup p { font-size: .875rem }
 .book-page, .book-answer { break-inside: avoid }
+:is(.book-page, .book-answer) hgroup { overflow-wrap: anywhere }
 @media print { .book-answers { break-before: page; margin-top: 0; padding-top: 0; border-top: 0 } }
 .story { max-width: 46rem; font-size: 1.05rem; white-space: pre-line; overflow-wrap: anywhere }
 

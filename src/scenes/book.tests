@@ -143,6 +143,18 @@ test "a five-house answer fits on a phone, and the entries last through a restar
   })
 }
 
+test "an author's long name doesn't push the book off a phone" with scenarios, test_tabs {
+  play(() => {
+    SmallBook { bo, tess, .. } = small_book()
+    id = published(joined("W".repeat(60)))
+    _ = tried(bo, id, answer())
+    accept_clues(tess, id, loose)
+    tab = tess.open_tab("/book")
+    tab.resize(390, 800)
+    expect entries(tab).size == 3 and not tab.overflows_horizontally(css("html, article"))
+  })
+}
+
 test "a classmate's book has no answer to a puzzle until they solve it or give up"
     with scenarios, test_tabs {
   play(() => {
