@@ -19,10 +19,10 @@ If you disable or demote a lead teacher, check People for their invitations and 
 Start reading at share/clues.stet and src/puzzle.stet. src/access.stet says who may see and do what, and src/state.stet has the rules for every change. The page is in site/src/, and its tests are in src/scenes/.
 
 ## What's proved
-The proofs take Stet's store and sign-in on trust, and say nothing of a call that panics.
+The proofs take Stet's store and sign-in on trust, and say nothing of a call that panics. They go by each account's present role. So they don't stop a former teacher from solving a puzzle whose answer they saw, or an author from testing with a second account.
 
 **For every mutation,** including any that's added later (src/state.stet, and the type in src/puzzle.stet):
-- An accepted puzzle has been solved by someone other than its author, and no challenge to any of its revisions fits its clues.
+- An accepted puzzle has been solved by someone other than its author, and no challenge to any of its revisions fits its clues. The solve may be of earlier clues, and there may still be a second solution that nobody has made a challenge of.
 - No puzzle is accepted while a send-back stands.
 - Only a teacher accepts a puzzle, and never their own. Its wording then can't change, and it only reopens by a challenge that fits or a new send-back.
 - Only a teacher sends back or cancels, in their own name, and never on their own puzzle.
@@ -32,43 +32,49 @@ The proofs take Stet's store and sign-in on trust, and say nothing of a call tha
 - No pupil publishes an answer that another of their puzzles has, even a withdrawn one.
 - Only a teacher withdraws a puzzle, or its author while it isn't accepted. After that it never changes, and takes no attempts.
 - Only pupils test, each in their own name, and never their own puzzles.
-- A saved attempt names the latest revision, uses just the puzzle's neighbors and pets, and has the outcome that its street earns. If it solves or challenges the puzzle, that's recorded.
-- A solve has its tester's saved attempt with the answer, and comes before they've solved it or given up.
-- A challenge has its tester's saved attempt, and fits the revision that it names. It isn't one that they've already made, or been shown by finishing.
+- A saved attempt names the latest revision, uses just the puzzle's neighbors and pets, and is rightly marked as a miss, a solve or a challenge. If it solves or challenges the puzzle, that's recorded.
+- A tester only gets a solve by an attempt that has the answer, and not once they've *finished*, which means solved the puzzle or given up.
+- A tester only gets a challenge by an attempt that fits the latest clues. They never get the same one twice, or one that they could read because they'd finished.
 - Each revision has 1 to 15 different clues of the club's kinds, all true of the answer. Which things each kind may mention is only tested.
 - The answer never changes. No revision, attempt, challenge, solve or giving up is changed or lost, and revisions and challenges keep their order.
 - Nobody adds a pupil's 201st puzzle, a puzzle's 101st revision or 21st send-back, or a tester's 201st attempt at a puzzle.
 - Only a teacher sets someone else's name.
 
-`State.rules` also checks its rules at run time, on every change. Neither that nor its proof covers rows that an earlier release saved.
+`State.rules` also checks each change as the server runs. Neither that nor the proof covers what an earlier release saved.
 
 **For every query,** including any that's added later, since it can only look inside a puzzle, or list or count attempts, through the functions that src/main.stet names:
-- A classmate gets a puzzle just when it isn't withdrawn, and its author and the teachers always do. Putting it in the reply is only tested.
+- A classmate gets a puzzle just when it isn't withdrawn, and its author and the teachers always do.
 - A classmate gets no attempts at a withdrawn puzzle, even if they solved it.
-- A classmate gets none of a puzzle's send-backs, even after finishing, and its author and the teachers get them all. Putting them in the reply is only tested.
+- A classmate gets none of a puzzle's send-backs, even after finishing, and its author and the teachers get them all.
 - A classmate who is still trying gets only their own attempts, and nothing of who else has missed or how often.
-- That doesn't hide who has solved or challenged a puzzle, which the board's totals are made from, or that a withdrawn puzzle exists and whose it is. Nor does it cover a function that's added to src/state.stet to hand out the attempts.
 
-**For a puzzle's sheet, the list of puzzles, the book and the board** (src/privacy.stet), a classmate who is still trying gets the same reply or refusal, whatever the answer is and whatever others have attempted. For a withdrawn puzzle's attempts, that goes for a classmate who has finished too. And every classmate gets the same whatever the send-backs are, apart from whether any stands.
-- The proof lets them know which neighbors and pets there are, who has finished or challenged, which challenges still fit, and whether the puzzle is sent back. After a repair, that can give away a challenge, or what a teacher objected to (see NOTES.md).
-- It doesn't cover mutations' replies, or how long a reply takes.
+That a query passes all of this on in its reply is only tested. These rules don't hide who has solved or challenged a puzzle, or that a withdrawn puzzle exists and whose it is. Nor do they cover a function that's added to src/state.stet to hand out the attempts.
+
+**For what the server sends for a puzzle's page, the list of puzzles, the book and the board** (src/privacy.stet):
+- A classmate who is still trying gets the same reply or refusal, whatever the answer is and whatever others have attempted.
+- Once a puzzle is withdrawn, even a classmate who has finished gets the same, whatever others have attempted.
+- Every classmate gets the same whatever the send-backs are, apart from whether any stands.
+
+The proof lets them know which neighbors and pets there are, who has solved, given up or challenged, which challenges still fit, and whether the puzzle is sent back. After a repair, that can give away a challenge, or what a teacher objected to (see NOTES.md). It doesn't cover mutations' replies, or how long a reply takes.
 
 **For the book that the server sends** (src/catalog.stet), where drawing it is only tested:
-- It has just the accepted puzzles, each once, numbered from 1 with no gaps. They're in reverse order of their ids. That this puts the latest published first is only tested.
-- Each number has its own puzzle's title, story, clues and author's name.
-- It also has that author's answer for a teacher, the author, and a classmate who has solved it or given up. Anyone else gets no answer.
+- It has just the accepted puzzles, each once, numbered from 1 with no gaps. That the latest published comes first is only tested.
+- Each number has its own puzzle's title, story and clues. Looking up its author's name is only tested, and its list of neighbors and pets isn't proved.
+- Each number has its own puzzle's answer if the reader is a teacher, its author, or a classmate who has finished. Anyone else gets no answer.
 
 **For publishing, and the writing screen's list of used answers** (src/privacy.stet), a pupil gets the same reply or refusal, whatever anyone else has published.
 
-**For the functions that decide,** where passing them the right values is only tested:
+**For the functions that decide,** the rules below hold once a request reaches them. The server first refuses the wrong person, an out-of-date screen, a repeated answer or attempt, a bad title, story or note, and one puzzle or attempt too many. That it passes every other request on, as it was entered, is only tested.
 - A clue is marked as fitting just when it's true of the street. That its sentence says the same is only tested.
 - An answer counts as used just when one of the pupil's own puzzles has it.
-- Clues that keep the rule above are never refused, for a new puzzle or as the repair of an open one that has under 100 revisions. That a pupil gets all of their 200 puzzles is only tested.
-- Unless a puzzle is withdrawn, a classmate who is still trying can give up, and any street of its neighbors and pets gets a mark. Refusing a repeat, an attempt at old clues or one too many comes before that and is only tested.
-- Once they've finished, the same goes for any street but the answer and the challenges that only others have found, which are refused.
-- A send-back's street counts against a puzzle just when it fits the clues. Its wording counts just when the title, story and clues are the same, in any order of clues. Unless a puzzle is withdrawn, its status is "sent back" just while such a send-back hasn't been canceled.
-- A puzzle that isn't withdrawn can always be sent back, up to 20 times, with no street or with any second solution. That adds no challenge, and changes no attempt's mark. A send-back with no street can then always be canceled, once, which changes no other. Refusing a bad note, or a wording that the teacher wasn't shown, comes before that and is only tested.
-- A puzzle that's solved, that no challenge fits, that isn't sent back, and that's neither accepted nor withdrawn can always be accepted. Its status is "ready" just then, and "accepted" just while it's accepted.
+- Any 1 to 15 different clues of the club's kinds are taken if they're true of the answer. That goes for a new puzzle, and for repairing one that has under 100 revisions and is neither accepted nor withdrawn.
+- Unless a puzzle is withdrawn, a classmate who is still trying can give up, and any street of its neighbors and pets gets a mark.
+- A classmate who has finished still gets a mark for any such street, except the answer and the challenges that only others have found. Those are refused.
+- A send-back with a street stands just while that street fits the clues.
+- One with no street stands until it's canceled, but just while the title, story and clues are those that were sent back. The order of clues doesn't matter, though even an added space counts as a change.
+- Unless a puzzle is withdrawn, its status is "sent back" just while a send-back stands.
+- A puzzle that isn't withdrawn can be sent back up to 20 times, with no street or with any second solution. That adds no challenge, and changes no attempt's mark. A send-back with no street can be canceled once, which changes no other.
+- A puzzle can be accepted just when it's solved, no challenge fits, no send-back stands, and it's neither accepted nor withdrawn. Its status is "ready" just then, and "accepted" just while it's accepted.
 
 ## What's only tested
 - That the server takes each fair request, and then shows each person the right status, revisions, answer, attempts, send-backs and entry in the book. It's compared with a plain model, in src/scenes/model.tests.
