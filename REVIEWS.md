@@ -25,3 +25,29 @@ README.md or NOTES.md allows each of these, and I saw each happen. Answers A and
 8. **A classmate who is still trying sees that a repair ruled out a challenge.** With the new clue, that can tell them what the challenge was.
 
 Two blemishes: the printed book starts with the teacher's name and "Sign out", and on the repair screen "Add at least one clue." stays after one is added, until the next save.
+
+## 2027-01-08, second review, at 227048a
+**No bug found.** This looked where the first review didn't.
+
+Tried on the built server, by its calls and in Chromium:
+- **Mail,** through a test relay: 35 invitations behind a refused address and a stalled one, an outage across a restart, and odd addresses. Links were refused after a cancellation, a disabling or a new password.
+- **Accounts:** 35 sign-ins at once, 30 races of two lead teachers demoting each other, and restarts with a demoted teacher or a pupil as ADMIN_EMAIL.
+- **A shared computer,** on localhost and on plain HTTP under another name: Back after a sign-out, a sign-out while offline or with the server down, and a next pupil who follows an ended session or a lost cookie.
+- **Unfinished work:** two new puzzles in two tabs, Discard, a double click on Remove, and a kept repair that another device overtook. An unsent note is quoted in a notice after a reload, Back or a closed tab, and isn't put back in its form.
+- **Text and layout:** a title and a story at their limits, with emoji, tabs and newlines, which a repair with no edits leaves sent back. Also right-to-left text, widths of 320, 768 and 1,024 pixels, and solving by typing names.
+- **An upgrade** from 5690151, with pages open and a draft unsaved. Going back to that release is refused, and so is a second server on the same data. Data reached through a link works.
+- **Size:** with 6,000 challenges to one puzzle, an attempt takes 20 ms. The book draws 600 puzzles in 4 s, and the 6,000 that 30 pupils may publish in 41 s.
+
+Tried in scenes: publishing offline, with lost replies or with a late request, and then closing the tab.
+
+Not tried: backups, since this toolchain can't make out/backup, and any browser but Chromium.
+
+### For the owner to decide
+No rule forbids these, and I saw each happen. Their numbers go on from the first review's.
+
+9. **A classmate's copy gives away the original's answer.** Bo solves Ann's puzzle, and publishes its title, clues and answer as his own. Cy gives up on the copy, sees the answer, and gets a solve of Ann's by entering it. Ann's solve of the copy makes that ready too, and the book takes both, one of them "By Bo". Should the teacher be told of such a copy?
+10. **An author can take away a challenger's credit.** Bo challenges Ann's puzzle, and she withdraws it. His "Challenged" on the board goes from 1 to 0. Should a challenge that sinks a puzzle still count?
+11. **A misspelled name is permanent once its owner has joined.** No screen changes a name, and inviting the address again is refused. The name is printed in the book. Should a teacher be able to correct it?
+12. **A teacher isn't told when an invitation's mail fails.** Inviting an address that the relay refuses succeeds, and no mail goes. Should People show that?
+
+One blemish: on plain HTTP, with six or more of the app's windows showing in one browser, a click can take 8 s. Eight tabs in one window are fine.
