@@ -85,12 +85,12 @@ test "only a teacher can withdraw an accepted puzzle" with scenarios {
   })
 }
 
-// Ann has published the loose clues, Bo has solved them, and Tess is a teacher.
+// Ann has published a puzzle, Bo has solved it, and Tess is a teacher.
 pub data SolvedPuzzle { id: Text, ann: TestClient, bo: TestClient, tess: TestClient }
 
-pub fn solved_puzzle() -> SolvedPuzzle {
+pub fn solved_puzzle(clues: [Str] = loose, story: Str = "") -> SolvedPuzzle {
   (ann, bo, (tess, _)) = (joined("Ann"), joined("Bo"), invited("Tess", :teacher))
-  id = published(ann)
+  id = ann.send(Server.writing.publish(Wording { ..worded(clues), story }, answer()))
   expect tried(bo, id, answer()) == :solved
   SolvedPuzzle { id, ann, bo, tess }
 }

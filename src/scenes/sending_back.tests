@@ -12,8 +12,8 @@ import ./authoring { add_clue }
 import ./copying { reset_password }
 import ./reading { drawn }
 
-fn status(tab: BrowserTab) -> Text { tab.texts(css("main > header .badge")).join("") }
-fn verdicts(tab: BrowserTab) -> List<Text> { tab.texts(css(".send-back .badge")) }
+pub fn status(tab: BrowserTab) -> Text { tab.texts(css("main > header .badge")).join("") }
+pub fn verdicts(tab: BrowserTab) -> List<Text> { tab.texts(css(".send-back .badge")) }
 fn notes(tab: BrowserTab) -> List<Text> { tab.texts(css(".send-back .note")) }
 
 pub fn write_note(tab: BrowserTab, note: Str) {
