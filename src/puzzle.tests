@@ -115,6 +115,57 @@ test "a send-back with no street stands while the wording is the same, in any or
   expect puzzle.status() == :sent_back
 }
 
+// No two of these differ just in spacing, and none has any to spare.
+const different_texts: [Str] = [
+  "", "é", "a b", "ab", "A b", "a b.", "b a", "a b c", "a bc", "a\nb", "a\n\nb", "a \nb", "a\n b",
+  "a\tb", "a\u{a0}b", "a \u{a0}b",
+]
+
+table WhiteSpace | text: Str {
+  space          | " "
+  tab            | "\t"
+  line_feed      | "\n"
+  line_return    | "\r"
+  no_break       | "\u{a0}"
+  ideographic    | "\u{3000}"
+}
+
+type Padding = List<WhiteSpace> where it.size <= 5
+type RunLength = Int where 1 <= it <= 5
+data Spacing { start: Padding, runs: [RunLength; 2], end: Padding }
+
+fn Spacing.spread(self, text: Str) -> Text {
+  var spaced = @start.map(it => it.text).join("")
+  for i, word in text.split_text(" ") {
+    if i > 0 { spaced.add(" ".repeat(@runs[i - 1])) }
+    spaced.add(word)
+  }
+
+  spaced + @end.map(it => it.text).join("")
+}
+
+test "any change to a title or a story answers a send-back, unless it's just spacing" (
+  sent_spacing: Spacing,
+  saved_spacing: Spacing,
+) {
+  is_title = each(true, false)
+  texts = different_texts.filter(it => not (is_title and it.is_empty()))
+  for sent in texts {
+    var puzzle = anns_puzzle()
+    puzzle.reword(with_text(sent_spacing.spread(sent), is_title), Moment.epoch())
+    _ = puzzle.attempt("bo", answer())
+    puzzle.send_back("tess", "Be kinder", none, Moment.epoch())
+    for saved in texts {
+      puzzle.reword(with_text(saved_spacing.spread(saved), is_title), Moment.epoch())
+      expect puzzle.status() == if saved == sent { :sent_back } else { :ready }
+    }
+  }
+}
+
+fn with_text(text: Str, is_title: Bool) -> Wording {
+  if is_title { worded(loose, title: text) } else { Wording { ..worded(loose), story: text } }
+}
+
 test "a teacher's street is no challenge until a classmate finds it, even one who has finished" {
   var puzzle = anns_puzzle()
   _ = puzzle.attempt("bo", answer())

@@ -3,7 +3,7 @@
 import calls { Edit, Seen }
 import server/scenarios { TestClient, kill, start }
 import ../../share/streets { street, Street }
-import ../../share/wording { Title, Wording }
+import ../../share/wording { Wording }
 import ../account { joined, signed_in }
 import ../catalog { sheet_for }
 import ../main { play }
@@ -22,6 +22,7 @@ pub type Move =
   | give_up
   | repair(Clues)
   | rename
+  | respace
   | accept
   | send_back(Guess?)
   | cancel(SendBackNumber)
@@ -63,6 +64,7 @@ pub type Model {
   number: Int,  // how many puzzles Ann had before it, since each needs its own answer
   revisions: List<Clues> = [:vague],
   title: Text = "Pet Parade",
+  is_spaced_out: Bool = false,  // the title, which no send-back notices
   entries: List<Entry> = [],
   send_backs: List<Objected> = [],
   finished: List<Person> = [],
@@ -75,7 +77,10 @@ fn Model.clues(self) -> Clues { @revisions.last() else panic("it starts with one
 
 fn Model.street(self, guess: Guess) -> Street { extended(guess.street(), @number) }
 
-fn Model.wording(self) -> Wording { Wording { ..@clues().wording(), title: Title(@title) } }
+fn Model.wording(self) -> Wording {
+  title: Text = if @is_spaced_out { " {@title.replace(" ", "  ")} " } else { @title }
+  Wording { ..@clues().wording(), title }
+}
 
 fn Model.other_title(self) -> Text {
   if @title == "Pet Parade" { "Fish Tale" } else { "Pet Parade" }
@@ -108,6 +113,8 @@ pub fn Model.apply(edit self, step: Step, seen: Model) -> Reply {
       if clues != @clues() { @revisions.push(clues) }
     }
     :rename if who == :ann and is_current and not @is_accepted => @title = @other_title()
+    :respace if who == :ann and is_current and not @is_accepted =>
+      @is_spaced_out = not @is_spaced_out
     :send_back(guess) if who == :tess and is_current and @send_backs.size < 20 => {
       if guess is some(it) and outcome_of(it, @clues()) != :challenged { return :refused }
       @send_backs.push(Objected {
@@ -167,9 +174,13 @@ pub fn Model.sights(self) -> List<Sight?> {
     shown_answer: Street? = if sees_all { @street(:answer) } else { none }
     some(Sight {
       status: @status(),
-      revisions: @revisions.map(it => Wording { ..it.wording(), title: Title(@title) }),
+      revisions: @revisions.map(it => Wording { ..it.wording(), title: @wording().title }),
       answer: shown_answer,
-      book_entry: if @status() == :accepted { some((@title, shown_answer)) } else { none },
+      book_entry: if @status() == :accepted {
+        some((Text(@wording().title), shown_answer))
+      } else {
+        none
+      },
       attempts: shown.map(it => (Text(it.who.name), @street(it.guess), it.revision, it.outcome)),
       send_backs: sent.map(
         it => (it.guess.map(guess => @street(guess)), it.revision, it.is_canceled)
@@ -205,8 +216,12 @@ fn Club.send(self, client: TestClient, move: Move, seen: Model) -> Reply {
       _ = client.send(Server.writing.repair(@id, Edit.of(wording, repaired)))
     }
     :rename => {
-      renamed = Wording { ..wording, title: Title(seen.other_title()) }
+      renamed = Model { ..seen, title: seen.other_title() }.wording()
       _ = client.send(Server.writing.repair(@id, Edit.of(wording, renamed)))
+    }
+    :respace => {
+      respaced = Model { ..seen, is_spaced_out: not seen.is_spaced_out }.wording()
+      _ = client.send(Server.writing.repair(@id, Edit.of(wording, respaced)))
     }
     :send_back(guess) => {
       attached = guess.map(it => seen.street(it))
@@ -300,7 +315,7 @@ const every_move: List<Move> = Guess.all.map(it => Move.attempt(it))
   + Clues.all.map(it => Move.repair(it))
   + Guess.all.map(it => Move.send_back(it))
   + [Move.send_back(none), :cancel(1), :cancel(2)]
-  + [Move.give_up, :rename, :accept, :withdraw, :publish_copy]
+  + [Move.give_up, :rename, :respace, :accept, :withdraw, :publish_copy]
 
 test "each move, by each person, does what the model says" with scenarios {
   set_time_limit(120s)
