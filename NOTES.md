@@ -33,6 +33,7 @@ Send-backs:
 - Only a puzzle's author and the teachers see its send-backs. Classmates see the status and nothing more, even after they've finished.
 - A send-back with a street stands whenever that street fits the present clues, and can't be canceled.
 - One without a street stands whenever the title, story and clues are those that were sent back, in any order of clues, until it's canceled. Canceling is final.
+- Spacing alone never answers one. That means white space at the start or end of the title or the story, and the length of a run of spaces. Only a send-back that was saved before this rule is still answered by any difference, so that no puzzle leaves the book.
 - No send-back is ever deleted or reworded.
 - A teacher's street isn't a challenge, and counts in no total. A classmate who finds it is marked and credited as if it had never been attached.
 
@@ -51,6 +52,7 @@ The book:
 - The writing screen warns of a repeated answer as soon as the street is filled in.
 - A repeated answer is refused before its clues are looked at, and the draft stays. A pupil who already has 200 puzzles is told that instead.
 - Copies that an earlier release saved work as any other puzzles do.
+- A title and a story are saved as they're typed, spaces and all.
 - Changing the clues makes a new revision. Changing only the title or the story doesn't.
 - A repair that still lets a challenge through is saved, and the puzzle stays challenged.
 - A miss is judged only by the clues that it was made against. If later ones let it through, it's no challenge until someone enters it again.

@@ -4,6 +4,8 @@ A school club's workshop for small logic puzzles about who lives in which house 
 
 The book has its answers at the back. A pupil's copy only has those of the puzzles that they wrote, solved or gave up on, so print the complete book from a teacher's account.
 
+Spacing alone doesn't answer a send-back that has no street. White space at the start and end of the title and the story is ignored, and a run of spaces counts as one. Any other difference is a change, however small: a capital letter, a zero-width space, or a line break, tab or no-break space between words. So a teacher should still read the puzzle before accepting it. Send-backs that were saved before this rule count even an added space.
+
 A pupil can't publish the same answer twice, since a copy would have none of the first puzzle's challenges. That doesn't catch every disguised copy: a different answer or author makes a new puzzle, even if only a pet was renamed.
 
     ADMIN_EMAIL=you@example.com ADMIN_PASSWORD=a-long-password stet run --watch
@@ -26,7 +28,7 @@ The proofs take Stet's store and sign-in on trust, and say nothing of a call tha
 - No puzzle is accepted while a send-back stands.
 - Only a teacher accepts a puzzle, and never their own. Its wording then can't change, and it only reopens by a challenge that fits or a new send-back.
 - Only a teacher sends back or cancels, in their own name, and never on their own puzzle.
-- A new send-back names the latest revision, and has either the present wording or a street that fits the clues, uses just the puzzle's neighbors and pets, and isn't the answer.
+- A new send-back names the latest revision, and has either the present wording, under the rule that ignores spacing, or a street that fits the clues, uses just the puzzle's neighbors and pets, and isn't the answer.
 - No send-back is lost, moved or reworded. Only one with no street is ever canceled, and that's never undone.
 - Only a pupil publishes a puzzle, in their own name, and only its author rewords it.
 - No pupil publishes an answer that another of their puzzles has, even a withdrawn one.
@@ -71,7 +73,7 @@ The proof lets them know which neighbors and pets there are, who has solved, giv
 - Unless a puzzle is withdrawn, a classmate who is still trying can give up, and any street of its neighbors and pets gets a mark.
 - A classmate who has finished still gets a mark for any such street, except the answer and the challenges that only others have found. Those are refused.
 - A send-back with a street stands just while that street fits the clues.
-- One with no street stands until it's canceled, but just while the title, story and clues are those that were sent back. The order of clues doesn't matter, though even an added space counts as a change.
+- One with no street stands until it's canceled, but just while the title, story and clues are those that were sent back. The order of clues doesn't matter, and the title and story are compared with their spacing tidied, unless it was saved before that rule. That tidying drops just the spacing described above is only tested.
 - Unless a puzzle is withdrawn, its status is "sent back" just while a send-back stands.
 - A puzzle that isn't withdrawn can be sent back up to 20 times, with no street or with any second solution. That adds no challenge, and changes no attempt's mark. A send-back with no street can be canceled once, which changes no other.
 - A puzzle can be accepted just when it's solved, no challenge fits, no send-back stands, and it's neither accepted nor withdrawn. Its status is "ready" just then, and "accepted" just while it's accepted.
@@ -80,7 +82,7 @@ The proof lets them know which neighbors and pets there are, who has solved, giv
 - That the server takes each fair request, and then shows each person the right status, revisions, answer, attempts, send-backs and entry in the book. It's compared with a plain model, in src/scenes/model.tests.
 - That no mutation's reply gives a secret away, and that classmates can't see a withdrawn puzzle, an email address or, until they finish, who gave up. The tests play a scene with two different secrets and compare every reply, for new, repaired, solved, accepted, sent back and withdrawn puzzles.
 - That the page shows the next pupil at a shared computer no draft or answer from the last one, and no teacher's unsent note. Drafts do stay in the browser's storage (see NOTES.md).
-- That copies and accepted puzzles which an earlier release saved still work, and that the writing screen warns of a used answer.
+- That copies, send-backs and accepted puzzles which an earlier release saved still work, and that the writing screen warns of a used answer.
 - That unfinished work lasts through a reload, Back or a closed tab, and that a street can be filled in by keyboard.
 - That visitors and disabled members get nothing of the club, and who may manage accounts and roles.
 - The board's totals, and the teacher's count and list of solutions.

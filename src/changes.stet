@@ -103,7 +103,7 @@ pub fn keeps_send_backs(was: Puzzle?, now: Puzzle) -> Bool {
 }
 
 fn is_same_or_canceled(was: SendBack, now: SendBack) -> Bool {
-  now == was or (was.objection is :wording(_) and was == SendBack { ..now, canceled_by: none })
+  now == was or (was.objection is not :street(_) and was == SendBack { ..now, canceled_by: none })
 }
 
 // Any new send-back or canceling is this user's, and they're a teacher who isn't the author.
@@ -121,7 +121,8 @@ pub fn are_send_backs_true(was: Puzzle?, now: Puzzle) -> Bool {
   new_send_backs(was, now).all(it => {
     it.revision == now.revision() and it.canceled_by is none and match it.objection {
       :street(street) => fits(street, now.latest.clues) and cast_of(street) == cast_of(now.answer)
-      :wording(wording) => wording == now.wording()
+      :words(wording) => wording == now.wording()
+      :exact_wording(_) => false  // A space would answer it.
     }
   })
 }

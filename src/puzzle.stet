@@ -4,7 +4,7 @@ must not panic
 import calls
 import server/store
 import ../share/clues { Clue, fits }
-import ../share/objections { Note, Objection }
+import ../share/objections { Note, Objection, tidied }
 import ../share/streets { cast_of, Street }
 import ../share/wording { can_publish, problem_with, Story, Title, Wording }
 import ./changes
@@ -64,12 +64,17 @@ pub type Puzzle {
     every sent in @send_backs { not sent.stands(@title, @story, @latest.clues) }
   }
   // Whatever `stands` says, the book never has a second solution that a teacher pointed out, or
-  // words that one objected to.
+  // words that one objected to, however they're spaced.
   claim every sent in @send_backs {
     match sent.objection {
       :street(street) =>
         sent.canceled_by is none and (@stage != :accepted or not fits(street, @latest.clues))
-      :wording(wording) => @stage != :accepted
+      :words(wording) => @stage != :accepted
+        or sent.canceled_by is not none
+        or tidied(wording.title) != tidied(@title)
+        or tidied(wording.story) != tidied(@story)
+        or wording.clues != @latest.clues
+      :exact_wording(wording) => @stage != :accepted
         or sent.canceled_by is not none
         or wording != Wording { title: @title, story: @story, clues: @latest.clues }
     }
@@ -295,7 +300,7 @@ pub fn Puzzle.send_back(edit self, teacher_id: Str, note: Note, street: Street?,
   claim if succeeds { @status() == :sent_back }
 
   // It adds just what the teacher sent, and no challenge.
-  spec objection = if street is some(it) { Objection.street(it) } else { :wording(old @wording()) }
+  spec objection = if street is some(it) { Objection.street(it) } else { :words(old @wording()) }
   spec made = SendBack { teacher_id, note, objection, revision: old @revision(), at: now }
   claim if succeeds { @send_backs == (old @send_backs) + [made] }
   claim identical(self, Puzzle { ..old self, stage: @stage, send_backs: @send_backs })
@@ -310,7 +315,7 @@ pub fn Puzzle.send_back(edit self, teacher_id: Str, note: Note, street: Street?,
   @send_backs.push(SendBack {
     teacher_id,
     note,
-    objection: if street is some(attached) { :street(attached) } else { :wording(@wording()) },
+    objection: if street is some(attached) { :street(attached) } else { :words(@wording()) },
     revision: @revision(),
     at: now,
   })
@@ -321,7 +326,7 @@ pub fn Puzzle.cancel_send_back(edit self, teacher_id: Str, number: Int) {
   claim succeeds
     == (@stage != :withdrawn
       and (old @send_backs).get(number - 1) is some(it)
-      and it.objection is :wording(_)
+      and it.objection is not :street(_)
       and it.canceled_by is none)
   claim if succeeds { @send_backs.get(number - 1)?.canceled_by == teacher_id }
   claim @send_backs.size == (old @send_backs).size

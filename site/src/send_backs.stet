@@ -13,7 +13,9 @@ pub view SendBacks(sheet: Sheet, title: Str, story: Str, clues: [Clue]) {
     <div class="cards">
       for sent in reverse sheet.send_backs {
         <SendBackCard sent={sent} applies={sent.objection.applies_to(title, story, clues)}>
-          if sheet.allowed.has(:cancel) and sent.objection is :wording(_) and not sent.is_canceled {
+          if sheet.allowed.has(:cancel)
+              and sent.objection is not :street(_)
+              and not sent.is_canceled {
             <CancelButton id={sheet.summary.id} number={sent.number}/>
           }
         </SendBackCard>

@@ -1,12 +1,14 @@
 // Spacing alone doesn't answer a send-back.
-import calls { Seen }
-import test_tabs { BrowserTab }
-import server/scenarios { TestClient, kill, start }
+import calls { Edit, Seen }
+import test_tabs { BrowserTab, css }
+import server/scenarios { TestClient, kill, start, write_file }
 import ../../share/wording { Wording }
+import ../account { signed_in }
 import ../catalog { sheet_for }
 import ../main { play }
 import ../vetting { send_back_clues, solved_puzzle, SolvedPuzzle }
 import ../writing { tight }
+import ./copying { reset_password }
 import ./sending_back { status, verdicts }
 
 fn saved(reader: TestClient, id: Str) -> Wording { sheet_for(reader, id).summary.wording }
@@ -57,5 +59,52 @@ test "a line break in place of a space answers a send-back" with scenarios, test
     tab = ann.open_tab("/puzzles/{id}")
     reword(tab, "Pet Parade", "Three houses.  Three pets.", "Stands")
     reword(tab, "Pet Parade", "Three houses.\nThree pets.", "Answered")
+  })
+}
+
+// The data folder of the last release in which a space was an answer. Tess sent back "Pet Parade",
+// and accepted it once Ann had added a space. She then sent back Ann's "Fish Tale".
+const saved_spacing = embed "saved_spacing/"
+
+// Returns the lead teacher, and the ids of those two puzzles.
+fn start_on_saved_spacing() -> (TestClient, Text, Text) {
+  kill()
+  for (name, bytes) in saved_spacing { write_file("old/{name}", bytes) }
+  start(["DATA=old"])
+  reset_password("admin")
+  teacher = signed_in("admin")
+  [fish, parade] = teacher.send(Server.catalog.list()) else panic("it has two puzzles")
+  (teacher, parade.id, fish.id)
+}
+
+test "a puzzle that was accepted after a space stays in the book, until it's sent back anew"
+    with scenarios, test_tabs {
+  play(() => {
+    (teacher, id, _) = start_on_saved_spacing()
+    expect teacher.open_tab("/book").texts(css(".book-page h2")) == ["1. Pet Parade"]
+    desk = teacher.open_tab("/puzzles/{id}")
+    expect status(desk) == "Accepted" and verdicts(desk) == ["Answered"]
+
+    teacher.send(Server.vetting.send_back(id, Seen.of(saved(teacher, id)), none, "Really do"))
+    reset_password("Ann")
+    ann = signed_in("Ann")
+    spaced = saved(ann, id)
+    _ = ann.send(Server.writing.repair(id, Edit.of(spaced, Wording { ..spaced, story: " " })))
+    kill()
+    start(["DATA=old"])
+    later = ann.open_tab("/puzzles/{id}")
+    expect status(later) == "Sent back" and verdicts(later) == ["Stands", "Answered"]
+  })
+}
+
+test "a send-back that was already saved still stands, and can be canceled"
+    with scenarios, test_tabs {
+  play(() => {
+    (teacher, _, id) = start_on_saved_spacing()
+    desk = teacher.open_tab("/puzzles/{id}")
+    expect status(desk) == "Sent back" and verdicts(desk) == ["Stands"]
+    desk.click("Cancel send-back 1")
+    desk.click("Cancel it")
+    expect status(desk) == "Ready to accept" and verdicts(desk) == ["Canceled"]
   })
 }

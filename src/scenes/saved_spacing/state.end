@@ -1,0 +1,2 @@
+
+2831760144 20033 30 2 5258
