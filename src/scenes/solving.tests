@@ -2,6 +2,7 @@ import test_tabs { BrowserTab, css }
 import server/scenarios { becomes_true, wait }
 import ../../share/streets { House, Street }
 import ../account { joined }
+import ../board
 import ../catalog { sheet_for }
 import ../main { play }
 import ../testing { tried }
@@ -63,6 +64,38 @@ test "marks are only shown for your own attempt at the latest clues" with scenar
     expect marks(tab).is_empty()
     tab.click("Check my answer")
     expect marks(tab) == ["Fits", "Fits", "Fits", "Broken"]
+  })
+}
+
+test "a classmate's challenge is refused as a copy only while it fits, and is otherwise a miss"
+    with scenarios, test_tabs {
+  play(() => {
+    (ann, bo) = (joined("Ann"), joined("Bo"))
+    id = published(ann)
+    expect tried(joined("Cy"), id, rival()) == :challenged
+    bo.send(Server.testing.give_up(id))
+    tab = bo.open_tab("/puzzles/{id}")
+    copied = "A classmate has already found that one. Can you find another?"
+    check_answer(tab, rival())
+    expect tab.is_visible(copied) and marks(tab).is_empty()
+
+    repair_clues(ann, id, loose, tight)
+    expect becomes_true(15s, () => tab.is_visible("By Ann · Revision 2"))
+    tab.click("Check my answer")
+    expect tab.is_visible("Not quite. That breaks 1 clue.") and not tab.is_visible(copied)
+    expect marks(tab) == ["Fits", "Fits", "Fits", "Broken"]
+
+    repair_clues(ann, id, tight, loose)
+    expect becomes_true(15s, () => tab.is_visible("By Ann · Revision 3"))
+    tab.click("Check my answer")
+    expect tab.is_visible(copied) and marks(tab).is_empty()
+
+    sheet = sheet_for(ann, id)
+    expect sheet.attempts.map(it => "{it.tester} {it.outcome.name}")
+      == ["Cy challenged", "Bo missed"]
+    expect sheet.challenges.map(it => it.tester) == ["Cy"]
+    expect ann.send(Server.board.totals()).map(it => "{it.name} {it.challenged}")
+      == ["Ann 0", "Cy 1"]
   })
 }
 
