@@ -175,10 +175,19 @@ pub fn Puzzle.attempt(edit self, tester_id: Str, street: Street) -> Outcome {
     succeeds == (cast_of(street) == cast_of(@answer))
   }
 
-  // Finishing costs a tester just the answer, and the challenges that only others have found.
+  // Whoever enters a street that breaks a clue is told so, whatever has happened before.
+  claim if tester_id != @author_id and old @stage != :withdrawn {
+    (succeeds and result == :missed)
+      == (cast_of(street) == cast_of(@answer) and not fits(street, @latest.clues))
+  }
+
+  // Of the streets that fit, finishing costs a tester just the answer, and the challenges that only
+  // others have found.
   spec is_found = any it in old @challenges { it.street == street }
   spec is_own = any it in old @challenges { it.street == street and it.tester_id == tester_id }
-  claim if (old @finishes).has(tester_id) and old @stage != :withdrawn {
+  claim if (old @finishes).has(tester_id)
+      and old @stage != :withdrawn
+      and fits(street, @latest.clues) {
     succeeds
       == (cast_of(street) == cast_of(@answer) and street != @answer and (is_own or not is_found))
   }

@@ -145,7 +145,7 @@ pub fn Model.apply(edit self, step: Step, seen: Model) -> Reply {
 fn Model.attempt(edit self, who: Person, guess: Guess) -> Reply {
   entry = Entry { who, guess, revision: @revisions.size, outcome: outcome_of(guess, @clues()) }
   finders = @entries.filter(it => it.guess == guess and it.outcome == :challenged).map(it => it.who)
-  is_anothers = not finders.is_empty() and not finders.has(who)
+  is_anothers = entry.outcome == :challenged and not finders.is_empty() and not finders.has(who)
   was_shown = @finished.has(who) and (guess == :answer or is_anothers)
   if was_shown or @entries.has(entry) { return :refused }
 
