@@ -19,6 +19,7 @@ Puzzles:
 - An attempt that fits every clue but differs from the author's answer is a successful challenge.
 - No revision, attempt, challenge, solve or giving up is ever changed or forgotten, and a revision keeps its number.
 - Each solve and each challenge comes from its tester's saved attempt.
+- A finished tester, who has solved the puzzle or given up, never gets credit for a challenge that only others have found, and is never refused as a copier for a street that breaks a present clue. That's marked and saved as a miss.
 - You've only solved a puzzle if you entered its answer as a pupil, without having given up. A challenger hasn't, and goes on until they find the answer or give up.
 - Only a teacher accepts a puzzle, and never one that they wrote as a pupil.
 - A puzzle is only accepted if a classmate has solved it, and no challenge to any revision fits its clues.
@@ -58,7 +59,7 @@ The book:
 - A miss is judged only by the clues that it was made against. If later ones let it through, it's no challenge until someone enters it again.
 - A solve of an earlier revision counts toward acceptance. The teacher is told when nobody has solved the latest.
 - An attempt has to fill every house. It's refused if the clues have changed since they were shown, or if you've already tried it on this revision.
-- Once you've seen the answer, you can still challenge the puzzle, but entering the answer, or a challenge that only others have found, is refused.
+- Once you've seen the answer, you can still challenge the puzzle, but entering the answer, or a challenge that only others have found and that still fits, is refused.
 - An accepted puzzle can still be played. Its author can't change or withdraw it.
 - Only its author and the teachers see a withdrawn puzzle, and it counts for nothing on the club board. A classmate who attempts one is told just that it has been withdrawn.
 - Only teachers are told how many solutions a puzzle really has, and not for their own or a withdrawn one. They also see the first three that aren't the answer, in alphabetical order of the neighbors from the red house, and then of the pets.

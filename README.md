@@ -71,7 +71,7 @@ The proof lets them know which neighbors and pets there are, who has solved, giv
 - An answer counts as used just when one of the pupil's own puzzles has it.
 - Any 1 to 15 different clues of the club's kinds are taken if they're true of the answer. That goes for a new puzzle, and for repairing one that has under 100 revisions and is neither accepted nor withdrawn.
 - Unless a puzzle is withdrawn, a classmate who is still trying can give up, and any street of its neighbors and pets gets a mark.
-- A classmate who has finished still gets a mark for any such street, except the answer and the challenges that only others have found. Those are refused.
+- A classmate who has finished still gets a mark for any such street, except the answer, and the challenges that still fit and that only others have found. Those are refused. Any such street that breaks a clue is marked as a miss, whoever entered it before.
 - A send-back with a street stands just while that street fits the clues.
 - One with no street stands until it's canceled, but just while the title, story and clues are those that were sent back. The order of clues doesn't matter, and the title and story are compared with their spacing tidied, unless it was saved before that rule. That tidying drops just the spacing described above is only tested.
 - Unless a puzzle is withdrawn, its status is "sent back" just while a send-back stands.

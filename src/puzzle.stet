@@ -222,15 +222,15 @@ pub fn Puzzle.attempt(edit self, tester_id: Str, street: Street) -> Outcome {
 
   @check_tester(tester_id)
   @check_cast(street)
-  if @is_copied(tester_id, street) {
-    fail calls.invalid("A classmate has already found that one. Can you find another?")
-  }
-
   outcome = judge(street, @latest.clues, @answer)
   match outcome {
     :missed => {}
     :solved => @finish(tester_id, :solved)
     :challenged => {
+      if @is_copied(tester_id, street) {
+        fail calls.invalid("A classmate has already found that one. Can you find another?")
+      }
+
       @stage = :open
 
       // Sending it again to a revision that it still fits earns no second credit.
