@@ -88,10 +88,20 @@ pub State is saved_state.Stored {
     State { names, puzzles, attempts } = after
     (user_id, is_pupil) = (tx.user_id, not is_teacher(tx.role))
 
-    only_own_name = names.all_changes(before.names, (member_id, _, _) => member_id == user_id)
-    kept_names =
-      tx.keeps_rule("only a teacher can set someone else's name", only_own_name or not is_pupil)
+    // Someone who is joining may give their own.
+    is_joining =
+      names.all_changes(before.names, (member_id, was, _) => member_id == user_id and was is none)
+    kept_names = tx.keeps_rule(
+      "only a teacher changes a name, or sets someone else's",
+      is_joining or not is_pupil,
+    )
     proved require kept_names
+
+    is_apart = names.all_changes(before.names, (_, _, _) => false)
+      or (puzzles.all_changes(before.puzzles, (_, _, _) => false)
+        and attempts.all_changes(before.attempts, (_, _, _) => false))
+    kept_apart = tx.keeps_rule("changing a name changes no puzzle or attempt", is_apart)
+    proved require kept_apart
 
     is_author = all_puzzle_changes(before, after, (was, now) => {
       was?.wording() == now.wording() or now.author_id == user_id

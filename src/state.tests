@@ -65,12 +65,29 @@ fn State.accepted(self) -> State { @changed(it => it.accept()) }
 fn State.withdrawn(self) -> State { @changed(it => it.withdraw()) }
 fn State.reopened(self) -> State { @changed(it => forge_stage(edit it, :open)) }
 
-test "setting someone else's name" {
-  var named = State {}
-  named.names.put("ann", "Ann")
+fn State.with_name(self, name: UserName) -> State {
+  var sample = copy self
+  sample.names.put("ann", name)
+  sample
+}
+
+test "setting someone else's name, or changing even your own, as a pupil" {
+  rule = "only a teacher changes a name, or sets someone else's"
+  named = State {}.with_name("Ann")
   expect broken("ann", State {}, named) is none
-  expect broken("bo", State {}, named) == "only a teacher can set someone else's name"
+  expect broken("bo", State {}, named) == rule
   expect broken("bo", State {}, named, role: teacher) is none
+
+  (user_id, changed) = (each("ann", "bo"), each(named.with_name("Anne"), State {}))
+  expect broken(user_id, named, changed) == rule
+  expect broken(user_id, named, changed, role: teacher) is none
+}
+
+test "changing a puzzle or an attempt along with a name" {
+  before = untested().solved_by("bo").accepted().with_name("Ann")
+  changed = each(before.sent_back(), before.withdrawn(), before.with_row("cy", wrong(), :missed))
+  expect broken("tess", before, changed.with_name("Anne"), role: teacher)
+    == "changing a name changes no puzzle or attempt"
 }
 
 test "publishing or rewording someone else's puzzle" {

@@ -1,8 +1,11 @@
 // A teacher corrects a name, under People.
 import test_tabs { BrowserTab, css }
-import server/scenarios { kill, start }
+import server/scenarios { TestClient, kill, start }
+import ../account { signed_in }
 import ../catalog { sheet_for }
 import ../main { play }
+import ../people { invited, Person }
+import ../roles { Role }
 import ../vetting { accept_clues, solved_puzzle, SolvedPuzzle }
 import ../writing { tight }
 import ./sending_back { status }
@@ -45,6 +48,52 @@ test "a corrected name shows on the puzzle, in the book and on the board, and af
       rows = tab.texts(css("tbody th, tbody td")).chunks(5).map(row => row.join(" "))
       expect rows.sorted() == ["A Anne 0 0 1 1", "B Beau 1 0 0 0"]
       expect bo.open_tab("/").is_visible("Your account, Beau")
+    }
+  })
+}
+
+// Each role has an account that has joined, one that's invited and one that's disabled. Returns the
+// first of those for `role`, whose name is "me".
+fn every_kind_of_account(role: Role) -> TestClient {
+  admin = signed_in("admin")
+  for other in Role.all {
+    _ = invited("joined-{other.name}", other)
+    admin.send(Server.people.invite("invited", "invited-{other.name}@example.com", other))
+    admin.send(Server.people.set_disabled(invited("disabled-{other.name}", other).1, true))
+  }
+
+  invited("me", role).0
+}
+
+table may_correct(mine: Role, theirs: Role, is_me: Bool) -> Bool {
+  :pupil        | _      | _    => false
+  :lead_teacher | _      | _    => true
+  :teacher      | :pupil | _    => true
+  :teacher      | _      | true => true
+  :teacher      | _      | _    => false
+}
+
+fn with_name(everyone: [Person], id: Str, name: Str) -> List<Person> {
+  everyone.map(it => if it.id == id { Person { ..it, name } } else { it })
+}
+
+test "People corrects your own name and any that you manage, and changes nothing else there"
+    with scenarios, test_tabs {
+  set_time_limit(120s)
+  role = each(Role.teacher, Role.lead_teacher)
+  play(() => {
+    me = every_kind_of_account(role)
+    office = me.open_tab("/people")
+    for i, person in me.send(Server.people.list()) {
+      if not may_correct(role, person.role, person.name == "me") {
+        expect not office.is_visible("Manage {person.email}")
+        continue
+      }
+
+      before = me.send(Server.people.list())
+      correct(office, person.email, "Zoë {i}")
+      expect office.is_visible("Zoë {i}")
+      expect me.send(Server.people.list()) == with_name(before, person.id, "Zoë {i}")
     }
   })
 }
