@@ -8,6 +8,7 @@ Who may do what:
 - A pupil writes puzzles, repairs or withdraws their own, and tests their classmates'.
 - A teacher sees every answer and attempt, accepts, sends back or withdraws puzzles, and invites pupils. Teachers don't write or test puzzles.
 - A lead teacher is a teacher who also gives out roles.
+- Only a teacher changes a name, so a pupil can't change even their own. That changes nothing else: the person stays signed in, invited or disabled, and keeps their role, puzzles and totals.
 - Someone who isn't signed in sees nothing of the club.
 
 Puzzles:
@@ -46,6 +47,8 @@ The book:
 ## Other rules that you'd notice
 - People join by invitation only, since a second account would let an author test their own puzzle.
 - An invitation still works after its sender is disabled or demoted.
+- Under People, a teacher can correct their own name, and that of anyone whose account they manage, invited or disabled ones included. A teacher manages pupils, and a lead teacher everyone else.
+- A name has up to 100 characters and isn't blank. A corrected one shows wherever the old one did, including earlier attempts, send-backs, the board and the book.
 - A street has 3 to 5 houses, each with one neighbor and one pet. Their colors are always in the same order.
 - Neighbors and pets are listed alphabetically, so their order is no hint.
 - A puzzle has 1 to 15 clues, with none repeated word for word, and they only mention what's on its street.

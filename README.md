@@ -10,7 +10,7 @@ A pupil can't publish the same answer twice, since a copy would have none of the
 
     ADMIN_EMAIL=you@example.com ADMIN_PASSWORD=a-long-password stet run --watch
 
-Open http://127.0.0.1:8081 and sign in with those, as the lead teacher. Invite pupils under People, since nobody can join by themselves. `stet run` prints each invitation's link. Lead teachers give roles, and can demote or disable each other. `--watch` and the tests need Node 22.15 or later.
+Open http://127.0.0.1:8081 and sign in with those, as the lead teacher. Invite pupils under People, since nobody can join by themselves. `stet run` prints each invitation's link. To correct a name, your own included, choose "Correct name" in its row's menu there. Lead teachers give roles, and can demote or disable each other. `--watch` and the tests need Node 22.15 or later.
 
     stet prove             # proves the claims
     stet test --scripts    # runs the tests, and opens and prints the built page in Chromium
@@ -40,7 +40,7 @@ The proofs take Stet's store and sign-in on trust, and say nothing of a call tha
 - Each revision has 1 to 15 different clues of the club's kinds, all true of the answer. Which things each kind may mention is only tested.
 - The answer never changes. No revision, attempt, challenge, solve or giving up is changed or lost, and revisions and challenges keep their order.
 - Nobody adds a pupil's 201st puzzle, a puzzle's 101st revision or 21st send-back, or a tester's 201st attempt at a puzzle.
-- Only a teacher sets someone else's name.
+- Only a teacher changes a name, or sets someone else's, and no puzzle or attempt changes with it. Whose names each teacher may correct is only tested.
 
 `State.rules` also checks each change as the server runs. Neither that nor the proof covers what an earlier release saved.
 
@@ -67,6 +67,7 @@ The proof lets them know which neighbors and pets there are, who has solved, giv
 **For publishing, and the writing screen's list of used answers** (src/privacy.stet), a pupil gets the same reply or refusal, whatever anyone else has published.
 
 **For the functions that decide,** the rules below hold once a request reaches them. The server first refuses the wrong person, an out-of-date screen, a repeated answer or attempt, a bad title, story or note, and one puzzle or attempt too many. That it passes every other request on, as it was entered, is only tested.
+- Correcting a name changes no other name, and nobody's role, address, password or sign-in.
 - A clue is marked as fitting just when it's true of the street. That its sentence says the same is only tested.
 - An answer counts as used just when one of the pupil's own puzzles has it.
 - Any 1 to 15 different clues of the club's kinds are taken if they're true of the answer. That goes for a new puzzle, and for repairing one that has under 100 revisions and is neither accepted nor withdrawn.

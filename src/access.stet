@@ -2,12 +2,13 @@
 // test the user themselves.
 import calls
 import server/backend { Tx, User }
+import server/members { Member }
 import server/private_rows { Private }
 import ../share/clues { fits }
 import ../share/streets { Cast, cast_of, Street }
 import ../share/wording { Wording }
 import ./puzzle { Attempt, Challenge, Finish, Puzzle, Revision, SendBack, Stage, Status }
-import ./roles { is_teacher }
+import ./roles { is_teacher, Role }
 import ./state { State }
 
 // What someone is to a puzzle. A pupil who becomes a teacher is still their own puzzles' author.
@@ -108,6 +109,25 @@ pub fn own_attempts(db: State, tx: Tx, id: Str) -> List<Attempt> {
   }
 
   db.all_attempts().all().under((id, tx.user_id)).values().map(row => opened(row))
+}
+
+// ## Accounts
+
+// server/members holds a change of role or a disabling to this by itself.
+pub fn may_manage(user_id: Str, rank: Int, member: Member) -> Bool {
+  member.role < rank
+    or (member.role == rank and rank >= Role.lead_teacher.rank() and member.id != user_id)
+}
+
+pub fn may_rename(user_id: Str, rank: Int, member: Member) -> Bool {
+  is_teacher(rank) and (member.id == user_id or may_manage(user_id, rank, member))
+}
+
+pub fn check_may_rename(tx: Tx, id: Str) {
+  member = tx.members.get(id) else fail calls.not_found("There's no such person.")
+  if not may_rename(tx.user_id, tx.role, member) {
+    fail calls.forbidden("You can't change that person's name.")
+  }
 }
 
 // ## Seeing

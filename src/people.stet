@@ -1,13 +1,15 @@
 // What teachers do to other people's accounts. Each can change those of a lower rank, and lead
-// teachers can also demote or disable each other. Nobody can change their own, so a lead teacher is
-// always left.
+// teachers can also demote or disable each other. Nobody can change their own, apart from its name,
+// so a lead teacher is always left.
 //
 // Nothing here sets a password or an address, since whoever can do that can sign in as anyone, and
 // read what's private to them. People choose their own passwords, by a link that's mailed to them.
+import calls { Edit }
 import fields
 import server/backend { After, Staff, Tx }
 import server/members
 import server/password_reset
+import ./access
 import ./account
 import ./account { UserName }
 import ./account_mail
@@ -35,6 +37,7 @@ pub data Person {
   is_invited: Bool,
   is_disabled: Bool,
   may_change: Bool,
+  may_rename: Bool,
 }
 
 pub Person is fields.Fields
@@ -47,10 +50,8 @@ export query list(staff: Staff) -> List<Person> {
     role: roles.with_rank(member.role),
     is_invited: member.invited,
     is_disabled: member.disabled,
-    may_change: member.role < staff.role
-      or (member.role == staff.role
-        and staff.role >= Role.lead_teacher.rank()
-        and member.id != staff.id),
+    may_change: access.may_manage(staff.id, staff.role, member),
+    may_rename: access.may_rename(staff.id, staff.role, member),
   })
 }
 
@@ -77,6 +78,23 @@ Invitation is backend.Change {
 export mutation withdraw(staff: Staff, edit db: State, edit tx: Tx, id: Text) {
   members.withdraw_invitation(edit tx, id, members.as_staff(staff), database)
   db.names.remove(id)
+}
+
+// Everything else is saved under a person's id, so their new name shows wherever the old one did.
+export mutation rename(
+  _: Staff,
+  edit db: State,
+  edit tx: Tx,
+  id: Text,
+  change: Edit<UserName>,
+) -> UserName {
+  claim if succeeds { db.names.row(id) == result and db.names.differs_only_at(old db.names, id) }
+  claim identical(tx.members, old tx.members)
+
+  access.check_may_rename(tx, id)
+  name = change.over(db.names.get(id) else panic("every member has a name"))
+  db.names.put(id, name)
+  name
 }
 
 export mutation set_role(staff: Staff, edit _db: State, edit tx: Tx, id: Text, role: Role) {

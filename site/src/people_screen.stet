@@ -1,8 +1,10 @@
 // The teachers' list of accounts. For a pupil the query is refused, and they get the error page.
+import editing { Draft }
 import icons { Icon }
 import extra/data_table { column }
+import widgets/dialog
 import widgets/menus
-import ../../src/account
+import ../../src/account { UserName }
 import ../../src/people { Person }
 import ../../src/roles { Role }
 import ./layout { Field, Shell }
@@ -23,6 +25,7 @@ view PeopleScreen() at "/people" in Shell {
     data_table.actions_column("Manage"),
   ]
   live table = data_table.table(@everyone, person => person.id, @columns, default_sort: "name")
+  var renaming_id: Text? = none
 
   <title>"People"</title>
   <header>
@@ -34,7 +37,7 @@ view PeopleScreen() at "/people" in Shell {
         view cell(person, field) {
           match field {
             "role" => <RoleCell person={person}/>
-            "actions" => <PersonMenu person={person} may_give_roles={@may_give_roles}/>
+            "actions" => <PersonMenu person={person} may_give_roles={@may_give_roles} on.rename={@renaming_id = person.id}/>
             else => "{@table.cell_text(person, field)}"
           }
         }
@@ -43,6 +46,9 @@ view PeopleScreen() at "/people" in Shell {
     </div>
     <InvitationForm may_give_roles={@may_give_roles}/>
   </div>
+  if @everyone.first_where(it => it.id == @renaming_id) is some(person) {
+    <NameDialog person={person} on.close={@renaming_id = none}/>
+  }
 }
 
 view RoleCell(person: Person) {
@@ -51,27 +57,52 @@ view RoleCell(person: Person) {
   if person.is_disabled { ", disabled" }
 }
 
-view PersonMenu(person: Person, may_give_roles: Bool) {
-  if person.may_change {
+view PersonMenu(person: Person, may_give_roles: Bool, on.rename) {
+  if person.may_rename {
     <menus.Menu class="ghost icon" aria-label="Manage {person.email}">
       view label() { <Icon name={icons.ellipsis}/> }
-      for role in Role.all.filter(it => may_give_roles and it != person.role) key role {
-        <menus.MenuItem on.click={await Server.people.set_role(person.id, role)}>
-          "Make {role_words(role)}"
-        </menus.MenuItem>
-      }
-      <menus.MenuItem
-        on.click={await Server.people.set_disabled(person.id, not person.is_disabled)}
-      >
-        if person.is_disabled { "Enable" } else { "Disable" }
-      </menus.MenuItem>
-      if person.is_invited {
-        <menus.MenuItem on.click={await Server.people.withdraw(person.id)}>
-          "Cancel the invitation"
-        </menus.MenuItem>
-      }
+      <menus.MenuItem on.click={on.rename()}>"Correct name"</menus.MenuItem>
+      if person.may_change { <AccountItems person={person} may_give_roles={may_give_roles}/> }
     </menus.Menu>
   }
+}
+
+view AccountItems(person: Person, may_give_roles: Bool) {
+  for role in Role.all.filter(it => may_give_roles and it != person.role) key role {
+    <menus.MenuItem on.click={await Server.people.set_role(person.id, role)}>
+      "Make {role_words(role)}"
+    </menus.MenuItem>
+  }
+  <menus.MenuItem on.click={await Server.people.set_disabled(person.id, not person.is_disabled)}>
+    if person.is_disabled { "Enable" } else { "Disable" }
+  </menus.MenuItem>
+  if person.is_invited {
+    <menus.MenuItem on.click={await Server.people.withdraw(person.id)}>
+      "Cancel the invitation"
+    </menus.MenuItem>
+  }
+}
+
+view NameDialog(person: Person, on.close) {
+  var draft = Draft.of(UserName(person.name))
+
+  <dialog.Dialog aria-label="Correct a name" on.close={on.close()}>
+    <form
+      edits={edit @draft}
+      key={person.id}
+      on.submit={
+        await Server.people.rename(person.id, form)
+        await on.close()
+      }
+    >
+      <hgroup><h2>"Correct a name"</h2><p>{person.email}</p></hgroup>
+      <Field label="Name" value={edit @draft} required autofocus autocomplete="off"/>
+      <footer>
+        <button class="primary">"Save name"</button>
+        <button type="button" on.click={on.close()}>"Cancel"</button>
+      </footer>
+    </form>
+  </dialog.Dialog>
 }
 
 view InvitationForm(may_give_roles: Bool) {

@@ -1,7 +1,8 @@
 // A teacher corrects a name, under People.
+import calls { Edit }
 import test_tabs { BrowserTab, css }
 import server/scenarios { TestClient, kill, start }
-import ../account { signed_in }
+import ../account { signed_in, UserName }
 import ../catalog { sheet_for }
 import ../main { play }
 import ../people { invited, Person }
@@ -10,10 +11,12 @@ import ../vetting { accept_clues, solved_puzzle, SolvedPuzzle }
 import ../writing { tight }
 import ./sending_back { status }
 
+const name_field = css("dialog input")
+
 fn correct(office: BrowserTab, email: Str, name: Str) {
   office.click("Manage {email}")
   office.click("Correct name")
-  office.type("Name", name)
+  office.type(name_field, name)
   office.click("Save name")
 }
 
@@ -95,5 +98,29 @@ test "People corrects your own name and any that you manage, and changes nothing
       expect office.is_visible("Zoë {i}")
       expect me.send(Server.people.list()) == with_name(before, person.id, "Zoë {i}")
     }
+  })
+}
+
+fn rename(client: TestClient, id: Str, was: Str, name: Str) {
+  _ = client.send(Server.people.rename(id, Edit.of(UserName(was), UserName(name))))
+}
+
+test "the server takes just those corrections, and a refusal changes nothing" with scenarios {
+  role = Role.all[each(0..Role.all.size)]
+  play(() => {
+    (me, admin) = (every_kind_of_account(role), signed_in("admin"))
+    var expected = admin.send(Server.people.list())
+    for i, person in admin.send(Server.people.list()) {
+      if may_correct(role, person.role, person.name == "me") {
+        rename(me, person.id, person.name, "Zoë {i}")
+        expected = with_name(expected, person.id, "Zoë {i}")
+      } else {
+        expect rename(me, person.id, person.name, "Zoë {i}") fails e and e.kind is :forbidden
+      }
+
+      expect admin.send(Server.people.list()) == expected
+    }
+
+    expect rename(admin, "no-such-id", "Ann", "Anne") fails e and e.kind is :not_found
   })
 }
