@@ -86,6 +86,7 @@ The proof lets them know which neighbors and pets there are, who has solved, giv
 - That copies, send-backs and accepted puzzles which an earlier release saved still work, and that the writing screen warns of a used answer.
 - That unfinished work lasts through a reload, Back or a closed tab, and that a street can be filled in by keyboard.
 - That visitors and disabled members get nothing of the club, and who may manage accounts and roles.
+- That a corrected name shows wherever the old one did.
 - The board's totals, and the teacher's count and list of solutions.
 - That reading the book leaves the totals and attempts as they were. It's a query, so the compiler lets it save nothing.
 - That on paper the answers start a new page and no entry is split. test/print.mjs checks that in Chromium alone, on A4, A5 and Letter.

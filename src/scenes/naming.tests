@@ -1,14 +1,17 @@
 // A teacher corrects a name, under People.
 import calls { Edit }
+import sim { Seed }
+import tasks
 import test_tabs { BrowserTab, css }
-import server/scenarios { TestClient, kill, start }
-import ../account { signed_in, UserName }
+import server/scenarios { TestClient, becomes_true, kill, start }
+import ../account { joined, signed_in, UserName }
 import ../catalog { sheet_for }
 import ../main { play }
 import ../people { invited, Person }
 import ../roles { Role }
-import ../vetting { accept_clues, solved_puzzle, SolvedPuzzle }
-import ../writing { tight }
+import ../testing { tried }
+import ../vetting { accept_clues, send_back_clues, solved_puzzle, SolvedPuzzle }
+import ../writing { loose, published, rival, tight }
 import ./sending_back { status }
 
 const name_field = css("dialog input")
@@ -122,5 +125,64 @@ test "the server takes just those corrections, and a refusal changes nothing" wi
     }
 
     expect rename(admin, "no-such-id", "Ann", "Anne") fails e and e.kind is :not_found
+  })
+}
+
+test "a corrected name has up to 100 characters, and isn't blank" with scenarios, test_tabs {
+  play(() => {
+    ((tess, _), (bo, bo_id)) = (invited("Tess", :teacher), invited("Bo"))
+    office = tess.open_tab("/people")
+    reason = "Enter a name of up to 100 characters."
+
+    // Such a name isn't a UserName, so it goes straight into the request.
+    body = tess.new_call(Server.people.rename(bo_id, Edit.of("Bo", "NAME"))).body
+    for i, name in [Text("   "), "é".repeat(101)] {
+      reply = tess.with_header("idempotency-key", "name-{i}")
+        .post("/_calls/people/rename", body.replace("NAME", name))
+      expect reply.status() == 400 and reply.body.contains(reason)
+
+      correct(office, "bo@example.com", name)
+      expect office.is_visible(reason)
+      office.click("Cancel")
+    }
+
+    expect bo.send(Server.account.my_name()) == "Bo"
+    correct(office, "bo@example.com", "é".repeat(100))
+    expect bo.send(Server.account.my_name()) == "é".repeat(100)
+  })
+}
+
+test "an open page follows a correction, in its earlier challenges and send-backs too"
+    with scenarios, test_tabs {
+  play(() => {
+    (ann, (bo, bo_id), (tess, tess_id)) = (joined("Ann"), invited("Bo"), invited("Tess", :teacher))
+    id = published(ann)
+    _ = tried(bo, id, rival())
+    send_back_clues(tess, id, loose)
+    tab = ann.open_tab("/puzzles/{id}/repair")
+    rename(tess, bo_id, "Bo", "Beau")
+    rename(tess, tess_id, "Tess", "Tessa")
+    expect becomes_true(15s, () => tab.texts(css(".send-back h3")) == ["Tessa"])
+    expect tab.has_text(css(".challenge"), "Beau")
+  })
+}
+
+test "if two teachers correct one name at once, the later is told, and undoes nothing" (_seed: Seed)
+    with scenarios {
+  set_time_limit(120s)
+  play(() => {
+    (ann, ann_id) = invited("Ann")
+    (teachers, names) = ([invited("Tess", :teacher).0, signed_in("admin")], ["Anne", "Anna"])
+    are_saved = simulate(only: [], () => tasks.map_index(2, i => {
+      rename(teachers[i], ann_id, "Ann", names[i]) catch e {
+        expect e.code == "changed_elsewhere"
+        return false
+      }
+
+      true
+    }))
+
+    expect are_saved is [true, false] | [false, true]
+    expect ann.send(Server.account.my_name()) == if are_saved[0] { "Anne" } else { "Anna" }
   })
 }
