@@ -10,8 +10,8 @@ import ../catalog { sheet_for }
 import ../main { play }
 import ../people { invited }
 import ../testing { tried }
-import ../vetting { accept_clues, send_back_clues }
-import ../writing { answer, loose, published, rival, worded }
+import ../vetting { accept_clues, send_back_clues, solved_puzzle, SolvedPuzzle }
+import ../writing { answer, loose, published, rival, tight, worded }
 import ./reading { drawn }
 
 pub data SmallBook {
@@ -173,5 +173,19 @@ test "a classmate's book has no answer to a puzzle until they solve it or give u
     cy.send(Server.testing.give_up(cat_id))
     expect becomes_true(15s, () => tab.count(css(".book-answer .street")) == 2)
     expect entries(tab) == ["1. Cat First, By Bo, {street_b}", "2. Pet Parade, By Ann, {street_a}"]
+  })
+}
+
+test "the printed book has its authors' names, but not its reader's, or a way to sign out"
+    with scenarios, test_tabs {
+  play(() => {
+    SolvedPuzzle { id, tess, .. } = solved_puzzle(clues: tight)
+    accept_clues(tess, id, tight)
+    tab = tess.open_tab("/book")
+    for is_printing in [false, true, false] {
+      tab.set_printing(is_printing)
+      for words in ["Sign out", "Tess", "T"] { expect tab.is_visible(words) == not is_printing }
+      expect tab.is_visible("Puzzle book") and tab.is_visible("By Ann")
+    }
   })
 }
