@@ -152,6 +152,9 @@ for (const [paper, [paperWidth, paperHeight]] of Object.entries(papers)) {
   const { data } = await send("Page.printToPDF", { paperWidth, paperHeight }, tab);
   writeFileSync(`${paper}.pdf`, data, "base64");
   const sheets = sheetsOf(atob(data));
+  const heading = "Puzzle Club Puzzle book Written and tested by the club, to play or print.";
+  assert.equal(sheets[0].split("1.Pet")[0], heading.replaceAll(" ", ""), paper);
+
   const first = sheets.findIndex(it => it.startsWith("Answers1."));
   assert(first > 0, `${paper}: no sheet starts with the answers`);
   assert.equal(count(sheets.slice(0, first).join(""), "Neighbors:"), puzzleCount, paper);

@@ -189,3 +189,19 @@ test "the printed book has its authors' names, but not its reader's, or a way to
     }
   })
 }
+
+test "on paper, a screen is the same whichever teacher prints it" with scenarios, test_tabs {
+  set_time_limit(120s)
+  play(() => {
+    SmallBook { tess, parade_id, .. } = small_book()
+    tabs = [tess, invited("Uma", :teacher).0].map(it => it.open_tab("/"))
+    for address in [Text("/book"), "/", "/board", "/account", "/puzzles/{parade_id}"] {
+      for tab in tabs {
+        tab.visit(address)
+        tab.set_printing(true)
+      }
+
+      expect tabs[0].screen() == tabs[1].screen()
+    }
+  })
+}
