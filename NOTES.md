@@ -87,6 +87,7 @@ The book:
 - Anyone in the club can open and print the book. Its puzzles are numbered from 1 with no gaps, the latest published first, so the numbers change when one joins or leaves.
 - "Answers" follows the last puzzle, unless the book is empty. Each puzzle has an entry there, in the same order, with its number, title, author and answer.
 - A classmate who is still trying a puzzle gets its entry with "Solve this puzzle or give up to see its answer." in place of the street, on paper too.
+- No printed screen has the header's initials, name or "Sign out". Authors' names stay.
 - On paper, "Answers" starts a new page, and no entry is split between pages.
 - The club board counts puzzles, so several challenges to one puzzle count once.
 - An unpublished puzzle or an unsaved repair is kept on its author's device, and shown only to them. It outlasts a sign-out, so the browser's developer tools can still read it.

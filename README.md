@@ -89,7 +89,7 @@ The proof lets them know which neighbors and pets there are, who has solved, giv
 - That a corrected name shows wherever the old one did.
 - The board's totals, and the teacher's count and list of solutions.
 - That reading the book leaves the totals and attempts as they were. It's a query, so the compiler lets it save nothing.
-- That on paper the answers start a new page and no entry is split. test/print.mjs checks that in Chromium alone, on A4, A5 and Letter.
+- That on paper the book has nothing of who printed it, the answers start a new page and no entry is split. test/print.mjs checks that in Chromium alone, on A4, A5 and Letter.
 - Races between two or three people, screens that are out of date, lost replies and crashes.
 - All that the page shows.
 

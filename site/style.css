@@ -19,6 +19,7 @@ article.card > * { margin-block: 0 }
 .card > details { border: 0; padding-block: 0 }
 .card > details > summary { padding-block: .25rem }
 .full-width { max-width: none }
+@media print { .screen-only { display: none } }
 
 /* A bench has a puzzle's clues beside its street. */
 .with-aside, .bench { display: grid; gap: 1.25rem; align-items: start; grid-template-columns: minmax(0, 1fr) }

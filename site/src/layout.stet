@@ -41,7 +41,7 @@ pub view Shell(children: view()) in Layout {
           <a href="/people" aria-current={current("people")}><Icon name={icons.users}/>"People"</a>
         }
       </nav>
-      <div class="row">
+      <div class="row screen-only">
         <a class="button ghost" href="/account" aria-label="Your account, {@name}">
           <Avatar name={@name}/>
           <span class="wide-only">{@name}</span>
