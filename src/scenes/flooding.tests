@@ -27,7 +27,7 @@ test "a pupil can publish every school week for five years, and no more" with sc
 }
 
 // Odd revisions have the loose clues, and even ones the tight.
-fn clues_of(revision: Int) -> [Str] {
+pub fn clues_of(revision: Int) -> [Str] {
   if revision % 2 == 1 { loose } else { tight }
 }
 

@@ -1,11 +1,13 @@
 // A refusal goes once what it's about has changed.
 import test_tabs { BrowserTab, css }
-import server/scenarios
+import server/scenarios { becomes_true, wait }
 import ../account { joined }
 import ../main { play }
+import ../testing { tried }
 import ../vetting { solved_puzzle, SolvedPuzzle }
-import ../writing { answer, rival, tight }
-import ./authoring { add_clue }
+import ../writing { answer, loose, published, repair_clues, rival, tight, wrong }
+import ./authoring { add_clue, write_puzzle }
+import ./flooding { clues_of }
 import ./solving { fill_in }
 
 fn refusals(tab: BrowserTab) -> List<Text> { tab.texts(css(".form-error")) }
@@ -42,5 +44,103 @@ test "a new puzzle's refusal goes as soon as the clues or the answer change"
     expect refusals(tab).is_empty()
     tab.click("Publish for testing")
     expect tab.is_visible("By Bo · Revision 1")
+  })
+}
+
+// ## Each refusal, and each change
+
+table Mistake    | words: Str {
+  no_clues       | "Add at least one clue."
+  false_clue     | "isn't true of your answer."
+  empty_house    | "in every house first."
+  used_answer    | "already published a puzzle with this answer."
+  extra_revision | "up to 100 revisions."
+  seen_answer    | "already seen the author's answer."
+  copied         | "already found that one."
+}
+
+type Part = title | clues | street
+
+table is_about(mistake: Mistake, part: Part) -> Bool {
+  _ | :title => false
+  :empty_house or :used_answer or :seen_answer | :clues => false
+  _ | _      => true
+}
+
+fn change(tab: BrowserTab, part: Part) {
+  match part {
+    :title => tab.type("Title", "Fish Tale")
+    :clues if tab.is_visible("Remove clue 1") => tab.click("Remove clue 1")
+    :clues => add_clue(tab, "ben owns dog")
+    :street => tab.type("Neighbor in the red house", "cleo")
+  }
+}
+
+// Presses the button twice, since a refusal that's repeated has to be shown once.
+fn check_refusal(tab: BrowserTab, button: Str, mistake: Mistake, part: Part, make_change: fn()) {
+  for _ in 0..2 { tab.click(button) }
+  wait(20s)
+  shown = refusals(tab)
+  expect shown.size == 1 and shown[0].contains(mistake.words)
+  make_change()
+  expect refusals(tab) == if is_about(mistake, part) { [] } else { shown }
+}
+
+test "when writing, a refusal stays just until what it's about changes" with scenarios, test_tabs {
+  set_time_limit(120s)
+  mistake = each<Mistake>(:no_clues, :false_clue, :empty_house, :used_answer)
+  part = each<Part>(:title, :clues, :street)
+  play(() => {
+    ann = joined("Ann")
+    tab = ann.open_tab("/write")
+    write_puzzle(tab)
+    match mistake {
+      :no_clues => for _ in loose { tab.click("Remove clue 1") }
+      :false_clue => fill_in(tab, wrong())
+      :empty_house => tab.click("4 houses")
+      else => _ = published(ann)
+    }
+
+    check_refusal(tab, "Publish for testing", mistake, part, () => change(tab, part))
+  })
+}
+
+test "when repairing, a refusal stays just until the clues change" with scenarios, test_tabs {
+  set_time_limit(120s)
+  (mistake, part) = (each<Mistake>(:no_clues, :extra_revision), each<Part>(:title, :clues))
+  play(() => {
+    ann = joined("Ann")
+    id = published(ann)
+    if mistake == :extra_revision {
+      for revision in 2..=100 {
+        repair_clues(ann, id, clues_of(revision - 1), clues_of(revision))
+      }
+    }
+
+    tab = ann.open_tab("/puzzles/{id}/repair")
+    for _ in loose { tab.click("Remove clue 1") }
+    check_refusal(tab, "Save changes", mistake, part, () => change(tab, part))
+  })
+}
+
+test "when solving, a refusal stays just until what it's about changes" with scenarios, test_tabs {
+  set_time_limit(120s)
+  (mistake, part) =
+    (each<Mistake>(:empty_house, :seen_answer, :copied), each<Part>(:clues, :street))
+  play(() => {
+    (ann, bo) = (joined("Ann"), joined("Bo"))
+    id = published(ann)
+    _ = tried(joined("Cy"), id, rival())
+    bo.send(Server.testing.give_up(id))
+    tab = bo.open_tab("/puzzles/{id}")
+    if mistake != :empty_house {
+      fill_in(tab, if mistake == :copied { rival() } else { answer() })
+    }
+
+    check_refusal(tab, "Check my answer", mistake, part, () => {
+      if part == :street { return change(tab, part) }
+      repair_clues(ann, id, loose, tight)
+      expect becomes_true(15s, () => tab.is_visible("By Ann · Revision 2"))
+    })
   })
 }
