@@ -55,6 +55,7 @@ The book:
 - A pupil can publish 200 puzzles, counting withdrawn ones. A puzzle can have 100 revisions, and takes 200 attempts from each tester, who can then still give up.
 - The writing screen warns of a repeated answer as soon as the street is filled in.
 - A repeated answer is refused before its clues are looked at, and the draft stays. A pupil who already has 200 puzzles is told that instead.
+- A refusal about the clues goes as soon as the clues or the street on the screen change. One about just the street, such as an empty house or a repeated answer, goes when the street changes. That holds when writing, repairing and solving, and undoing the change doesn't bring it back.
 - Copies that an earlier release saved work as any other puzzles do.
 - A title and a story are saved as they're typed, spaces and all.
 - Changing the clues makes a new revision. Changing only the title or the story doesn't.

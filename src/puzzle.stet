@@ -5,6 +5,7 @@ import calls
 import server/store
 import ../share/clues { Clue, fits }
 import ../share/objections { Note, Objection, tidied }
+import ../share/refusals
 import ../share/streets { cast_of, Street }
 import ../share/wording { can_publish, problem_with, Story, Title, Wording }
 import ./changes
@@ -89,7 +90,7 @@ pub fn Puzzle.new(author_id: Str, wording: Wording, answer: Street, now: Moment)
   claim if succeeds { result.wording() == wording and result.answer == answer }
 
   Wording { title, story, clues } = wording
-  if problem_with(clues, answer) is some(problem) { fail calls.invalid(problem) }
+  if problem_with(clues, answer) is some(problem) { fail refusals.about(:clues, problem) }
   Puzzle { author_id, title, story, answer, latest: Revision { clues, at: now } }
 }
 
@@ -228,7 +229,7 @@ pub fn Puzzle.attempt(edit self, tester_id: Str, street: Street) -> Outcome {
     :solved => @finish(tester_id, :solved)
     :challenged => {
       if @is_copied(tester_id, street) {
-        fail calls.invalid("A classmate has already found that one. Can you find another?")
+        fail refusals.about(:clues, "A classmate has already found that one. Can you find another?")
       }
 
       @stage = :open
@@ -257,7 +258,7 @@ fn Puzzle.finish(edit self, tester_id: Str, ending: Ending) {
   require tester_id != @author_id
 
   if @finishes.has(tester_id) {
-    fail calls.invalid("You've already seen the author's answer. Can you find a different one?")
+    fail refusals.about(:street, "You've already seen the author's answer. Can you find a different one?")
   }
 
   @finishes[tester_id] = Finish { ending, revision: @revision() }
@@ -278,9 +279,9 @@ pub fn Puzzle.reword(edit self, wording: Wording, now: Moment) {
     fail calls.invalid("This puzzle has been accepted, so it can't change.")
   }
 
-  if problem_with(wording.clues, @answer) is some(problem) { fail calls.invalid(problem) }
+  if problem_with(wording.clues, @answer) is some(problem) { fail refusals.about(:clues, problem) }
   if wording.clues != @latest.clues and @revision() >= max_revisions {
-    fail calls.invalid("A puzzle can have up to {max_revisions} revisions.")
+    fail refusals.about(:clues, "A puzzle can have up to {max_revisions} revisions.")
   }
 
   @title = wording.title

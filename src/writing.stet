@@ -2,6 +2,7 @@
 import calls { Edit }
 import server/backend { Tx, User }
 import server/private_rows { Private }
+import ../share/refusals
 import ../share/streets { Street }
 import ../share/wording { repeated_answer, Wording }
 import ./access
@@ -21,7 +22,7 @@ export mutation publish(edit db: State, edit tx: Tx, wording: Wording, answer: S
     fail calls.invalid("Each pupil can publish up to {max_puzzles_each} puzzles.")
   }
 
-  if access.has_published(db, tx, answer) { fail calls.invalid(repeated_answer) }
+  if access.has_published(db, tx, answer) { fail refusals.about(:street, repeated_answer) }
   id = tx.new_id()
   puzzle = Puzzle(tx.user_id, wording, answer, tx.now)
   spec published = puzzle

@@ -9,7 +9,9 @@ import ../../src/writing
 import ./history { Challenges }
 import ./houses { StreetPicture }
 import ./layout { Shell }
+import ./refusal_note { Refusal, RefusalNote, Work }
 import ./send_backs { SendBacks }
+import ./slots
 import ./wording_fields { ClueFields, TitleFields }
 
 view RepairScreen(id: Text) at "/puzzles/{id}/repair" in Shell {
@@ -33,13 +35,21 @@ view RepairForm(sheet: Sheet, answer: Street) {
   var draft = Draft.of(sheet.summary.wording)
   live clues = @draft.clues.value() else []
   live ruled_out = sheet.challenges.count(it => not fits(it.street, @clues))
+  live work = Work { street: slots.of(answer), clues: @clues }
+  var refusal: Refusal? = none
 
   <form
     class="full-width"
     edits={edit @draft}
     key={@id}
     on.submit={
-      await Server.writing.repair(@id, form)
+      @refusal = none
+      sent = copy @work
+      await Server.writing.repair(@id, form) catch e {
+        @refusal = Refusal(e, sent)
+        return
+      }
+
       router.push("/puzzles/{@id}")
     }
   >
@@ -80,5 +90,6 @@ view RepairForm(sheet: Sheet, answer: Street) {
       </div>
     </div>
     <drafts.Autosave name="repair"/>
+    <RefusalNote refusal={edit @refusal} work={@work}/>
   </form>
 }

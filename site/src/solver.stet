@@ -1,12 +1,13 @@
 // Where a classmate works on a puzzle.
-import calls
 import storage
 import widgets/dialog
 import ../../share/clues { Clue }
+import ../../share/refusals
 import ../../src/catalog { Sheet, ShownAttempt }
 import ../../src/testing
 import ./clue_list { ClueList }
 import ./houses { CastList, StreetPicker }
+import ./refusal_note { Refusal, RefusalNote, Work }
 import ./scratchpad { Scratchpad }
 import ./slots { Slot }
 
@@ -25,9 +26,12 @@ pub view Solver(sheet: Sheet, children: view()) {
     it.revision == @puzzle.revision and slots.of(it.street) == @chosen
   })
 
+  live work = Work { street: @chosen, clues: @puzzle.wording.clues }
+  var refusal: Refusal? = none
+
   fn check() {
     street = slots.street(@chosen)
-      else fail calls.invalid("Put a neighbor and a pet in every house first.")
+      else fail refusals.about(:street, "Put a neighbor and a pet in every house first.")
     _ = await Server.testing.attempt(@puzzle.id, @puzzle.revision, street)
   }
 
@@ -40,7 +44,13 @@ pub view Solver(sheet: Sheet, children: view()) {
       children()
     </div>
     <div class="card stack">
-      <form on.submit={await check()}>
+      <form
+        on.submit={
+          @refusal = none
+          sent = copy @work
+          await check() catch e { @refusal = Refusal(e, sent) }
+        }
+      >
         <h2>
           if sheet.answer is none { "Who lives where?" } else { "Can you find a second solution?" }
         </h2>
@@ -63,6 +73,7 @@ pub view Solver(sheet: Sheet, children: view()) {
           </button>
           if sheet.answer is none { <GiveUpButton id={@puzzle.id}/> }
         </div>
+        <RefusalNote refusal={edit @refusal} work={@work}/>
       </form>
       <Scratchpad puzzle_id={@puzzle.id} cast={@puzzle.cast}/>
     </div>

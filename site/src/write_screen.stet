@@ -1,17 +1,18 @@
 // Writing a new puzzle. The draft stays on the device until it's published.
-import calls
 import drafts
 import editing { Draft }
 import icons { Icon }
 import random
 import router
 import widgets/toasts
+import ../../share/refusals
 import ../../share/streets { Cast, max_houses, min_houses, Neighbor, Pet, Street }
 import ../../share/wording { repeated_answer, Wording }
 import ../../src/account
 import ../../src/writing
 import ./houses { StreetPicker }
 import ./layout { Shell }
+import ./refusal_note { Refusal, RefusalNote, Work }
 import ./slots { Slot }
 import ./wording_fields { ClueFields, TitleFields }
 
@@ -32,7 +33,7 @@ data NewPuzzle { wording: Wording, answer: List<Slot> }
 
 fn publish(puzzle: NewPuzzle) -> Text {
   answer = slots.street(puzzle.answer)
-    else fail calls.invalid("Put a neighbor and a pet in every house first.")
+    else fail refusals.about(:street, "Put a neighbor and a pet in every house first.")
   await Server.writing.publish(puzzle.wording, answer)
 }
 
@@ -40,19 +41,18 @@ view NewPuzzleForm(used_answers: [Street]) {
   var draft = Draft<NewPuzzle>.blank().preset((edit new) => new.answer.set(slots.empty(min_houses)))
   live answer = @draft.answer.value() else []
   live is_used = slots.street(@answer) is some(street) and used_answers.has(street)
-
-  // The form would go on showing this refusal after the answer had been changed.
-  var refused_answer: List<Slot>? = none
+  live work = Work { street: @answer, clues: @draft.wording.clues.value() else [] }
+  var refusal: Refusal? = none
 
   <form
     class="full-width"
     edits={edit @draft}
     key={1}
     on.submit={
-      sent = copy @answer
+      @refusal = none
+      sent = copy @work
       id = await publish(form) catch e {
-        if e.message != repeated_answer { fail e }
-        @refused_answer = sent
+        @refusal = Refusal(e, sent)
         return
       }
 
@@ -75,7 +75,7 @@ view NewPuzzleForm(used_answers: [Street]) {
     </div>
     <drafts.Autosave name="new puzzle"/>
     <footer><button class="primary">"Publish for testing"</button></footer>
-    if @refused_answer == @answer { <p role="alert" class="form-error">{repeated_answer}</p> }
+    <RefusalNote refusal={edit @refusal} work={@work}/>
   </form>
 }
 

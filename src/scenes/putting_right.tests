@@ -47,6 +47,23 @@ test "a new puzzle's refusal goes as soon as the clues or the answer change"
   })
 }
 
+test "a refusal is scrolled into view, and doesn't come back when a change is undone"
+    with scenarios, test_tabs {
+  play(() => {
+    ann = joined("Ann")
+    tab = ann.open_tab("/puzzles/{published(ann)}/repair")
+    tab.resize(1280, 400)
+    for _ in loose { tab.click("Remove clue 1") }
+    tab.press_in("Title", "enter")
+    box = tab.bounding_box(css(".form-error"))
+    expect 0.0 < box.y and (box.y + box.height).floor() <= 400.0
+
+    add_clue(tab, "ben owns dog")
+    tab.click("Remove clue 1")
+    expect refusals(tab).is_empty()
+  })
+}
+
 // ## Each refusal, and each change
 
 table Mistake    | words: Str {
