@@ -1,7 +1,7 @@
 # Notes
 
 ## Open questions
-- Should the back of the book show every answer to every pupil? It doesn't, since SPEC.md hides an answer from a classmate until they solve the puzzle or give up, and an accepted puzzle can still be played. So a pupil's copy can lack some answers, and the complete one to take home is a teacher's.
+None.
 
 ## Rules that always hold
 Who may do what:
@@ -87,7 +87,7 @@ The book:
 - The clue composer only says "That isn't true of your answer." once the author has made a choice in it.
 - Anyone in the club can open and print the book. Its puzzles are numbered from 1 with no gaps, the latest published first, so the numbers change when one joins or leaves.
 - "Answers" follows the last puzzle, unless the book is empty. Each puzzle has an entry there, in the same order, with its number, title, author and answer.
-- A classmate who is still trying a puzzle gets its entry with "Solve this puzzle or give up to see its answer." in place of the street, on paper too.
+- A classmate who is still trying a puzzle gets its entry with "Solve this puzzle or give up to see its answer." in place of the street, on paper too. The complete book is a teacher's.
 - No printed screen has the header's initials, name or "Sign out". Authors' names stay.
 - On paper, "Answers" starts a new page, and no entry is split between pages.
 - The club board counts puzzles, so several challenges to one puzzle count once.

@@ -1,5 +1,7 @@
 # Reviews
 
+The owner has answered every question below. Numbers 4 and 11 and the first review's two blemishes are fixed, and the other numbers stay as built.
+
 ## 2027-01-08, at 6d40941
 **No bug found.**
 
