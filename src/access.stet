@@ -113,7 +113,7 @@ pub fn own_attempts(db: State, tx: Tx, id: Str) -> List<Attempt> {
 
 // ## Accounts
 
-// server/members holds a change of role or a disabling to this by itself.
+// server/members makes the same test by itself, before it changes a role or disables an account.
 pub fn may_manage(user_id: Str, rank: Int, member: Member) -> Bool {
   member.role < rank
     or (member.role == rank and rank >= Role.lead_teacher.rank() and member.id != user_id)

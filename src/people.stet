@@ -88,7 +88,10 @@ export mutation rename(
   id: Text,
   change: Edit<UserName>,
 ) -> UserName {
-  claim if succeeds { db.names.row(id) == result and db.names.differs_only_at(old db.names, id) }
+  claim if succeeds {
+    db.names.row(id) == result and db.names.differs_only_at(old db.names, id)
+  }
+
   claim identical(tx.members, old tx.members)
 
   access.check_may_rename(tx, id)

@@ -258,7 +258,10 @@ fn Puzzle.finish(edit self, tester_id: Str, ending: Ending) {
   require tester_id != @author_id
 
   if @finishes.has(tester_id) {
-    fail refusals.about(:street, "You've already seen the author's answer. Can you find a different one?")
+    fail refusals.about(
+      :street,
+      "You've already seen the author's answer. Can you find a different one?",
+    )
   }
 
   @finishes[tester_id] = Finish { ending, revision: @revision() }

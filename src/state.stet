@@ -88,7 +88,7 @@ pub State is saved_state.Stored {
     State { names, puzzles, attempts } = after
     (user_id, is_pupil) = (tx.user_id, not is_teacher(tx.role))
 
-    // Someone who is joining may give their own.
+    // Someone who is joining may give their own name.
     is_joining =
       names.all_changes(before.names, (member_id, was, _) => member_id == user_id and was is none)
     kept_names = tx.keeps_rule(

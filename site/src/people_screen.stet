@@ -37,7 +37,11 @@ view PeopleScreen() at "/people" in Shell {
         view cell(person, field) {
           match field {
             "role" => <RoleCell person={person}/>
-            "actions" => <PersonMenu person={person} may_give_roles={@may_give_roles} on.rename={@renaming_id = person.id}/>
+            "actions" => <PersonMenu
+              person={person}
+              may_give_roles={@may_give_roles}
+              on.rename={@renaming_id = person.id}
+            />
             else => "{@table.cell_text(person, field)}"
           }
         }
@@ -62,7 +66,9 @@ view PersonMenu(person: Person, may_give_roles: Bool, on.rename) {
     <menus.Menu class="ghost icon" aria-label="Manage {person.email}">
       view label() { <Icon name={icons.ellipsis}/> }
       <menus.MenuItem on.click={on.rename()}>"Correct name"</menus.MenuItem>
-      if person.may_change { <AccountItems person={person} may_give_roles={may_give_roles}/> }
+      if person.may_change {
+        <AccountItems person={person} may_give_roles={may_give_roles}/>
+      }
     </menus.Menu>
   }
 }

@@ -35,5 +35,7 @@ pub view RefusalNote(edit refusal: Refusal?, work: Work) {
     Window.scroll_into_view("refusal")
   }
 
-  if @is_shown { <p id="refusal" role="alert" class="form-error">{@refusal?.message else ""}</p> }
+  if @is_shown {
+    <p id="refusal" role="alert" class="form-error">{@refusal?.message else ""}</p>
+  }
 }
