@@ -1,12 +1,8 @@
-// Joining, signing in, and a user's own account.
+// Signing in, and a user's own account.
 import calls
 import server/backend { Password, Session, User }
-import ../share/joining { anyone_may_join }
-import ./account_mail
 import ./roles { Role }
-import ./state { database, Names, State }
-
-pub type UserName = state.UserName
+import ./state { database, Names, State, UserName }
 
 pub fn name_of(names: Names, user_id: Str) -> Text { names.get(user_id) else "" }
 
@@ -15,12 +11,10 @@ export query my_name(user: User, db: State) -> Text { name_of(db.names, user.id)
 export query is_teacher(user: User) -> Bool { roles.is_teacher(user.role) }
 export query is_lead_teacher(user: User) -> Bool { user.role >= Role.lead_teacher.rank() }
 
-// The page calls this twice: the first call mails a code, and the second brings it. Without that, a
-// stranger could take someone's address, and be given their records by staff who go by it. The
-// function that's passed last runs in the transaction that adds the user. It can refuse them or
-// save rows.
+// People join by invitation only (people.stet), since with a second account an author could test
+// their own puzzle. The page never calls this, which refuses anyone who asks directly.
 export mutation join(
-  edit session: Session,
+  edit _session: Session,
   name: UserName,
   email: Text,
   password: Password,
@@ -28,11 +22,9 @@ export mutation join(
 ) by anyone {
   safe to repeat
 
-  if not anyone_may_join { fail calls.forbidden("You need an invitation to join.") }
-  account_mail.check_can_send()
-  backend.sign_up_with_code(edit session, email, password, code, database, (draft, user) => {
-    draft.state.names.insert(user.id, name)
-  })
+  // Without these parameters, a request that has them would be told that they're unknown instead.
+  _ = (name, email, password, code)
+  fail calls.forbidden("You need an invitation to join.")
 }
 
 export mutation sign_in(edit session: Session, email: Text, password: Password) by anyone {

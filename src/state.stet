@@ -82,18 +82,18 @@ pub State is saved_state.Stored {
   keeps_jobs = true
   staff_role = Role.teacher.rank()  // The lowest rank for an export that takes `Staff`.
 
-  // This runs after every change, whichever mutation, job or sign-up made it. If a rule is broken,
-  // nothing is saved. What's true of each puzzle by itself is claimed on its type.
+  // This runs after every change, whichever mutation or job made it. If a rule is broken, nothing
+  // is saved. What's true of each puzzle by itself is claimed on its type.
   fn rules(before: State, after: State, edit tx: saved_state.Tx) {
     State { names, puzzles, attempts } = after
     (user_id, is_pupil) = (tx.user_id, not is_teacher(tx.role))
 
-    // Someone who is joining may give their own name.
-    is_joining =
+    // An account that has no name yet may set its own.
+    is_own_first_name =
       names.all_changes(before.names, (member_id, was, _) => member_id == user_id and was is none)
     kept_names = tx.keeps_rule(
       "only a teacher changes a name, or sets someone else's",
-      is_joining or not is_pupil,
+      is_own_first_name or not is_pupil,
     )
     proved require kept_names
 

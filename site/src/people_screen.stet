@@ -4,9 +4,10 @@ import icons { Icon }
 import extra/data_table { column }
 import widgets/dialog
 import widgets/menus
-import ../../src/account { UserName }
+import ../../src/account
 import ../../src/people { Person }
 import ../../src/roles { Role }
+import ../../src/state { UserName }
 import ./layout { Field, Shell }
 
 table role_words(role: Role) -> Str {

@@ -4,11 +4,12 @@ import sim { Seed }
 import tasks
 import test_tabs { BrowserTab, css }
 import server/scenarios { TestClient, becomes_true, kill, start }
-import ../account { joined, signed_in, UserName }
+import ../account { joined, signed_in }
 import ../catalog { sheet_for }
 import ../main { play }
 import ../people { invited, Person }
 import ../roles { Role }
+import ../state { UserName }
 import ../testing { tried }
 import ../vetting { accept_clues, send_back_clues, solved_puzzle, SolvedPuzzle }
 import ../writing { loose, published, rival, tight }
