@@ -4,17 +4,20 @@ import server/backend
 import server/scenarios { TestClient, anonymous }
 import server/two_worlds
 import ../share/streets { street, Street }
-import ./account { joined, signed_in }
-import ./catalog { sheet_for }
+import ./catalog
+import ./helpers/accounts { invited, joined, signed_in }
+import ./helpers/puzzles { answer, extended, loose, rival, tight, vague, worded, wrong }
+import ./helpers/requests {
+  accept_clues, cancel_number, published, repair_clues, send_back_clues, sheet_for, tried,
+  withdraw_puzzle,
+}
 import ./main { play }
-import ./people { invited }
+import ./people
 import ./puzzle { anns_puzzle }
 import ./state { untested }
-import ./testing { tried }
-import ./vetting { accept_clues, cancel_number, send_back_clues, withdraw_puzzle }
-import ./writing {
-  answer, extended, loose, published, repair_clues, rival, tight, vague, worded, wrong,
-}
+import ./testing
+import ./vetting
+import ./writing
 
 // This fails if a user can see or change what's another's, or use what's only for staff. It finds
 // each export by itself.

@@ -1,13 +1,13 @@
 import server/scenarios { TestClient, anonymous }
-import ./account { joined, signed_in }
 import ./board
+import ./helpers/accounts { invited, joined, signed_in }
+import ./helpers/puzzles { answer, loose, rival, tight, wrong }
+import ./helpers/requests {
+  accept_clues, published, repair_clues, send_back_clues, sheet_for, tried, withdraw_puzzle,
+}
 import ./main { play }
-import ./people { invited }
-import ./testing { tried }
-import ./vetting { accept_clues, send_back_clues, withdraw_puzzle }
-import ./writing { answer, loose, published, repair_clues, rival, tight, wrong }
-
-pub fn sheet_for(person: TestClient, id: Str) -> Sheet { person.send(Server.catalog.sheet(id)) }
+import ./people
+import ./testing
 
 test "a classmate sees only their own attempts until they solve it or give up" with scenarios {
   play(() => {

@@ -4,11 +4,14 @@ import calls { Edit, Seen }
 import sim { Seed }
 import tasks
 import server/scenarios { kill, start }
-import ./account { joined, signed_in }
-import ./catalog { sheet_for }
-import ./testing { tried }
-import ./vetting { accept_clues, solved_puzzle, SolvedPuzzle }
-import ./writing { answer, loose, published, rival, tight, worded }
+import ./catalog
+import ./helpers/accounts { joined, signed_in }
+import ./helpers/clubs { solved_puzzle, SolvedPuzzle }
+import ./helpers/puzzles { answer, loose, rival, tight, worded }
+import ./helpers/requests { accept_clues, published, sheet_for, tried }
+import ./testing
+import ./vetting
+import ./writing
 
 // Starts the server and runs a scene. Put any settings that the server needs here, as in "LIMIT=5".
 pub fn play(scene: fn()) {

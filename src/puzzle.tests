@@ -1,5 +1,5 @@
 import ../share/streets { street }
-import ./writing { answer, loose, rival, tight, vague, worded, wrong }
+import ./helpers/puzzles { answer, loose, rival, tight, vague, worded, wrong }
 
 pub fn anns_puzzle() -> Puzzle { Puzzle("ann", worded(loose), answer(), Moment.epoch()) }
 

@@ -1,6 +1,6 @@
 import ../share/clues { clue }
 import ../share/streets { Neighbor, Pet, street }
-import ./writing { answer, loose, rival, tight }
+import ./helpers/puzzles { answer, loose, rival, tight }
 
 expect find(answer(), loose.map(clue)) == Solutions { count: 2, others: [rival()] }
 expect find(answer(), tight.map(clue)) == Solutions { count: 1, others: [] }

@@ -3,11 +3,11 @@
 // another can't cover for it.
 import calls { CallError }
 import ../share/streets { street, Street }
+import ./helpers/puzzles { answer, extended, loose, rival, tight, vague, worded, wrong }
 import ./puzzle {
   anns_puzzle, Challenge, Finish, forge_challenges, forge_finish, forge_revisions, forge_send_backs,
   forge_stage, Outcome, SendBack,
 }
-import ./writing { answer, extended, loose, rival, tight, vague, worded, wrong }
 
 const teacher = Role.teacher.rank()
 

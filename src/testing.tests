@@ -1,13 +1,9 @@
-import server/scenarios { TestClient, anonymous }
-import ./account { joined, signed_in }
-import ./catalog { sheet_for }
+import server/scenarios { anonymous }
+import ./helpers/accounts { invited, joined, signed_in }
+import ./helpers/puzzles { answer, loose, rival, tight, wrong }
+import ./helpers/requests { published, repair_clues, sheet_for, tried }
 import ./main { play }
-import ./people { invited }
-import ./writing { answer, loose, published, repair_clues, rival, tight, wrong }
-
-pub fn tried(tester: TestClient, id: Str, street: Street, revision: Int = 1) -> Outcome {
-  tester.send(Server.testing.attempt(id, revision, street))
-}
+import ./people
 
 test "a classmate misses, challenges and solves, but can't repeat an attempt" with scenarios {
   play(() => {

@@ -1,33 +1,15 @@
-import server/scenarios { TestClient }
+import server/scenarios
 import ../share/streets { street }
-import ./account { joined, signed_in }
-import ./catalog { sheet_for }
+import ./helpers/accounts { invited, joined, signed_in }
+import ./helpers/clubs { solved_puzzle, SolvedPuzzle }
+import ./helpers/puzzles { answer, extended, loose, rival, tight, worded }
+import ./helpers/requests {
+  accept_clues, cancel_number, published, repair_clues, send_back_clues, sheet_for, tried,
+  withdraw_puzzle,
+}
 import ./main { play }
-import ./people { invited }
-import ./testing { tried }
-import ./writing { answer, extended, loose, published, repair_clues, rival, tight, worded }
-
-pub fn accept_clues(teacher: TestClient, id: Str, seen: [Str]) {
-  teacher.send(Server.vetting.accept(id, Seen.of(worded(seen))))
-}
-
-pub fn send_back_clues(
-  teacher: TestClient,
-  id: Str,
-  seen: [Str],
-  street: Street? = none,
-  note: Note = "Look again",
-) {
-  teacher.send(Server.vetting.send_back(id, Seen.of(worded(seen)), street, note))
-}
-
-pub fn cancel_number(teacher: TestClient, id: Str, number: Int) {
-  teacher.send(Server.vetting.cancel_send_back(id, number))
-}
-
-pub fn withdraw_puzzle(person: TestClient, id: Str, title: Str = "Pet Parade") {
-  person.send(Server.vetting.withdraw(id, Seen.of(worded(loose, title: title))))
-}
+import ./people
+import ./testing
 
 test "a puzzle is accepted once it's solved and repaired, as the teacher saw it" with scenarios {
   play(() => {
@@ -83,16 +65,6 @@ test "only a teacher can withdraw an accepted puzzle" with scenarios {
     expect withdraw_puzzle(ann, id) fails e and e.kind is :forbidden
     withdraw_puzzle(teacher, id)
   })
-}
-
-// Ann has published a puzzle, Bo has solved it, and Tess is a teacher.
-pub data SolvedPuzzle { id: Text, ann: TestClient, bo: TestClient, tess: TestClient }
-
-pub fn solved_puzzle(clues: [Str] = loose, story: Str = "") -> SolvedPuzzle {
-  (ann, bo, (tess, _)) = (joined("Ann"), joined("Bo"), invited("Tess", :teacher))
-  id = ann.send(Server.writing.publish(Wording { ..worded(clues), story }, answer()))
-  expect tried(bo, id, answer()) == :solved
-  SolvedPuzzle { id, ann, bo, tess }
 }
 
 test "a send-back reopens a puzzle, which can't be accepted until it's answered" with scenarios {

@@ -4,10 +4,9 @@ import server/scenarios
 import ../../share/clues { Clue, ClueKind, fits }
 import ../../share/streets { cast_of, Home, House, Neighbor, Pet, Street, Thing }
 import ../../share/wording { Wording }
-import ../account { joined }
-import ../catalog { sheet_for }
+import ../helpers/accounts { joined }
+import ../helpers/requests { sheet_for, tried }
 import ../main { play }
-import ../testing { tried }
 import ../writing
 
 fn shuffled<T: Copy + Owned>(items: [T], seed: Int) -> List<T> {

@@ -3,12 +3,12 @@ import test_tabs { BrowserTab, css }
 import server/scenarios { becomes_true, wait }
 import ../../share/clues { clue }
 import ../../share/streets { street }
-import ../account { joined, signed_in }
 import ../catalog
+import ../helpers/accounts { joined, signed_in }
+import ../helpers/puzzles { answer, loose, rival, worded, wrong }
+import ../helpers/requests { accept_clues, published, tried, withdraw_puzzle }
 import ../main { play }
-import ../testing { tried }
-import ../vetting { accept_clues, withdraw_puzzle }
-import ../writing { answer, loose, published, rival, worded, wrong }
+import ../writing
 import ./model { everyone, new_puzzle, Opening }
 import ./reading { drawn }
 import ./solving { fill_in }

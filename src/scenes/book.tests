@@ -4,14 +4,15 @@ import test_tabs { BrowserTab, css }
 import server/scenarios { TestClient, becomes_true, kill, start }
 import ../../share/streets { street, Street }
 import ../../share/wording { Wording }
-import ../account { joined }
 import ../board
-import ../catalog { sheet_for }
+import ../helpers/accounts { invited, joined }
+import ../helpers/clubs { solved_puzzle, SolvedPuzzle }
+import ../helpers/puzzles { answer, loose, rival, tight, worded }
+import ../helpers/requests { accept_clues, published, sheet_for, tried }
 import ../main { play }
-import ../people { invited }
-import ../testing { tried }
-import ../vetting { accept_clues, send_back_clues, solved_puzzle, SolvedPuzzle }
-import ../writing { answer, loose, published, rival, tight, worded }
+import ../testing
+import ../vetting
+import ../writing
 import ./reading { drawn }
 
 pub data SmallBook {

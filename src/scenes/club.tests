@@ -1,11 +1,12 @@
 import test_tabs { css }
 import server/scenarios { becomes_true }
 import ../../share/streets { street }
-import ../account { joined, signed_in }
+import ../helpers/accounts { joined, signed_in }
+import ../helpers/puzzles { answer, loose, rival, worded, wrong }
+import ../helpers/requests { accept_clues, published, tried, withdraw_puzzle }
 import ../main { play }
-import ../testing { tried }
-import ../vetting { accept_clues, withdraw_puzzle }
-import ../writing { answer, loose, published, rival, worded, wrong }
+import ../testing
+import ../writing
 
 test "the book has an accepted puzzle until it's challenged" with scenarios, test_tabs {
   play(() => {

@@ -4,14 +4,17 @@ import tasks
 import test_tabs { css }
 import server/scenarios { anonymous, becomes_true, checkpoint, kill, start, wait, write_file }
 import ../../share/streets { street }
-import ../account { joined, mailed_code, signed_in }
 import ../board
-import ../catalog { sheet_for }
+import ../catalog
+import ../helpers/accounts { joined, mailed_code, signed_in }
+import ../helpers/puzzles { answer, loose, rival, tight, worded }
+import ../helpers/requests {
+  accept_clues, published, repair_clues, sheet_for, tried, withdraw_puzzle,
+}
 import ../main { play }
 import ../reset
-import ../testing { tried }
-import ../vetting { accept_clues, withdraw_puzzle }
-import ../writing { answer, loose, published, repair_clues, rival, tight, worded }
+import ../testing
+import ../writing
 import ./authoring { write_puzzle }
 import ./solving { fill_in }
 

@@ -1,10 +1,9 @@
 import test_tabs { BrowserTab, css }
 import server/scenarios { becomes_true, wait }
-import ../account { joined, signed_in }
-import ../catalog { sheet_for }
+import ../helpers/accounts { joined, signed_in }
+import ../helpers/puzzles { answer, loose, rival, tight, vague }
+import ../helpers/requests { published, repair_clues, sheet_for, tried }
 import ../main { play }
-import ../testing { tried }
-import ../writing { answer, loose, published, repair_clues, rival, tight, vague }
 import ./reading { drawn }
 
 fn checklist_becomes(tab: BrowserTab, expected: List<Text>) -> Bool {

@@ -3,14 +3,18 @@
 import calls { Edit, Seen }
 import server/scenarios
 import ../../share/streets { cast_of, Home, Street }
-import ../account { joined, signed_in }
-import ../catalog { sheet_for }
-import ../main { play }
-import ../testing { tried }
-import ../vetting {
-  accept_clues, cancel_number, send_back_clues, solved_puzzle, SolvedPuzzle, withdraw_puzzle,
+import ../catalog
+import ../helpers/accounts { joined, signed_in }
+import ../helpers/clubs { solved_puzzle, SolvedPuzzle }
+import ../helpers/puzzles { answer, clues_of, extended, loose, rival, tight, vague, worded }
+import ../helpers/requests {
+  accept_clues, cancel_number, published, repair_clues, send_back_clues, sheet_for, tried,
+  withdraw_puzzle,
 }
-import ../writing { answer, extended, loose, published, repair_clues, rival, tight, vague, worded }
+import ../main { play }
+import ../testing
+import ../vetting
+import ../writing
 
 test "a pupil can publish every school week for five years, and no more" with scenarios {
   set_time_limit(120s)
@@ -24,11 +28,6 @@ test "a pupil can publish every school week for five years, and no more" with sc
     _ = published(joined("Bo"))
     expect signed_in("admin").send(Server.catalog.list()).size == 201
   })
-}
-
-// Odd revisions have the loose clues, and even ones the tight.
-pub fn clues_of(revision: Int) -> [Str] {
-  if revision % 2 == 1 { loose } else { tight }
 }
 
 test "a puzzle can have 100 revisions, and can then still be renamed and accepted" with scenarios {

@@ -4,13 +4,15 @@ import calls { Edit, Seen }
 import server/scenarios { TestClient, kill, start }
 import ../../share/streets { street, Street }
 import ../../share/wording { Wording }
-import ../account { joined, signed_in }
-import ../catalog { sheet_for }
+import ../catalog
+import ../helpers/accounts { joined, signed_in }
+import ../helpers/puzzles { answer, extended, loose, rival, tight, vague, worded, wrong }
+import ../helpers/requests { sheet_for, tried }
 import ../main { play }
 import ../puzzle { Outcome, Status }
-import ../testing { tried }
+import ../testing
 import ../vetting
-import ../writing { answer, extended, loose, rival, tight, vague, worded, wrong }
+import ../writing
 
 // Ann is the author, and Tess is a teacher.
 pub type Person = bo | cy | ann | tess

@@ -4,15 +4,15 @@ import sim { Seed }
 import tasks
 import test_tabs { BrowserTab, css }
 import server/scenarios { TestClient, becomes_true, kill, start }
-import ../account { joined, signed_in }
-import ../catalog { sheet_for }
+import ../account
+import ../helpers/accounts { invited, joined, signed_in }
+import ../helpers/clubs { solved_puzzle, SolvedPuzzle }
+import ../helpers/puzzles { loose, rival, tight }
+import ../helpers/requests { accept_clues, published, send_back_clues, sheet_for, tried }
 import ../main { play }
-import ../people { invited, Person }
+import ../people { Person }
 import ../roles { Role }
 import ../state { UserName }
-import ../testing { tried }
-import ../vetting { accept_clues, send_back_clues, solved_puzzle, SolvedPuzzle }
-import ../writing { loose, published, rival, tight }
 import ./sending_back { status }
 
 const name_field = css("dialog input")

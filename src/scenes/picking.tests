@@ -2,9 +2,9 @@
 import test_tabs { BrowserTab }
 import server/scenarios
 import ../../share/streets { House }
-import ../account { joined }
+import ../helpers/accounts { joined }
+import ../helpers/requests { published }
 import ../main { play }
-import ../writing { published }
 
 const selects: List<Text> = House.all[..3].flat_map(house => {
   ["Neighbor in the {house.name} house", "Pet in the {house.name} house"]

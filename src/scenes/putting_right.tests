@@ -1,13 +1,13 @@
 // A refusal goes once what it's about has changed.
 import test_tabs { BrowserTab, css }
 import server/scenarios { becomes_true, wait }
-import ../account { joined }
+import ../helpers/accounts { joined }
+import ../helpers/clubs { solved_puzzle, SolvedPuzzle }
+import ../helpers/puzzles { answer, clues_of, loose, rival, tight, wrong }
+import ../helpers/requests { published, repair_clues, tried }
 import ../main { play }
-import ../testing { tried }
-import ../vetting { solved_puzzle, SolvedPuzzle }
-import ../writing { answer, loose, published, repair_clues, rival, tight, wrong }
+import ../testing
 import ./authoring { add_clue, write_puzzle }
-import ./flooding { clues_of }
 import ./solving { fill_in }
 
 fn refusals(tab: BrowserTab) -> List<Text> { tab.texts(css(".form-error")) }

@@ -1,9 +1,10 @@
 import test_tabs { BrowserTab, css }
 import server/scenarios { becomes_true }
-import ../account { joined }
+import ../helpers/accounts { joined }
+import ../helpers/puzzles { loose, rival, wrong }
+import ../helpers/requests { published, repair_clues, tried }
 import ../main { play }
-import ../testing { tried }
-import ../writing { loose, published, repair_clues, rival, wrong }
+import ../testing
 
 // Reads the streets that are drawn in part of the page, as in "red Ben dog".
 pub fn drawn(tab: BrowserTab, within: Str) -> List<Text> {

@@ -1,10 +1,10 @@
 // Unfinished work is still there when its pupil comes back to it.
 import test_tabs { BrowserTab, css }
 import server/scenarios { wait }
-import ../account { joined }
+import ../helpers/accounts { joined }
+import ../helpers/puzzles { rival, wrong }
+import ../helpers/requests { published, tried }
 import ../main { play }
-import ../testing { tried }
-import ../writing { published, rival, wrong }
 import ./authoring { add_clue, write_puzzle }
 import ./picking { picked }
 import ./solving { fill_in }

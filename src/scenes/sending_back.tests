@@ -2,12 +2,14 @@
 import calls { Seen }
 import test_tabs { BrowserTab, css }
 import server/scenarios { becomes_true, kill, start, wait, write_file }
-import ../account { joined, signed_in }
 import ../board
-import ../catalog { sheet_for }
+import ../catalog
+import ../helpers/accounts { joined, signed_in }
+import ../helpers/clubs { solved_puzzle, SolvedPuzzle }
+import ../helpers/puzzles { loose, rival, tight }
+import ../helpers/requests { accept_clues, cancel_number, repair_clues, send_back_clues, sheet_for }
 import ../main { play }
-import ../vetting { accept_clues, cancel_number, send_back_clues, solved_puzzle, SolvedPuzzle }
-import ../writing { loose, repair_clues, rival, tight }
+import ../vetting
 import ./authoring { add_clue }
 import ./copying { reset_password }
 import ./reading { drawn }

@@ -1,11 +1,11 @@
 // Pupils share computers, and what one leaves on a screen or in a draft may be a secret answer.
 import test_tabs { BrowserTab, css, open_tab }
 import server/scenarios { becomes_true, day, move_clock, wait }
-import ../account { joined, sign_in_by_form }
+import ../helpers/accounts { invited, joined, sign_in_by_form }
+import ../helpers/clubs { solved_puzzle, SolvedPuzzle }
+import ../helpers/puzzles { answer, loose }
+import ../helpers/requests { accept_clues, published }
 import ../main { play }
-import ../people { invited }
-import ../vetting { accept_clues, solved_puzzle, SolvedPuzzle }
-import ../writing { answer, loose, published }
 import ./authoring { add_clue, write_puzzle }
 import ./returning { cross_out_fish, crossed_out_count }
 import ./sending_back { write_note }

@@ -1,12 +1,12 @@
 import test_tabs { BrowserTab, css }
 import server/scenarios { becomes_true, wait }
 import ../../share/streets { House, Street }
-import ../account { joined }
 import ../board
-import ../catalog { sheet_for }
+import ../helpers/accounts { joined }
+import ../helpers/puzzles { answer, loose, rival, tight, wrong }
+import ../helpers/requests { published, repair_clues, sheet_for, tried }
 import ../main { play }
-import ../testing { tried }
-import ../writing { answer, loose, published, repair_clues, rival, tight, wrong }
+import ../testing
 import ./reading { drawn }
 
 pub fn fill_in(tab: BrowserTab, street: Street) {

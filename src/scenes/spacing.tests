@@ -3,11 +3,14 @@ import calls { Edit, Seen }
 import test_tabs { BrowserTab, css }
 import server/scenarios { TestClient, kill, start, write_file }
 import ../../share/wording { Wording }
-import ../account { signed_in }
-import ../catalog { sheet_for }
+import ../catalog
+import ../helpers/accounts { signed_in }
+import ../helpers/clubs { solved_puzzle, SolvedPuzzle }
+import ../helpers/puzzles { tight }
+import ../helpers/requests { send_back_clues, sheet_for }
 import ../main { play }
-import ../vetting { send_back_clues, solved_puzzle, SolvedPuzzle }
-import ../writing { tight }
+import ../vetting
+import ../writing
 import ./copying { reset_password }
 import ./sending_back { status, verdicts }
 

@@ -1,11 +1,13 @@
 import calls { Seen }
 import test_tabs { css }
 import server/scenarios { becomes_true }
-import ../account { joined, signed_in }
+import ../helpers/accounts { joined, signed_in }
+import ../helpers/clubs { solved_puzzle, SolvedPuzzle }
+import ../helpers/puzzles { answer, loose, rival, tight, worded, wrong }
+import ../helpers/requests { published, repair_clues, send_back_clues, tried, withdraw_puzzle }
 import ../main { play }
-import ../testing { tried }
-import ../vetting { send_back_clues, solved_puzzle, SolvedPuzzle, withdraw_puzzle }
-import ../writing { answer, loose, published, repair_clues, rival, tight, worded, wrong }
+import ../testing
+import ../vetting
 import ./book { small_book, SmallBook }
 
 test "the workshop counts solves and challenges, and sorts puzzles onto shelves"
