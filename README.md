@@ -80,7 +80,7 @@ The proof lets them know which neighbors and pets there are, who has solved, giv
 - A puzzle can be accepted just when it's solved, no challenge fits, no send-back stands, and it's neither accepted nor withdrawn. Its status is "ready" just then, and "accepted" just while it's accepted.
 
 ## What's only tested
-- That the server takes each fair request, and then shows each person the right status, revisions, answer, attempts, send-backs and entry in the book. It's compared with a plain model, in src/scenes/model.tests.
+- That the server takes each fair request, and then shows each person the right status, revisions, answer, attempts, send-backs and entry in the book. It's compared with a plain model, in src/helpers/model.tests.
 - That no mutation's reply gives a secret away, and that classmates can't see a withdrawn puzzle, an email address or, until they finish, who gave up. The tests play a scene with two different secrets and compare every reply, for new, repaired, solved, accepted, sent back and withdrawn puzzles.
 - That the page shows the next pupil at a shared computer no draft or answer from the last one, and no teacher's unsent note. Drafts do stay in the browser's storage (see NOTES.md).
 - That copies, send-backs and accepted puzzles which an earlier release saved still work, and that the writing screen warns of a used answer.

@@ -1,35 +1,16 @@
 import calls { Edit }
-import test_tabs { BrowserTab, css }
+import test_tabs { css }
 import server/scenarios { becomes_true, wait }
 import ../../share/clues { clue }
 import ../../share/streets { street }
 import ../catalog
 import ../helpers/accounts { joined, signed_in }
+import ../helpers/model { everyone, new_puzzle, Opening }
 import ../helpers/puzzles { answer, loose, rival, worded, wrong }
 import ../helpers/requests { accept_clues, published, tried, withdraw_puzzle }
+import ../helpers/screens { add_clue, compose, drawn, fill_in, write_puzzle }
 import ../main { play }
 import ../writing
-import ./model { everyone, new_puzzle, Opening }
-import ./reading { drawn }
-import ./solving { fill_in }
-
-fn compose(tab: BrowserTab, text: Str) {
-  wanted = clue(text)
-  tab.type("Who or what", wanted.subject.words())
-  tab.type("Kind of clue", wanted.kind.name)
-  tab.type("Of whom or what", wanted.object.words())
-}
-
-pub fn add_clue(tab: BrowserTab, text: Str) {
-  compose(tab, text)
-  tab.click("Add clue")
-}
-
-pub fn write_puzzle(tab: BrowserTab) {
-  tab.type("Title", "Pet Parade")
-  fill_in(tab, answer())
-  for text in loose { add_clue(tab, text) }
-}
 
 test "a pupil's draft lasts through a reload, and is published once though the reply is lost"
     with scenarios, test_tabs {

@@ -1,42 +1,18 @@
 // The book's numbers, and the answers at its back.
 import calls { Edit, Seen }
 import test_tabs { BrowserTab, css }
-import server/scenarios { TestClient, becomes_true, kill, start }
+import server/scenarios { becomes_true, kill, start }
 import ../../share/streets { street, Street }
-import ../../share/wording { Wording }
 import ../board
 import ../helpers/accounts { invited, joined }
-import ../helpers/clubs { solved_puzzle, SolvedPuzzle }
+import ../helpers/clubs { cat_first, small_book, SmallBook, solved_puzzle, SolvedPuzzle }
 import ../helpers/puzzles { answer, loose, rival, tight, worded }
 import ../helpers/requests { accept_clues, published, sheet_for, tried }
+import ../helpers/screens { drawn }
 import ../main { play }
 import ../testing
 import ../vetting
 import ../writing
-import ./reading { drawn }
-
-pub data SmallBook {
-  ann: TestClient,
-  bo: TestClient,
-  tess: TestClient,
-  parade_id: Text,
-  cat_id: Text,
-}
-
-fn cat_first(title: Str = "Cat First") -> Wording {
-  worded(loose + ["cat left_of dog"], title: title)
-}
-
-// Ann's "Pet Parade" and then Bo's "Cat First", each solved by the other. They're accepted in the
-// other order.
-pub fn small_book() -> SmallBook {
-  (ann, bo, (tess, _)) = (joined("Ann"), joined("Bo"), invited("Tess", :teacher))
-  (parade_id, cat_id) = (published(ann), bo.send(Server.writing.publish(cat_first(), rival())))
-  expect tried(bo, parade_id, answer()) == :solved and tried(ann, cat_id, rival()) == :solved
-  tess.send(Server.vetting.accept(cat_id, Seen.of(cat_first())))
-  accept_clues(tess, parade_id, loose)
-  SmallBook { ann, bo, tess, parade_id, cat_id }
-}
 
 const street_a = "red Ben dog, yellow Ada fish, green Cleo cat"
 const street_b = "red Ben cat, yellow Ada fish, green Cleo dog"

@@ -11,12 +11,11 @@ import ../helpers/puzzles { answer, loose, rival, tight, worded }
 import ../helpers/requests {
   accept_clues, published, repair_clues, sheet_for, tried, withdraw_puzzle,
 }
+import ../helpers/screens { fill_in, write_puzzle }
 import ../main { play }
 import ../reset
 import ../testing
 import ../writing
-import ./authoring { write_puzzle }
-import ./solving { fill_in }
 
 const refusal = "You've already published a puzzle with this answer. "
   + "Repair that one if it's still open, or choose a different answer."

@@ -3,8 +3,8 @@ import server/scenarios { becomes_true, wait }
 import ../helpers/accounts { joined, signed_in }
 import ../helpers/puzzles { answer, loose, rival, tight, vague }
 import ../helpers/requests { published, repair_clues, sheet_for, tried }
+import ../helpers/screens { drawn }
 import ../main { play }
-import ./reading { drawn }
 
 fn checklist_becomes(tab: BrowserTab, expected: List<Text>) -> Bool {
   becomes_true(15s, () => tab.texts(css(".checklist li")) == expected)

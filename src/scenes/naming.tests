@@ -9,11 +9,11 @@ import ../helpers/accounts { invited, joined, signed_in }
 import ../helpers/clubs { solved_puzzle, SolvedPuzzle }
 import ../helpers/puzzles { loose, rival, tight }
 import ../helpers/requests { accept_clues, published, send_back_clues, sheet_for, tried }
+import ../helpers/screens { status }
 import ../main { play }
 import ../people { Person }
 import ../roles { Role }
 import ../state { UserName }
-import ./sending_back { status }
 
 const name_field = css("dialog input")
 

@@ -1,16 +1,10 @@
 // Filling in a street by keyboard. On a closed select, each press of an arrow key is a choice.
-import test_tabs { BrowserTab }
+import test_tabs
 import server/scenarios
-import ../../share/streets { House }
 import ../helpers/accounts { joined }
 import ../helpers/requests { published }
+import ../helpers/screens { picked, selects }
 import ../main { play }
-
-const selects: List<Text> = House.all[..3].flat_map(house => {
-  ["Neighbor in the {house.name} house", "Pet in the {house.name} house"]
-})
-
-pub fn picked(tab: BrowserTab) -> List<Text> { selects.map(it => tab.value(it)) }
 
 test "passing over someone with the arrow keys leaves them in their house"
     with scenarios, test_tabs {

@@ -5,10 +5,9 @@ import ../helpers/accounts { joined }
 import ../helpers/clubs { solved_puzzle, SolvedPuzzle }
 import ../helpers/puzzles { answer, clues_of, loose, rival, tight, wrong }
 import ../helpers/requests { published, repair_clues, tried }
+import ../helpers/screens { add_clue, fill_in, write_puzzle }
 import ../main { play }
 import ../testing
-import ./authoring { add_clue, write_puzzle }
-import ./solving { fill_in }
 
 fn refusals(tab: BrowserTab) -> List<Text> { tab.texts(css(".form-error")) }
 

@@ -2,8 +2,8 @@
 // what the model gives for the same steps in some order.
 import tasks
 import server/scenarios { set_disk_fault, wait }
+import ../helpers/model { Club, everyone, Model, Move, new_puzzle, Opening, Person, Reply, Step }
 import ../main { play }
-import ./model { Club, everyone, Model, Move, new_puzzle, Opening, Person, Reply, Step }
 
 // Each step is sent after its delay, from a screen that shows `before`.
 fn race(club: Club, before: Model, steps: [(Step, Duration)]) -> List<Reply> {

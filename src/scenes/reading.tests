@@ -1,16 +1,11 @@
-import test_tabs { BrowserTab, css }
+import test_tabs { css }
 import server/scenarios { becomes_true }
 import ../helpers/accounts { joined }
 import ../helpers/puzzles { loose, rival, wrong }
 import ../helpers/requests { published, repair_clues, tried }
+import ../helpers/screens { drawn }
 import ../main { play }
 import ../testing
-
-// Reads the streets that are drawn in part of the page, as in "red Ben dog".
-pub fn drawn(tab: BrowserTab, within: Str) -> List<Text> {
-  parts = tab.texts(css("{within} .roof, {within} .house strong, {within} .house .pet"))
-  parts.chunks(3).map(house => house.join(" "))
-}
 
 test "an author sees each attempt against its own revision, and challenges against the latest"
     with scenarios, test_tabs {

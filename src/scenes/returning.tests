@@ -4,20 +4,10 @@ import server/scenarios { wait }
 import ../helpers/accounts { joined }
 import ../helpers/puzzles { rival, wrong }
 import ../helpers/requests { published, tried }
+import ../helpers/screens {
+  add_clue, cross_out_fish, crossed_out_count, fill_in, picked, write_puzzle,
+}
 import ../main { play }
-import ./authoring { add_clue, write_puzzle }
-import ./picking { picked }
-import ./solving { fill_in }
-
-pub fn cross_out_fish(tab: BrowserTab) {
-  tab.click("Scratchpad: cross out what can't be true")
-  tab.click(css(".pad .paint-red button", text: "fish"))
-}
-
-pub fn crossed_out_count(tab: BrowserTab) -> Int {
-  if not tab.is_visible(css(".pad")) { tab.click("Scratchpad: cross out what can't be true") }
-  tab.count(css(".pad [aria-pressed=true]"))
-}
 
 test "a solver's street and scratchpad last through a reload, for just that puzzle"
     with scenarios, test_tabs {

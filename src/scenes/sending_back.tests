@@ -8,20 +8,12 @@ import ../helpers/accounts { joined, signed_in }
 import ../helpers/clubs { solved_puzzle, SolvedPuzzle }
 import ../helpers/puzzles { loose, rival, tight }
 import ../helpers/requests { accept_clues, cancel_number, repair_clues, send_back_clues, sheet_for }
+import ../helpers/screens { add_clue, drawn, status, verdicts, write_note }
 import ../main { play }
 import ../vetting
-import ./authoring { add_clue }
 import ./copying { reset_password }
-import ./reading { drawn }
 
-pub fn status(tab: BrowserTab) -> Text { tab.texts(css("main > header .badge")).join("") }
-pub fn verdicts(tab: BrowserTab) -> List<Text> { tab.texts(css(".send-back .badge")) }
 fn notes(tab: BrowserTab) -> List<Text> { tab.texts(css(".send-back .note")) }
-
-pub fn write_note(tab: BrowserTab, note: Str) {
-  tab.click("Send back")
-  tab.type("What's wrong?", note)
-}
 
 // Starts and ends on the puzzle's page.
 fn retitle(tab: BrowserTab, title: Str, verdict_before_saving: Str) {

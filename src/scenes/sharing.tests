@@ -5,11 +5,10 @@ import ../helpers/accounts { invited, joined, sign_in_by_form }
 import ../helpers/clubs { solved_puzzle, SolvedPuzzle }
 import ../helpers/puzzles { answer, loose }
 import ../helpers/requests { accept_clues, published }
+import ../helpers/screens {
+  add_clue, cross_out_fish, crossed_out_count, fill_in, write_note, write_puzzle,
+}
 import ../main { play }
-import ./authoring { add_clue, write_puzzle }
-import ./returning { cross_out_fish, crossed_out_count }
-import ./sending_back { write_note }
-import ./solving { fill_in }
 
 type Leaving = signs_out | signs_out_in_another_tab | lets_the_session_end
 

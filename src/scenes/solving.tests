@@ -1,20 +1,13 @@
 import test_tabs { BrowserTab, css }
 import server/scenarios { becomes_true, wait }
-import ../../share/streets { House, Street }
+import ../../share/streets { Street }
 import ../board
 import ../helpers/accounts { joined }
 import ../helpers/puzzles { answer, loose, rival, tight, wrong }
 import ../helpers/requests { published, repair_clues, sheet_for, tried }
+import ../helpers/screens { drawn, fill_in }
 import ../main { play }
 import ../testing
-import ./reading { drawn }
-
-pub fn fill_in(tab: BrowserTab, street: Street) {
-  for i, home in street {
-    tab.type("Neighbor in the {House.all[i].name} house", home.neighbor.name)
-    tab.type("Pet in the {House.all[i].name} house", home.pet.name)
-  }
-}
 
 fn check_answer(tab: BrowserTab, street: Street) {
   fill_in(tab, street)

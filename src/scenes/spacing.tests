@@ -8,11 +8,11 @@ import ../helpers/accounts { signed_in }
 import ../helpers/clubs { solved_puzzle, SolvedPuzzle }
 import ../helpers/puzzles { tight }
 import ../helpers/requests { send_back_clues, sheet_for }
+import ../helpers/screens { status, verdicts }
 import ../main { play }
 import ../vetting
 import ../writing
 import ./copying { reset_password }
-import ./sending_back { status, verdicts }
 
 fn saved(reader: TestClient, id: Str) -> Wording { sheet_for(reader, id).summary.wording }
 

@@ -2,13 +2,12 @@ import calls { Seen }
 import test_tabs { css }
 import server/scenarios { becomes_true }
 import ../helpers/accounts { joined, signed_in }
-import ../helpers/clubs { solved_puzzle, SolvedPuzzle }
+import ../helpers/clubs { small_book, SmallBook, solved_puzzle, SolvedPuzzle }
 import ../helpers/puzzles { answer, loose, rival, tight, worded, wrong }
 import ../helpers/requests { published, repair_clues, send_back_clues, tried, withdraw_puzzle }
 import ../main { play }
 import ../testing
 import ../vetting
-import ./book { small_book, SmallBook }
 
 test "the workshop counts solves and challenges, and sorts puzzles onto shelves"
     with scenarios, test_tabs {

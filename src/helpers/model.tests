@@ -1,18 +1,17 @@
 // A plain model of one puzzle's life, written from NOTES.md, for comparing the server with.
 // `State.rules` would hold of a server that refused everything, and this wouldn't.
 import calls { Edit, Seen }
-import server/scenarios { TestClient, kill, start }
+import server/scenarios { TestClient }
 import ../../share/streets { street, Street }
 import ../../share/wording { Wording }
 import ../catalog
-import ../helpers/accounts { joined, signed_in }
-import ../helpers/puzzles { answer, extended, loose, rival, tight, vague, worded, wrong }
-import ../helpers/requests { sheet_for, tried }
-import ../main { play }
 import ../puzzle { Outcome, Status }
 import ../testing
 import ../vetting
 import ../writing
+import ./accounts { joined, signed_in }
+import ./puzzles { answer, extended, loose, rival, tight, vague, worded, wrong }
+import ./requests { sheet_for, tried }
 
 // Ann is the author, and Tess is a teacher.
 pub type Person = bo | cy | ann | tess
@@ -306,48 +305,15 @@ pub fn new_puzzle(clients: [TestClient], opening: Opening) -> (Club, Model) {
   (club, model)
 }
 
-fn take_step(club: Club, edit model: Model, step: Step) -> Reply {
+pub fn take_step(club: Club, edit model: Model, step: Step) -> Reply {
   seen = copy model
   reply = club.apply(step, seen)
   expect reply == model.apply(step, seen)
   reply
 }
 
-const every_move: List<Move> = Guess.all.map(it => Move.attempt(it))
+pub const every_move: List<Move> = Guess.all.map(it => Move.attempt(it))
   + Clues.all.map(it => Move.repair(it))
   + Guess.all.map(it => Move.send_back(it))
   + [Move.send_back(none), :cancel(1), :cancel(2)]
   + [Move.give_up, :rename, :respace, :accept, :withdraw, :publish_copy]
-
-test "each move, by each person, does what the model says" with scenarios {
-  set_time_limit(120s)
-  opening = Opening.all[each(0..Opening.all.size)]
-  play(() => {
-    clients = everyone()
-    var (club, model) = new_puzzle(clients, opening)
-    for who in Person.all {
-      for move in every_move {
-        if take_step(club, edit model, (who, move)) == :refused { continue }
-        expect club.sights() == model.sights()
-        (club, model) = new_puzzle(clients, opening)
-      }
-    }
-  })
-}
-
-type Steps = List<Step> where it.size <= 40
-
-test "any steps do what the model says, and last through a restart" (opening: Opening, steps: Steps)
-    with scenarios {
-  set_time_limit(120s)
-  play(() => {
-    var (club, model) = new_puzzle(everyone(), opening)
-    for step in steps {
-      if take_step(club, edit model, step) != :refused { expect club.sights() == model.sights() }
-    }
-
-    kill()
-    start([])
-    expect club.sights() == model.sights()
-  })
-}
