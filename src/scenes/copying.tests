@@ -2,18 +2,18 @@
 import sim { Seed }
 import tasks
 import test_tabs { css }
-import server/scenarios { anonymous, becomes_true, checkpoint, kill, start, wait, write_file }
+import server/scenarios { becomes_true, kill, start, wait }
 import ../../share/streets { street }
 import ../board
 import ../catalog
-import ../helpers/accounts { joined, mailed_code, signed_in }
+import ../helpers/accounts { joined }
+import ../helpers/old_data { old_member, saved_copies, start_on_old_data }
 import ../helpers/puzzles { answer, loose, rival, tight, worded }
 import ../helpers/requests {
   accept_clues, published, repair_clues, sheet_for, tried, withdraw_puzzle,
 }
 import ../helpers/screens { fill_in, write_puzzle }
 import ../main { play }
-import ../reset
 import ../testing
 import ../writing
 
@@ -120,32 +120,18 @@ test "a draft whose answer is used meanwhile is refused, and stays to be changed
   })
 }
 
-// The data folder of a release that allowed copies. Ann has published the usual puzzle twice.
-const saved_copies = embed "saved_copies/"
-
 test "copies that were already saved work as before, but can't be added to" with scenarios {
   play(() => {
-    kill()
-    for (name, bytes) in saved_copies { write_file("old/{name}", bytes) }
-    start(["DATA=old"])
-
-    // A test can't check a password that a real server hashed.
-    for name in ["admin", "Ann"] { reset_password(name) }
-    (ann, bo) = (signed_in("Ann"), joined("Bo"))
+    start_on_old_data(saved_copies)
+    (teacher, ann, bo) = (old_member("admin"), old_member("Ann"), joined("Bo"))
     for puzzle in ann.send(Server.catalog.list()) {
       expect sheet_for(ann, puzzle.id).answer == answer()
       repair_clues(ann, puzzle.id, loose, tight)
       expect tried(bo, puzzle.id, answer(), revision: 2) == :solved
-      accept_clues(signed_in("admin"), puzzle.id, tight)
+      accept_clues(teacher, puzzle.id, tight)
     }
 
     expect published(ann) fails e and e.message == refusal
     expect bo.send(Server.catalog.list()).map(it => it.status) == [:accepted, :accepted]
   })
-}
-
-pub fn reset_password(name: Str) {
-  since = checkpoint()
-  anonymous().send(Server.reset.send_link("{name}@example.com"))
-  anonymous().send(Server.reset.set_password(mailed_code(name, since), "a-password"))
 }

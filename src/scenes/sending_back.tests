@@ -1,17 +1,17 @@
 // A teacher says what's wrong with a puzzle, and its author answers.
 import calls { Seen }
 import test_tabs { BrowserTab, css }
-import server/scenarios { becomes_true, kill, start, wait, write_file }
+import server/scenarios { becomes_true, kill, start, wait }
 import ../board
 import ../catalog
 import ../helpers/accounts { joined, signed_in }
 import ../helpers/clubs { solved_puzzle, SolvedPuzzle }
+import ../helpers/old_data { old_member, restart_on_old_data, saved_book, start_on_old_data }
 import ../helpers/puzzles { loose, rival, tight }
 import ../helpers/requests { accept_clues, cancel_number, repair_clues, send_back_clues, sheet_for }
 import ../helpers/screens { add_clue, drawn, status, verdicts, write_note }
 import ../main { play }
 import ../vetting
-import ./copying { reset_password }
 
 fn notes(tab: BrowserTab) -> List<Text> { tab.texts(css(".send-back .note")) }
 
@@ -226,17 +226,11 @@ test "the chosen street stays chosen if a repair moves it among those offered"
   })
 }
 
-// The data folder of the release before send-backs. Ann's usual puzzle is solved and accepted.
-const saved_book = embed "saved_book/"
-
 test "a puzzle that was already accepted is still in the book, and can be sent back"
     with scenarios, test_tabs {
   play(() => {
-    kill()
-    for (name, bytes) in saved_book { write_file("old/{name}", bytes) }
-    start(["DATA=old"])
-    reset_password("admin")
-    teacher = signed_in("admin")
+    start_on_old_data(saved_book)
+    teacher = old_member("admin")
     book = teacher.open_tab("/book")
     expect book.texts(css(".book-page h2")) == ["1. Pet Parade"]
     expect drawn(book, ".book-answer") == ["red Ben dog", "yellow Ada fish", "green Cleo cat"]
@@ -244,8 +238,7 @@ test "a puzzle that was already accepted is still in the book, and can be sent b
     id = copy teacher.send(Server.catalog.list())[0].id
     expect sheet_for(teacher, id).send_backs.is_empty()
     send_back_clues(teacher, id, loose, street: rival())
-    kill()
-    start(["DATA=old"])
+    restart_on_old_data()
     expect sheet_for(teacher, id).summary.status == :sent_back
   })
 }

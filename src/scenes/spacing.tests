@@ -1,18 +1,17 @@
 // Spacing alone doesn't answer a send-back.
 import calls { Edit, Seen }
 import test_tabs { BrowserTab, css }
-import server/scenarios { TestClient, kill, start, write_file }
+import server/scenarios { TestClient, kill, start }
 import ../../share/wording { Wording }
 import ../catalog
-import ../helpers/accounts { signed_in }
 import ../helpers/clubs { solved_puzzle, SolvedPuzzle }
+import ../helpers/old_data { old_member, restart_on_old_data, saved_spacing, start_on_old_data }
 import ../helpers/puzzles { tight }
 import ../helpers/requests { send_back_clues, sheet_for }
 import ../helpers/screens { status, verdicts }
 import ../main { play }
 import ../vetting
 import ../writing
-import ./copying { reset_password }
 
 fn saved(reader: TestClient, id: Str) -> Wording { sheet_for(reader, id).summary.wording }
 
@@ -65,17 +64,10 @@ test "a line break in place of a space answers a send-back" with scenarios, test
   })
 }
 
-// The data folder of the last release in which a space was an answer. Tess sent back "Pet Parade",
-// and accepted it once Ann had added a space. She then sent back Ann's "Fish Tale".
-const saved_spacing = embed "saved_spacing/"
-
-// Returns the lead teacher, and the ids of those two puzzles.
+// Returns the lead teacher, and the ids of "Pet Parade" and "Fish Tale".
 fn start_on_saved_spacing() -> (TestClient, Text, Text) {
-  kill()
-  for (name, bytes) in saved_spacing { write_file("old/{name}", bytes) }
-  start(["DATA=old"])
-  reset_password("admin")
-  teacher = signed_in("admin")
+  start_on_old_data(saved_spacing)
+  teacher = old_member("admin")
   [fish, parade] = teacher.send(Server.catalog.list()) else panic("it has two puzzles")
   (teacher, parade.id, fish.id)
 }
@@ -89,12 +81,10 @@ test "a puzzle that was accepted after a space stays in the book, until it's sen
     expect status(desk) == "Accepted" and verdicts(desk) == ["Answered"]
 
     teacher.send(Server.vetting.send_back(id, Seen.of(saved(teacher, id)), none, "Really do"))
-    reset_password("Ann")
-    ann = signed_in("Ann")
+    ann = old_member("Ann")
     spaced = saved(ann, id)
     _ = ann.send(Server.writing.repair(id, Edit.of(spaced, Wording { ..spaced, story: " " })))
-    kill()
-    start(["DATA=old"])
+    restart_on_old_data()
     later = ann.open_tab("/puzzles/{id}")
     expect status(later) == "Sent back" and verdicts(later) == ["Stands", "Answered"]
   })
