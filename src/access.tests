@@ -8,7 +8,7 @@ import ./catalog
 import ./helpers/accounts { invited, joined, signed_in }
 import ./helpers/puzzles { answer, extended, loose, rival, tight, vague, worded, wrong }
 import ./helpers/requests {
-  accept_clues, cancel_number, published, repair_clues, send_back_clues, sheet_for, tried,
+  accept_puzzle, cancel_number, published, repair_clues, send_back_puzzle, sheet_for, tried,
   withdraw_puzzle,
 }
 import ./main { play }
@@ -134,7 +134,7 @@ fn advance(author: TestClient, id: Str, solution: Street, last: Milestone) {
     match milestone {
       :repaired => repair_clues(author, id, vague, loose)
       :solved => expect tried(joined("Di"), id, solution, revision: 2) == :solved
-      :accepted => accept_clues(signed_in("admin"), id, loose)
+      :accepted => accept_puzzle(signed_in("admin"), id, worded(loose))
       :withdrawn => withdraw_puzzle(signed_in("admin"), id)
     }
   }
@@ -205,7 +205,7 @@ test "classmates can't tell what a withdrawn puzzle became, even if they solved 
     _ = tried(cy, id, answer())
     repairing = Server.writing.repair(id, Edit.of(worded(loose), worded(tight, title: "Fish Tale")))
     _ = worlds.secretly(owner: ann, outsiders: [bo, cy], () => ann.post_call(repairing))
-    ann.send(Server.vetting.withdraw(id, Seen.of(sheet_for(ann, id).summary.wording)))
+    withdraw_puzzle(ann, id, seen: sheet_for(ann, id).summary.wording)
     for classmate in [bo, cy] { pry(classmate, id, loose) }
   })
 }
@@ -227,7 +227,7 @@ test "classmates can't tell who sent a puzzle back, how often or why, even if th
         Server.vetting.send_back(id, seen, rival(), "Ben has the dog, but say so")
       ),
       () => {
-        send_back_clues(tess, id, vague)
+        send_back_puzzle(tess, id, worded(vague))
         cancel_number(tess, id, 1)
         admin.post_call(Server.vetting.send_back(id, seen, other_street, "Be kinder"))
       },
@@ -319,11 +319,11 @@ fn set_up_users(name: Str) -> Customer {
   (id, tester, quitter) = (published(user), joined("tester-{name}"), joined("quitter-{name}"))
   _ = tried(tester, id, answer())
   quitter.send(Server.testing.give_up(id))
-  send_back_clues(clerk, id, loose, street: rival())
-  send_back_clues(clerk, id, loose)
+  send_back_puzzle(clerk, id, worded(loose), street: rival())
+  send_back_puzzle(clerk, id, worded(loose))
   cancel_number(clerk, id, 2)
   repair_clues(user, id, loose, tight)
-  accept_clues(clerk, id, tight)
+  accept_puzzle(clerk, id, worded(tight))
   Customer {
     people: [user, tester, quitter],
     staff: [copy admin, copy clerk],  // They may see every user's data.

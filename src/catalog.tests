@@ -1,9 +1,9 @@
 import server/scenarios { TestClient, anonymous }
 import ./board
 import ./helpers/accounts { invited, joined, signed_in }
-import ./helpers/puzzles { answer, loose, rival, tight, wrong }
+import ./helpers/puzzles { answer, loose, rival, tight, worded, wrong }
 import ./helpers/requests {
-  accept_clues, published, repair_clues, send_back_clues, sheet_for, tried, withdraw_puzzle,
+  accept_puzzle, published, repair_clues, send_back_puzzle, sheet_for, tried, withdraw_puzzle,
 }
 import ./main { play }
 import ./people
@@ -46,7 +46,7 @@ test "the book has an answer just for those who may see it on the puzzle's sheet
       (joined("Ann"), joined("Bo"), joined("Cy"), invited("Tess", :teacher))
     (anns, _, bos) = (published(ann), published(cy), published(bo, solution: rival()))
     _ = (tried(bo, anns, answer()), tried(cy, bos, rival()), tried(cy, anns, wrong()))
-    for id in [bos, anns] { accept_clues(tess, id, loose) }
+    for id in [bos, anns] { accept_puzzle(tess, id, worded(loose)) }
 
     whole: List<(Int, Text, Street?)> = [(1, "Bo", rival()), (2, "Ann", answer())]
     expect answers_for(tess) == whole and answers_for(bo) == whole
@@ -68,7 +68,7 @@ test "a puzzle's status follows what happens to it" with scenarios {
     expect sheet_for(bo, id).summary.status == :testing
     _ = tried(bo, id, answer())
     expect sheet_for(bo, id).summary.status == :ready
-    accept_clues(signed_in("admin"), id, loose)
+    accept_puzzle(signed_in("admin"), id, worded(loose))
     expect sheet_for(bo, id).summary.status == :accepted
     _ = tried(bo, id, rival())
     expect sheet_for(bo, id).summary.status == :challenged
@@ -109,7 +109,7 @@ test "classmates see only a send-back's status, and its street is still theirs t
     (ann, bo, cy) = (joined("Ann"), joined("Bo"), joined("Cy"))
     (id, (tess, tess_id), admin) = (published(ann), invited("Tess", :teacher), signed_in("admin"))
     _ = tried(bo, id, answer())
-    send_back_clues(tess, id, loose, street: rival(), note: "Ben has the dog, but say so")
+    send_back_puzzle(tess, id, worded(loose), street: rival(), note: "Ben has the dog, but say so")
     for insider in [ann, tess, admin] {
       expect sheet_for(insider, id).send_backs.map(it => (it.teacher, it.note, it.objection))
         == [("Tess", "Ben has the dog, but say so", :street(rival()))]

@@ -8,7 +8,7 @@ import ./catalog
 import ./helpers/accounts { joined, signed_in }
 import ./helpers/clubs { solved_puzzle, SolvedPuzzle }
 import ./helpers/puzzles { answer, loose, rival, tight, worded }
-import ./helpers/requests { accept_clues, published, sheet_for, tried }
+import ./helpers/requests { accept_puzzle, published, sheet_for, tried }
 import ./testing
 import ./vetting
 import ./writing
@@ -96,6 +96,7 @@ test "a challenge is saved once through a crash, and still blocks after a restar
     kill()
     start([])
     expect sheet_for(bo, id).attempts.map(it => it.outcome) == [:solved, :challenged]
-    expect accept_clues(teacher, id, loose) fails e and e.message.contains("challenge still fits")
+    expect accept_puzzle(teacher, id, worded(loose)) fails e
+      and e.message.contains("challenge still fits")
   })
 }

@@ -4,7 +4,7 @@ import ./helpers/accounts { invited, joined, signed_in }
 import ./helpers/clubs { solved_puzzle, SolvedPuzzle }
 import ./helpers/puzzles { answer, extended, loose, rival, tight, worded }
 import ./helpers/requests {
-  accept_clues, cancel_number, published, repair_clues, send_back_clues, sheet_for, tried,
+  accept_puzzle, cancel_number, published, repair_clues, send_back_puzzle, sheet_for, tried,
   withdraw_puzzle,
 }
 import ./main { play }
@@ -15,15 +15,17 @@ test "a puzzle is accepted once it's solved and repaired, as the teacher saw it"
   play(() => {
     (ann, bo, (teacher, _)) = (joined("Ann"), joined("Bo"), invited("Tess", :teacher))
     id = published(ann)
-    expect accept_clues(teacher, id, loose) fails e and e.message.contains("Nobody has solved")
+    expect accept_puzzle(teacher, id, worded(loose)) fails e
+      and e.message.contains("Nobody has solved")
     _ = (tried(bo, id, answer()), tried(bo, id, rival()))
-    expect accept_clues(teacher, id, loose) fails e and e.message.contains("challenge still fits")
+    expect accept_puzzle(teacher, id, worded(loose)) fails e
+      and e.message.contains("challenge still fits")
 
     repair_clues(ann, id, loose, tight)
-    expect accept_clues(teacher, id, loose) fails e and e.code == "changed_elsewhere"
-    expect accept_clues(ann, id, tight) fails e and e.kind is :forbidden
-    expect accept_clues(bo, id, tight) fails e and e.kind is :forbidden
-    accept_clues(teacher, id, tight)
+    expect accept_puzzle(teacher, id, worded(loose)) fails e and e.code == "changed_elsewhere"
+    expect accept_puzzle(ann, id, worded(tight)) fails e and e.kind is :forbidden
+    expect accept_puzzle(bo, id, worded(tight)) fails e and e.kind is :forbidden
+    accept_puzzle(teacher, id, worded(tight))
     expect repair_clues(ann, id, tight, loose) fails e and e.message.contains("has been accepted")
   })
 }
@@ -34,7 +36,8 @@ test "a pupil who becomes a teacher can't accept their own puzzle" with scenario
     id = published(ann)
     _ = tried(joined("Bo"), id, answer())
     signed_in("admin").send(Server.people.set_role(ann_id, :teacher))
-    expect accept_clues(ann, id, loose) fails e and e.message == "You can't accept your own puzzle."
+    expect accept_puzzle(ann, id, worded(loose)) fails e
+      and e.message == "You can't accept your own puzzle."
   })
 }
 
@@ -52,7 +55,7 @@ test "its author can withdraw a puzzle, and then nothing more happens to it" wit
     expect tried(bo, id, answer()) fails e and e.message == gone
     expect cy.send(Server.testing.give_up(id)) fails e and e.message == gone
     expect repair_clues(ann, id, loose, tight) fails e and e.message == gone
-    expect accept_clues(signed_in("admin"), id, loose) fails e and e.message == gone
+    expect accept_puzzle(signed_in("admin"), id, worded(loose)) fails e and e.message == gone
   })
 }
 
@@ -61,7 +64,7 @@ test "only a teacher can withdraw an accepted puzzle" with scenarios {
     (ann, teacher) = (joined("Ann"), signed_in("admin"))
     id = published(ann)
     _ = tried(joined("Bo"), id, answer())
-    accept_clues(teacher, id, loose)
+    accept_puzzle(teacher, id, worded(loose))
     expect withdraw_puzzle(ann, id) fails e and e.kind is :forbidden
     withdraw_puzzle(teacher, id)
   })
@@ -71,15 +74,16 @@ test "a send-back reopens a puzzle, which can't be accepted until it's answered"
   attached = each<Street?>(none, rival())
   play(() => {
     SolvedPuzzle { id, ann, bo, tess } = solved_puzzle()
-    accept_clues(tess, id, loose)
-    send_back_clues(tess, id, loose, street: attached)
+    accept_puzzle(tess, id, worded(loose))
+    send_back_puzzle(tess, id, worded(loose), street: attached)
     expect sheet_for(bo, id).summary.status == :sent_back
-    expect accept_clues(tess, id, loose) fails e and e.message.contains("send-back still stands")
+    expect accept_puzzle(tess, id, worded(loose)) fails e
+      and e.message.contains("send-back still stands")
 
     repair_clues(ann, id, loose, tight)
     expect sheet_for(bo, id).summary.status == :ready
-    expect send_back_clues(tess, id, loose) fails e and e.code == "changed_elsewhere"
-    accept_clues(tess, id, tight)
+    expect send_back_puzzle(tess, id, worded(loose)) fails e and e.code == "changed_elsewhere"
+    accept_puzzle(tess, id, worded(tight))
   })
 }
 
@@ -88,11 +92,11 @@ test "a pupil can't send a puzzle back, and nor can its author as a teacher" wit
     ((ann, ann_id), bo) = (invited("Ann"), joined("Bo"))
     id = published(ann)
     for pupil in [ann, bo] {
-      expect send_back_clues(pupil, id, loose) fails e and e.kind is :forbidden
+      expect send_back_puzzle(pupil, id, worded(loose)) fails e and e.kind is :forbidden
     }
 
     signed_in("admin").send(Server.people.set_role(ann_id, :teacher))
-    expect send_back_clues(ann, id, loose) fails e
+    expect send_back_puzzle(ann, id, worded(loose)) fails e
       and e.message == "You can't send back your own puzzle."
     expect sheet_for(ann, id).summary.status == :testing
   })
@@ -109,7 +113,8 @@ test "a street that isn't a second solution is refused, with the reason" with sc
       (street("ben rat, ada fish, cleo dog"), wrong_cast),
     ]
     for (attached, reason) in cases {
-      expect send_back_clues(tess, id, loose, street: attached) fails e and e.message == reason
+      expect send_back_puzzle(tess, id, worded(loose), street: attached) fails e
+        and e.message == reason
     }
 
     expect sheet_for(tess, id).summary.status == :ready
@@ -129,7 +134,7 @@ test "a note has up to 400 characters, and isn't blank" with scenarios {
     }
 
     expect sheet_for(tess, id).summary.status == :ready
-    send_back_clues(tess, id, loose, note: Note("é".repeat(400)))
+    send_back_puzzle(tess, id, worded(loose), note: Note("é".repeat(400)))
     expect sheet_for(tess, id).summary.status == :sent_back
   })
 }
@@ -138,8 +143,8 @@ test "any teacher can cancel a send-back with no street, once and for good" with
   is_answered = each(false, true)
   play(() => {
     SolvedPuzzle { id, ann, bo, tess } = solved_puzzle()
-    accept_clues(tess, id, loose)
-    send_back_clues(tess, id, loose)
+    accept_puzzle(tess, id, worded(loose))
+    send_back_puzzle(tess, id, worded(loose))
     if is_answered { repair_clues(ann, id, loose, tight) }
     cancel_number(signed_in("admin"), id, 1)
     expect cancel_number(tess, id, 1) fails e and e.message == "That has already been canceled."
@@ -153,8 +158,8 @@ test "a send-back can't be canceled if it has a street, or by a pupil or the aut
   play(() => {
     ((ann, ann_id), bo, admin) = (invited("Ann"), joined("Bo"), signed_in("admin"))
     id = published(ann)
-    send_back_clues(admin, id, loose, street: rival())
-    send_back_clues(admin, id, loose)
+    send_back_puzzle(admin, id, worded(loose), street: rival())
+    send_back_puzzle(admin, id, worded(loose))
     expect cancel_number(admin, id, 1) fails e
       and e.message == "A send-back with a street can't be canceled."
     for number in [Int.min_value(), 0, 3] {

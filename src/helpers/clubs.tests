@@ -1,12 +1,10 @@
 // Clubs that already have some people and puzzles, for a scene to start from.
-import calls { Seen }
 import server/scenarios { TestClient }
 import ../../share/wording { Wording }
-import ../vetting
 import ../writing
 import ./accounts { invited, joined }
 import ./puzzles { answer, loose, rival, worded }
-import ./requests { accept_clues, published, tried }
+import ./requests { accept_puzzle, published, tried }
 
 // Ann has published a puzzle, Bo has solved it, and Tess is a teacher.
 pub data SolvedPuzzle { id: Text, ann: TestClient, bo: TestClient, tess: TestClient }
@@ -36,7 +34,7 @@ pub fn small_book() -> SmallBook {
   (ann, bo, (tess, _)) = (joined("Ann"), joined("Bo"), invited("Tess", :teacher))
   (parade_id, cat_id) = (published(ann), bo.send(Server.writing.publish(cat_first(), rival())))
   expect tried(bo, parade_id, answer()) == :solved and tried(ann, cat_id, rival()) == :solved
-  tess.send(Server.vetting.accept(cat_id, Seen.of(cat_first())))
-  accept_clues(tess, parade_id, loose)
+  accept_puzzle(tess, cat_id, cat_first())
+  accept_puzzle(tess, parade_id, worded(loose))
   SmallBook { ann, bo, tess, parade_id, cat_id }
 }

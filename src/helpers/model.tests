@@ -1,17 +1,18 @@
 // A plain model of one puzzle's life, written from NOTES.md, for comparing the server with.
 // `State.rules` would hold of a server that refused everything, and this wouldn't.
-import calls { Edit, Seen }
+import calls { Edit }
 import server/scenarios { TestClient }
 import ../../share/streets { street, Street }
 import ../../share/wording { Wording }
 import ../catalog
 import ../puzzle { Outcome, Status }
 import ../testing
-import ../vetting
 import ../writing
 import ./accounts { joined, signed_in }
 import ./puzzles { answer, extended, loose, rival, tight, vague, worded, wrong }
-import ./requests { sheet_for, tried }
+import ./requests {
+  accept_puzzle, cancel_number, send_back_puzzle, sheet_for, tried, withdraw_puzzle,
+}
 
 // Ann is the author, and Tess is a teacher.
 pub type Person = bo | cy | ann | tess
@@ -226,11 +227,11 @@ fn Club.send(self, client: TestClient, move: Move, seen: Model) -> Reply {
     }
     :send_back(guess) => {
       attached = guess.map(it => seen.street(it))
-      client.send(Server.vetting.send_back(@id, Seen.of(wording), attached, "Look again"))
+      send_back_puzzle(client, @id, wording, street: attached)
     }
-    :cancel(number) => client.send(Server.vetting.cancel_send_back(@id, number))
-    :accept => client.send(Server.vetting.accept(@id, Seen.of(wording)))
-    :withdraw => client.send(Server.vetting.withdraw(@id, Seen.of(wording)))
+    :cancel(number) => cancel_number(client, @id, number)
+    :accept => accept_puzzle(client, @id, wording)
+    :withdraw => withdraw_puzzle(client, @id, seen: wording)
     :publish_copy => _ = client.send(Server.writing.publish(wording, seen.street(:answer)))
   }
 

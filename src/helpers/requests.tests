@@ -6,6 +6,7 @@ import calls { Edit, Seen }
 import server/scenarios { TestClient }
 import ../../share/objections { Note }
 import ../../share/streets { Street }
+import ../../share/wording { Wording }
 import ../catalog { Sheet }
 import ../puzzle { Outcome }
 import ../testing
@@ -31,24 +32,25 @@ pub fn tried(tester: TestClient, id: Str, street: Street, revision: Int = 1) -> 
   tester.send(Server.testing.attempt(id, revision, street))
 }
 
-pub fn accept_clues(teacher: TestClient, id: Str, seen: [Str]) {
-  teacher.send(Server.vetting.accept(id, Seen.of(worded(seen))))
+// `seen` is the wording that's on the teacher's screen, here and below.
+pub fn accept_puzzle(teacher: TestClient, id: Str, seen: Wording) {
+  teacher.send(Server.vetting.accept(id, Seen.of(seen)))
 }
 
-pub fn send_back_clues(
+pub fn send_back_puzzle(
   teacher: TestClient,
   id: Str,
-  seen: [Str],
+  seen: Wording,
   street: Street? = none,
   note: Note = "Look again",
 ) {
-  teacher.send(Server.vetting.send_back(id, Seen.of(worded(seen)), street, note))
+  teacher.send(Server.vetting.send_back(id, Seen.of(seen), street, note))
 }
 
 pub fn cancel_number(teacher: TestClient, id: Str, number: Int) {
   teacher.send(Server.vetting.cancel_send_back(id, number))
 }
 
-pub fn withdraw_puzzle(person: TestClient, id: Str, title: Str = "Pet Parade") {
-  person.send(Server.vetting.withdraw(id, Seen.of(worded(loose, title: title))))
+pub fn withdraw_puzzle(person: TestClient, id: Str, seen: Wording = worded(loose)) {
+  person.send(Server.vetting.withdraw(id, Seen.of(seen)))
 }

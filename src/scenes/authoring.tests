@@ -7,7 +7,7 @@ import ../catalog
 import ../helpers/accounts { joined, signed_in }
 import ../helpers/model { everyone, new_puzzle, Opening }
 import ../helpers/puzzles { answer, loose, rival, worded, wrong }
-import ../helpers/requests { accept_clues, published, tried, withdraw_puzzle }
+import ../helpers/requests { accept_puzzle, published, tried, withdraw_puzzle }
 import ../helpers/screens { add_clue, compose, drawn, fill_in, write_puzzle }
 import ../main { play }
 import ../writing
@@ -149,7 +149,7 @@ test "a repair that an acceptance interrupts is back if a challenge reopens the 
     tab = ann.open_tab("/puzzles/{id}/repair")
     add_clue(tab, "ben owns dog")
     _ = tried(bo, id, answer())
-    accept_clues(signed_in("admin"), id, loose)
+    accept_puzzle(signed_in("admin"), id, worded(loose))
     expect becomes_true(15s, () => not tab.is_visible("Save changes"))
     _ = tried(bo, id, rival())
     expect becomes_true(15s, () => tab.is_visible("Challenges ruled out: 1 of 1"))

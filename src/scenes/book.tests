@@ -1,5 +1,5 @@
 // The book's numbers, and the answers at its back.
-import calls { Edit, Seen }
+import calls { Edit }
 import test_tabs { BrowserTab, css }
 import server/scenarios { becomes_true, kill, start }
 import ../../share/streets { street, Street }
@@ -7,11 +7,12 @@ import ../board
 import ../helpers/accounts { invited, joined }
 import ../helpers/clubs { cat_first, small_book, SmallBook, solved_puzzle, SolvedPuzzle }
 import ../helpers/puzzles { answer, loose, rival, tight, worded }
-import ../helpers/requests { accept_clues, published, sheet_for, tried }
+import ../helpers/requests {
+  accept_puzzle, published, send_back_puzzle, sheet_for, tried, withdraw_puzzle,
+}
 import ../helpers/screens { drawn }
 import ../main { play }
 import ../testing
-import ../vetting
 import ../writing
 
 const street_a = "red Ben dog, yellow Ada fish, green Cleo cat"
@@ -57,7 +58,7 @@ test "the numbers follow as a puzzle leaves and returns, even with another's tit
   play(() => {
     SmallBook { bo, tess, cat_id, .. } = small_book()
     tab = tess.open_tab("/book")
-    tess.send(Server.vetting.send_back(cat_id, Seen.of(cat_first()), none, "Rename it"))
+    send_back_puzzle(tess, cat_id, cat_first(), note: "Rename it")
     expect becomes_true(15s, () => headings(tab) == ["1. Pet Parade", "Answers"])
     expect entries(tab) == ["1. Pet Parade, By Ann, {street_a}"]
 
@@ -66,7 +67,7 @@ test "the numbers follow as a puzzle leaves and returns, even with another's tit
     expect sheet_for(tess, cat_id).summary.status == :ready
     expect entries(tess.open_tab("/book")) == ["1. Pet Parade, By Ann, {street_a}"]
 
-    tess.send(Server.vetting.accept(cat_id, Seen.of(renamed)))
+    accept_puzzle(tess, cat_id, renamed)
     expect becomes_true(15s, () => headings(tab) == ["1. Pet Parade", "2. Pet Parade", "Answers"])
     expect tab.texts(css(".book-page hgroup p")) == ["By Bo", "By Ann"]
     expect entries(tab) == ["1. Pet Parade, By Bo, {street_b}", "2. Pet Parade, By Ann, {street_a}"]
@@ -82,7 +83,7 @@ test "a challenged or withdrawn puzzle has no entry, and an empty book has no an
     expect headings(tab) == ["1. Cat First", "Answers"]
     expect entries(tab) == ["1. Cat First, By Bo, {street_b}"]
 
-    tess.send(Server.vetting.withdraw(cat_id, Seen.of(cat_first())))
+    withdraw_puzzle(tess, cat_id, seen: cat_first())
     expect becomes_true(
       15s,
       () => tab.is_visible("Puzzles appear here once a teacher accepts them."),
@@ -101,7 +102,7 @@ test "a five-house answer fits on a phone, and the entries last through a restar
     expect entries(tess.open_tab("/book")).size == 2
 
     _ = tried(bo, id, long)
-    tess.send(Server.vetting.accept(id, Seen.of(wording)))
+    accept_puzzle(tess, id, wording)
     expected: List<Text> = [
       "1. Long Street, By Ann, red Elsa bird, yellow Dev rabbit, green Ada cat, blue Cleo dog, "
         + "purple Ben fish",
@@ -125,7 +126,7 @@ test "an author's long name doesn't push the book off a phone" with scenarios, t
     SmallBook { bo, tess, .. } = small_book()
     id = published(joined("W".repeat(60)))
     _ = tried(bo, id, answer())
-    accept_clues(tess, id, loose)
+    accept_puzzle(tess, id, worded(loose))
     tab = tess.open_tab("/book")
     tab.resize(390, 800)
     expect entries(tab).size == 3 and not tab.overflows_horizontally(css("html, article"))
@@ -157,7 +158,7 @@ test "the printed book has its authors' names, but not its reader's, or a way to
     with scenarios, test_tabs {
   play(() => {
     SolvedPuzzle { id, tess, .. } = solved_puzzle(clues: tight)
-    accept_clues(tess, id, tight)
+    accept_puzzle(tess, id, worded(tight))
     tab = tess.open_tab("/book")
     for is_printing in [false, true, false] {
       tab.set_printing(is_printing)

@@ -3,7 +3,7 @@ import server/scenarios { becomes_true }
 import ../../share/streets { street }
 import ../helpers/accounts { joined, signed_in }
 import ../helpers/puzzles { answer, loose, rival, worded, wrong }
-import ../helpers/requests { accept_clues, published, tried, withdraw_puzzle }
+import ../helpers/requests { accept_puzzle, published, tried, withdraw_puzzle }
 import ../main { play }
 import ../testing
 import ../writing
@@ -14,7 +14,7 @@ test "the book has an accepted puzzle until it's challenged" with scenarios, tes
     id = published(ann)
     only_ready = published(ann, title: "Only Ready", solution: rival())
     _ = (tried(bo, id, answer()), tried(bo, only_ready, rival()))
-    accept_clues(signed_in("admin"), id, loose)
+    accept_puzzle(signed_in("admin"), id, worded(loose))
     tab = ann.open_tab("/book")
     expect tab.texts(css("article h2")) == ["1. Pet Parade"]
     expect tab.texts(css(".book-page .roof")) == ["red", "yellow", "green"]
@@ -39,7 +39,7 @@ test "the board counts puzzles, leaving out misses, giving up and withdrawals"
     _ = (tried(bo, vague, rival()), tried(bo, vague, street("ada fish, ben dog, cleo cat")))
     _ = tried(cy, in_book, wrong())
     cy.send(Server.testing.give_up(in_book))
-    accept_clues(signed_in("admin"), in_book, loose)
+    accept_puzzle(signed_in("admin"), in_book, worded(loose))
     withdraw_puzzle(ann, gone)
 
     tab = ann.open_tab("/board")

@@ -10,7 +10,7 @@ import ../helpers/accounts { joined }
 import ../helpers/old_data { old_member, saved_copies, start_on_old_data }
 import ../helpers/puzzles { answer, loose, rival, tight, worded }
 import ../helpers/requests {
-  accept_clues, published, repair_clues, sheet_for, tried, withdraw_puzzle,
+  accept_puzzle, published, repair_clues, sheet_for, tried, withdraw_puzzle,
 }
 import ../helpers/screens { fill_in, write_puzzle }
 import ../main { play }
@@ -128,7 +128,7 @@ test "copies that were already saved work as before, but can't be added to" with
       expect sheet_for(ann, puzzle.id).answer == answer()
       repair_clues(ann, puzzle.id, loose, tight)
       expect tried(bo, puzzle.id, answer(), revision: 2) == :solved
-      accept_clues(teacher, puzzle.id, tight)
+      accept_puzzle(teacher, puzzle.id, worded(tight))
     }
 
     expect published(ann) fails e and e.message == refusal

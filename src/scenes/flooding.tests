@@ -1,6 +1,6 @@
 // Nothing is ever deleted, so there's a limit on each thing that can be added. Each test has the
 // keenest person whom we expect, who then goes one step further.
-import calls { Edit, Seen }
+import calls { Edit }
 import server/scenarios
 import ../../share/streets { cast_of, Home, Street }
 import ../catalog
@@ -8,12 +8,11 @@ import ../helpers/accounts { joined, signed_in }
 import ../helpers/clubs { solved_puzzle, SolvedPuzzle }
 import ../helpers/puzzles { answer, clues_of, extended, loose, rival, tight, vague, worded }
 import ../helpers/requests {
-  accept_clues, cancel_number, published, repair_clues, send_back_clues, sheet_for, tried,
+  accept_puzzle, cancel_number, published, repair_clues, send_back_puzzle, sheet_for, tried,
   withdraw_puzzle,
 }
 import ../main { play }
 import ../testing
-import ../vetting
 import ../writing
 
 test "a pupil can publish every school week for five years, and no more" with scenarios {
@@ -45,7 +44,7 @@ test "a puzzle can have 100 revisions, and can then still be renamed and accepte
     renamed = worded(tight, title: "Fish Tale")
     expect ann.send(Server.writing.repair(id, Edit.of(worded(tight), renamed))) == renamed
     _ = tried(joined("Bo"), id, answer(), revision: 100)
-    signed_in("admin").send(Server.vetting.accept(id, Seen.of(renamed)))
+    accept_puzzle(signed_in("admin"), id, renamed)
   })
 }
 
@@ -58,11 +57,12 @@ test "a 100th revision that's sent back with a street can never be accepted" wit
     }
 
     repair_clues(ann, id, loose, vague)
-    send_back_clues(tess, id, vague, street: rival())
+    send_back_puzzle(tess, id, worded(vague), street: rival())
 
     expect repair_clues(ann, id, vague, tight) fails e and e.message.contains("100 revisions")
     expect cancel_number(tess, id, 1) fails e and e.message.contains("can't be canceled")
-    expect accept_clues(tess, id, vague) fails e and e.message.contains("send-back still stands")
+    expect accept_puzzle(tess, id, worded(vague)) fails e
+      and e.message.contains("send-back still stands")
   })
 }
 
@@ -101,12 +101,12 @@ test "a puzzle can be sent back 20 times, counting canceled ones, and can then s
   play(() => {
     SolvedPuzzle { id, tess, .. } = solved_puzzle()
     for number in 1..=20 {
-      send_back_clues(tess, id, loose)
+      send_back_puzzle(tess, id, worded(loose))
       cancel_number(tess, id, number)
     }
 
-    expect send_back_clues(tess, id, loose) fails e
+    expect send_back_puzzle(tess, id, worded(loose)) fails e
       and e.message == "A puzzle can be sent back up to 20 times."
-    accept_clues(tess, id, loose)
+    accept_puzzle(tess, id, worded(loose))
   })
 }

@@ -7,8 +7,8 @@ import server/scenarios { TestClient, becomes_true, kill, start }
 import ../account
 import ../helpers/accounts { invited, joined, signed_in }
 import ../helpers/clubs { solved_puzzle, SolvedPuzzle }
-import ../helpers/puzzles { loose, rival, tight }
-import ../helpers/requests { accept_clues, published, send_back_clues, sheet_for, tried }
+import ../helpers/puzzles { loose, rival, tight, worded }
+import ../helpers/requests { accept_puzzle, published, send_back_puzzle, sheet_for, tried }
 import ../helpers/screens { status }
 import ../main { play }
 import ../people { Person }
@@ -28,7 +28,7 @@ test "a corrected name shows on the puzzle, in the book and on the board, and af
     with scenarios, test_tabs {
   play(() => {
     SolvedPuzzle { id, ann, bo, tess } = solved_puzzle(clues: tight)
-    accept_clues(tess, id, tight)
+    accept_puzzle(tess, id, worded(tight))
     office = tess.open_tab("/people")
     correct(office, "ann@example.com", "Anne")
     correct(office, "bo@example.com", "Beau")
@@ -159,7 +159,7 @@ test "an open page follows a correction, in its earlier challenges and send-back
     (ann, (bo, bo_id), (tess, tess_id)) = (joined("Ann"), invited("Bo"), invited("Tess", :teacher))
     id = published(ann)
     _ = tried(bo, id, rival())
-    send_back_clues(tess, id, loose)
+    send_back_puzzle(tess, id, worded(loose))
     tab = ann.open_tab("/puzzles/{id}/repair")
     rename(tess, bo_id, "Bo", "Beau")
     rename(tess, tess_id, "Tess", "Tessa")

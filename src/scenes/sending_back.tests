@@ -1,5 +1,4 @@
 // A teacher says what's wrong with a puzzle, and its author answers.
-import calls { Seen }
 import test_tabs { BrowserTab, css }
 import server/scenarios { becomes_true, kill, start, wait }
 import ../board
@@ -7,11 +6,12 @@ import ../catalog
 import ../helpers/accounts { joined, signed_in }
 import ../helpers/clubs { solved_puzzle, SolvedPuzzle }
 import ../helpers/old_data { old_member, restart_on_old_data, saved_book, start_on_old_data }
-import ../helpers/puzzles { loose, rival, tight }
-import ../helpers/requests { accept_clues, cancel_number, repair_clues, send_back_clues, sheet_for }
+import ../helpers/puzzles { loose, rival, tight, worded }
+import ../helpers/requests {
+  accept_puzzle, cancel_number, repair_clues, send_back_puzzle, sheet_for,
+}
 import ../helpers/screens { add_clue, drawn, status, verdicts, write_note }
 import ../main { play }
-import ../vetting
 
 fn notes(tab: BrowserTab) -> List<Text> { tab.texts(css(".send-back .note")) }
 
@@ -66,8 +66,8 @@ test "a send-back with no street takes a puzzle out of the book, and stands unti
     with scenarios, test_tabs {
   play(() => {
     SolvedPuzzle { id, ann, tess, .. } = solved_puzzle()
-    accept_clues(tess, id, loose)
-    send_back_clues(tess, id, loose, note: "Please fix the title")
+    accept_puzzle(tess, id, worded(loose))
+    send_back_puzzle(tess, id, worded(loose), note: "Please fix the title")
     expect ann.open_tab("/book").count(css(".book-page")) == 0
     expect ann.send(Server.board.totals()).first_where(it => it.name == "Ann")?.accepted == 0
 
@@ -101,8 +101,8 @@ test "each send-back is judged by itself, and its author still sees them after w
     with scenarios, test_tabs {
   play(() => {
     SolvedPuzzle { id, ann, tess, .. } = solved_puzzle()
-    send_back_clues(tess, id, loose, street: rival(), note: "First")
-    send_back_clues(tess, id, loose, note: "Second")
+    send_back_puzzle(tess, id, worded(loose), street: rival(), note: "First")
+    send_back_puzzle(tess, id, worded(loose), note: "Second")
     tab = ann.open_tab("/puzzles/{id}/repair")
     expect verdicts(tab) == ["Stands", "Stands"]
     tab.type("Story (optional)", "Three friends moved in.")
@@ -115,9 +115,8 @@ test "each send-back is judged by itself, and its author still sees them after w
     expect status(tab) == "Withdrawn" and notes(tab) == ["Second", "First"]
 
     gone = "This puzzle has been withdrawn."
-    seen = Seen.of(sheet_for(tess, id).summary.wording)
-    expect tess.send(Server.vetting.send_back(id, seen, none, "Third")) fails e
-      and e.message == gone
+    seen = sheet_for(tess, id).summary.wording
+    expect send_back_puzzle(tess, id, seen, note: "Third") fails e and e.message == gone
     expect cancel_number(tess, id, 2) fails e and e.message == gone
     expect tess.open_tab("/puzzles/{id}").count(css(".send-back button")) == 0
   })
@@ -126,9 +125,9 @@ test "each send-back is judged by itself, and its author still sees them after w
 test "just a send-back with a street has a caption, which is above it" with scenarios, test_tabs {
   play(() => {
     SolvedPuzzle { id, ann, tess, .. } = solved_puzzle()
-    accept_clues(tess, id, loose)
-    send_back_clues(tess, id, loose, street: rival())
-    send_back_clues(tess, id, loose)
+    accept_puzzle(tess, id, worded(loose))
+    send_back_puzzle(tess, id, worded(loose), street: rival())
+    send_back_puzzle(tess, id, worded(loose))
     caption = css("p", text: "The clues should rule out this street:")
     for tab in [ann.open_tab("/puzzles/{id}"), ann.open_tab("/puzzles/{id}/repair")] {
       expect tab.count(css(".send-back")) == 2 and tab.count(caption) == 1
@@ -142,7 +141,7 @@ test "just a send-back with a street has a caption, which is above it" with scen
 test "a classmate's page has the status, and nothing of the send-back" with scenarios, test_tabs {
   play(() => {
     SolvedPuzzle { id, bo, tess, .. } = solved_puzzle()
-    send_back_clues(tess, id, loose, street: rival(), note: "Ben has the dog, but say so")
+    send_back_puzzle(tess, id, worded(loose), street: rival(), note: "Ben has the dog, but say so")
     (finished, trying) = (bo.open_tab("/puzzles/{id}"), joined("Cy").open_tab("/puzzles/{id}"))
     for tab in [finished, trying] {
       expect status(tab) == "Sent back" and tab.count(css(".send-back")) == 0
@@ -237,7 +236,7 @@ test "a puzzle that was already accepted is still in the book, and can be sent b
 
     id = copy teacher.send(Server.catalog.list())[0].id
     expect sheet_for(teacher, id).send_backs.is_empty()
-    send_back_clues(teacher, id, loose, street: rival())
+    send_back_puzzle(teacher, id, worded(loose), street: rival())
     restart_on_old_data()
     expect sheet_for(teacher, id).summary.status == :sent_back
   })

@@ -3,8 +3,8 @@ import test_tabs { BrowserTab, css, open_tab }
 import server/scenarios { becomes_true, day, move_clock, wait }
 import ../helpers/accounts { invited, joined, sign_in_by_form }
 import ../helpers/clubs { solved_puzzle, SolvedPuzzle }
-import ../helpers/puzzles { answer, loose }
-import ../helpers/requests { accept_clues, published }
+import ../helpers/puzzles { answer, loose, worded }
+import ../helpers/requests { accept_puzzle, published }
 import ../helpers/screens {
   add_clue, cross_out_fish, crossed_out_count, fill_in, write_note, write_puzzle,
 }
@@ -83,7 +83,7 @@ test "the book's answers are hidden from the next pupil" with scenarios, test_ta
   leaving = any_leaving()
   play(() => {
     SolvedPuzzle { id, tess, .. } = solved_puzzle()
-    accept_clues(tess, id, loose)
+    accept_puzzle(tess, id, worded(loose))
     _ = joined("Cy")
     tab = sit_down("Tess", "/book")
     expect tab.count(css(".book-answer .street")) == 1

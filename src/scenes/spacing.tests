@@ -1,16 +1,15 @@
 // Spacing alone doesn't answer a send-back.
-import calls { Edit, Seen }
+import calls { Edit }
 import test_tabs { BrowserTab, css }
 import server/scenarios { TestClient, kill, start }
 import ../../share/wording { Wording }
 import ../catalog
 import ../helpers/clubs { solved_puzzle, SolvedPuzzle }
 import ../helpers/old_data { old_member, restart_on_old_data, saved_spacing, start_on_old_data }
-import ../helpers/puzzles { tight }
-import ../helpers/requests { send_back_clues, sheet_for }
+import ../helpers/puzzles { tight, worded }
+import ../helpers/requests { accept_puzzle, send_back_puzzle, sheet_for }
 import ../helpers/screens { status, verdicts }
 import ../main { play }
-import ../vetting
 import ../writing
 
 fn saved(reader: TestClient, id: Str) -> Wording { sheet_for(reader, id).summary.wording }
@@ -29,7 +28,7 @@ fn reword(tab: BrowserTab, title: Str, story: Str, verdict: Str) {
 test "added spaces are saved, but don't answer a send-back" with scenarios, test_tabs {
   play(() => {
     SolvedPuzzle { id, ann, tess, .. } = solved_puzzle(clues: tight)
-    send_back_clues(tess, id, tight, note: "Change the title")
+    send_back_puzzle(tess, id, worded(tight), note: "Change the title")
     tab = ann.open_tab("/puzzles/{id}")
     for (title, story) in [
       ("Pet Parade ", ""),
@@ -40,7 +39,7 @@ test "added spaces are saved, but don't answer a send-back" with scenarios, test
       reword(tab, title, story, "Stands")
       wording = saved(tess, id)
       expect wording.title == title and wording.story == story
-      expect tess.send(Server.vetting.accept(id, Seen.of(wording))) fails e
+      expect accept_puzzle(tess, id, wording) fails e
         and e.message.contains("send-back still stands")
     }
 
@@ -57,7 +56,7 @@ test "a line break in place of a space answers a send-back" with scenarios, test
   play(() => {
     SolvedPuzzle { id, ann, tess, .. } =
       solved_puzzle(clues: tight, story: "Three houses. Three pets.")
-    tess.send(Server.vetting.send_back(id, Seen.of(saved(tess, id)), none, "Change the story"))
+    send_back_puzzle(tess, id, saved(tess, id), note: "Change the story")
     tab = ann.open_tab("/puzzles/{id}")
     reword(tab, "Pet Parade", "Three houses.  Three pets.", "Stands")
     reword(tab, "Pet Parade", "Three houses.\nThree pets.", "Answered")
@@ -80,7 +79,7 @@ test "a puzzle that was accepted after a space stays in the book, until it's sen
     desk = teacher.open_tab("/puzzles/{id}")
     expect status(desk) == "Accepted" and verdicts(desk) == ["Answered"]
 
-    teacher.send(Server.vetting.send_back(id, Seen.of(saved(teacher, id)), none, "Really do"))
+    send_back_puzzle(teacher, id, saved(teacher, id), note: "Really do")
     ann = old_member("Ann")
     spaced = saved(ann, id)
     _ = ann.send(Server.writing.repair(id, Edit.of(spaced, Wording { ..spaced, story: " " })))

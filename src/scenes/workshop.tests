@@ -1,13 +1,11 @@
-import calls { Seen }
 import test_tabs { css }
 import server/scenarios { becomes_true }
 import ../helpers/accounts { joined, signed_in }
 import ../helpers/clubs { small_book, SmallBook, solved_puzzle, SolvedPuzzle }
 import ../helpers/puzzles { answer, loose, rival, tight, worded, wrong }
-import ../helpers/requests { published, repair_clues, send_back_clues, tried, withdraw_puzzle }
+import ../helpers/requests { published, repair_clues, send_back_puzzle, tried, withdraw_puzzle }
 import ../main { play }
 import ../testing
-import ../vetting
 
 test "the workshop counts solves and challenges, and sorts puzzles onto shelves"
     with scenarios, test_tabs {
@@ -57,10 +55,8 @@ test "the Sent back shelf has all such puzzles for a teacher, and a pupil's own 
     SolvedPuzzle { id, ann, bo, tess } = solved_puzzle()
     cys = published(joined("Cy"), title: "Cy's")
     _ = (published(ann, title: "Fine", solution: rival()), tried(bo, cys, rival()))
-    send_back_clues(tess, id, loose, street: rival())
-    tess.send(
-      Server.vetting.send_back(cys, Seen.of(worded(loose, title: "Cy's")), none, "Rename it")
-    )
+    send_back_puzzle(tess, id, worded(loose), street: rival())
+    send_back_puzzle(tess, cys, worded(loose, title: "Cy's"), note: "Rename it")
 
     desk = tess.open_tab("/")
     expect desk.texts(css("[role=tab]"))
@@ -85,8 +81,8 @@ test "a teacher sees all five shelves on a phone, without scrolling sideways"
     with scenarios, test_tabs {
   play(() => {
     SmallBook { tess, parade_id, .. } = small_book()
-    send_back_clues(tess, parade_id, loose, street: rival())
-    send_back_clues(tess, parade_id, loose)
+    send_back_puzzle(tess, parade_id, worded(loose), street: rival())
+    send_back_puzzle(tess, parade_id, worded(loose))
     desk = tess.open_tab("/")
     desk.resize(390, 800)
     expect desk.texts(css("[role=tab]"))
