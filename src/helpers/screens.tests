@@ -70,3 +70,10 @@ pub fn write_note(tab: BrowserTab, note: Str) {
   tab.click("Send back")
   tab.type("What's wrong?", note)
 }
+
+// ## The board
+
+// Each row is its avatar's initial, a name and the totals, as in "A Ann 0 0 2 1".
+pub fn board_rows(tab: BrowserTab) -> List<Text> {
+  tab.texts(css("tbody th, tbody td")).chunks(5).map(row => row.join(" "))
+}

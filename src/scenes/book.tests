@@ -1,10 +1,10 @@
-// The book's numbers, and the answers at its back.
+// What's in the book, its numbers, and the answers at its back.
 import calls { Edit }
 import test_tabs { BrowserTab, css }
 import server/scenarios { becomes_true, kill, start }
 import ../../share/streets { street, Street }
 import ../board
-import ../helpers/accounts { invited, joined }
+import ../helpers/accounts { invited, joined, signed_in }
 import ../helpers/clubs { cat_first, small_book, SmallBook, solved_puzzle, SolvedPuzzle }
 import ../helpers/puzzles { answer, loose, rival, tight, worded }
 import ../helpers/requests {
@@ -25,6 +25,26 @@ fn entries(tab: BrowserTab) -> List<Text> {
   List.filled_by(tab.count(css(".book-answer")), i => {
     entry = ".book-answer:nth-child({i + 1})"
     (tab.texts(css("{entry} h3, {entry} p")) + drawn(tab, entry)).join(", ")
+  })
+}
+
+test "the book has an accepted puzzle until it's challenged" with scenarios, test_tabs {
+  play(() => {
+    (ann, bo) = (joined("Ann"), joined("Bo"))
+    id = published(ann)
+    only_ready = published(ann, title: "Only Ready", solution: rival())
+    _ = (tried(bo, id, answer()), tried(bo, only_ready, rival()))
+    accept_puzzle(signed_in("admin"), id, worded(loose))
+    tab = ann.open_tab("/book")
+    expect tab.texts(css("article h2")) == ["1. Pet Parade"]
+    expect tab.texts(css(".book-page .roof")) == ["red", "yellow", "green"]
+      and tab.count(css(".clues li")) == 3
+
+    _ = tried(bo, id, rival())
+    expect becomes_true(
+      15s,
+      () => tab.is_visible("Puzzles appear here once a teacher accepts them."),
+    )
   })
 }
 

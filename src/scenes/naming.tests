@@ -9,7 +9,7 @@ import ../helpers/accounts { invited, joined, signed_in }
 import ../helpers/clubs { solved_puzzle, SolvedPuzzle }
 import ../helpers/puzzles { loose, rival, tight, worded }
 import ../helpers/requests { accept_puzzle, published, send_back_puzzle, sheet_for, tried }
-import ../helpers/screens { status }
+import ../helpers/screens { board_rows, status }
 import ../main { play }
 import ../people { Person }
 import ../roles { Role }
@@ -52,8 +52,7 @@ test "a corrected name shows on the puzzle, in the book and on the board, and af
       expect tab.texts(css(".book-page hgroup p, .book-answer hgroup p")) == ["By Anne", "By Anne"]
 
       tab.click("Board")
-      rows = tab.texts(css("tbody th, tbody td")).chunks(5).map(row => row.join(" "))
-      expect rows.sorted() == ["A Anne 0 0 1 1", "B Beau 1 0 0 0"]
+      expect board_rows(tab).sorted() == ["A Anne 0 0 1 1", "B Beau 1 0 0 0"]
       expect bo.open_tab("/").is_visible("Your account, Beau")
     }
   })

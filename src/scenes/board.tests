@@ -1,32 +1,13 @@
 import test_tabs { css }
-import server/scenarios { becomes_true }
+import server/scenarios
 import ../../share/streets { street }
 import ../helpers/accounts { joined, signed_in }
 import ../helpers/puzzles { answer, loose, rival, worded, wrong }
 import ../helpers/requests { accept_puzzle, published, tried, withdraw_puzzle }
+import ../helpers/screens { board_rows }
 import ../main { play }
 import ../testing
 import ../writing
-
-test "the book has an accepted puzzle until it's challenged" with scenarios, test_tabs {
-  play(() => {
-    (ann, bo) = (joined("Ann"), joined("Bo"))
-    id = published(ann)
-    only_ready = published(ann, title: "Only Ready", solution: rival())
-    _ = (tried(bo, id, answer()), tried(bo, only_ready, rival()))
-    accept_puzzle(signed_in("admin"), id, worded(loose))
-    tab = ann.open_tab("/book")
-    expect tab.texts(css("article h2")) == ["1. Pet Parade"]
-    expect tab.texts(css(".book-page .roof")) == ["red", "yellow", "green"]
-      and tab.count(css(".clues li")) == 3
-
-    _ = tried(bo, id, rival())
-    expect becomes_true(
-      15s,
-      () => tab.is_visible("Puzzles appear here once a teacher accepts them."),
-    )
-  })
-}
 
 test "the board counts puzzles, leaving out misses, giving up and withdrawals"
     with scenarios, test_tabs {
@@ -44,7 +25,6 @@ test "the board counts puzzles, leaving out misses, giving up and withdrawals"
 
     tab = ann.open_tab("/board")
     expect tab.texts(css("thead th")) == ["Pupil", "Solved", "Challenged", "Written", "In the book"]
-    rows = tab.texts(css("tbody th, tbody td")).chunks(5).map(row => row.join(" "))
-    expect rows == ["A Ann 0 0 2 1", "B Bo 2 1 0 0"]  // Each begins with its avatar's initial.
+    expect board_rows(tab) == ["A Ann 0 0 2 1", "B Bo 2 1 0 0"]
   })
 }
