@@ -77,3 +77,12 @@ pub fn write_note(tab: BrowserTab, note: Str) {
 pub fn board_rows(tab: BrowserTab) -> List<Text> {
   tab.texts(css("tbody th, tbody td")).chunks(5).map(row => row.join(" "))
 }
+
+// ## People
+
+pub fn correct_name(office: BrowserTab, email: Str, name: Str) {
+  office.click("Manage {email}")
+  office.click("Correct name")
+  office.type(css("dialog input"), name)
+  office.click("Save name")
+}

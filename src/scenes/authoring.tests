@@ -3,12 +3,14 @@ import test_tabs { css }
 import server/scenarios { becomes_true, wait }
 import ../../share/clues { clue }
 import ../../share/streets { street }
+import ../../share/wording { Wording }
 import ../catalog
 import ../helpers/accounts { joined, signed_in }
+import ../helpers/clubs { solved_puzzle, SolvedPuzzle }
 import ../helpers/model { everyone, new_puzzle, Opening }
-import ../helpers/puzzles { answer, loose, rival, worded, wrong }
+import ../helpers/puzzles { answer, loose, rival, tight, worded, wrong }
 import ../helpers/requests { accept_puzzle, published, tried, withdraw_puzzle }
-import ../helpers/screens { add_clue, compose, drawn, fill_in, write_puzzle }
+import ../helpers/screens { add_clue, compose, drawn, fill_in, status, write_puzzle }
 import ../main { play }
 import ../writing
 
@@ -47,6 +49,28 @@ test "an author is stopped from giving a false clue, or making one false"
     tab.click("Remove clue 2")
     tab.click("Publish for testing")
     expect tab.is_visible("By Ann · Revision 1")
+  })
+}
+
+test "a title has up to 60 characters, and a story up to 400" with scenarios, test_tabs {
+  play(() => {
+    ann = joined("Ann")
+    tab = ann.open_tab("/write")
+    write_puzzle(tab)
+    tab.type("Title", "t".repeat(61))
+    tab.click("Publish for testing")
+    expect tab.is_visible("Enter a title of up to 60 characters.")
+
+    tab.type("Title", "t".repeat(60))
+    tab.type("Story (optional)", "s".repeat(401))
+    tab.click("Publish for testing")
+    expect tab.is_visible("Keep the story to 400 characters.")
+    expect ann.send(Server.catalog.list()).is_empty()
+
+    tab.type("Story (optional)", "s".repeat(400))
+    tab.click("Publish for testing")
+    expect ann.send(Server.catalog.list()).map(it => it.wording)
+      == [Wording { ..worded(loose, title: "t".repeat(60)), story: "s".repeat(400) }]
   })
 }
 
@@ -105,6 +129,24 @@ test "a repair is retested against every challenge before it's saved" with scena
 
     expect not bo.open_tab("/puzzles/{id}").is_visible("Repair clues")
     expect bo.open_tab("/puzzles/{id}/repair").is_visible("Only its author can change a puzzle.")
+  })
+}
+
+test "reordering the clues makes a revision, in which none is new or removed"
+    with scenarios, test_tabs {
+  play(() => {
+    SolvedPuzzle { id, ann, tess, .. } = solved_puzzle(clues: tight)
+    tab = ann.open_tab("/puzzles/{id}/repair")
+    tab.click("Remove clue 1")
+    add_clue(tab, tight[0])
+    tab.click("Save changes")
+    expect tab.is_visible("By Ann · Revision 2") and status(tab) == "Ready to accept"
+
+    tab.click("Revisions (2)")
+    expect tab.count(css(".revision li")) == 8 and tab.count(css(".revision :is(.badge, del)")) == 0
+    expect tess.open_tab("/puzzles/{id}").texts(css(".advice")) == [
+      "For teachers only: these clues have 1 solution. Only an earlier revision has been solved.",
+    ]
   })
 }
 

@@ -3,6 +3,7 @@ import calls { Edit }
 import test_tabs { BrowserTab, css }
 import server/scenarios { becomes_true, kill, start }
 import ../../share/streets { street, Street }
+import ../../share/wording { Wording }
 import ../board
 import ../helpers/accounts { invited, joined, signed_in }
 import ../helpers/clubs { cat_first, small_book, SmallBook, solved_puzzle, SolvedPuzzle }
@@ -112,17 +113,18 @@ test "a challenged or withdrawn puzzle has no entry, and an empty book has no an
   })
 }
 
+fn long_street() -> Wording { worded(["elsa owns bird"], title: "Long Street") }
+fn long_answer() -> Street { street("elsa bird, dev rabbit, ada cat, cleo dog, ben fish") }
+
 test "a five-house answer fits on a phone, and the entries last through a restart"
     with scenarios, test_tabs {
   play(() => {
     SmallBook { ann, bo, tess, .. } = small_book()
-    wording = worded(["elsa owns bird"], title: "Long Street")
-    long = street("elsa bird, dev rabbit, ada cat, cleo dog, ben fish")
-    id = ann.send(Server.writing.publish(wording, long))
+    id = ann.send(Server.writing.publish(long_street(), long_answer()))
     expect entries(tess.open_tab("/book")).size == 2
 
-    _ = tried(bo, id, long)
-    accept_puzzle(tess, id, wording)
+    _ = tried(bo, id, long_answer())
+    accept_puzzle(tess, id, long_street())
     expected: List<Text> = [
       "1. Long Street, By Ann, red Elsa bird, yellow Dev rabbit, green Ada cat, blue Cleo dog, "
         + "purple Ben fish",
@@ -138,6 +140,23 @@ test "a five-house answer fits on a phone, and the entries last through a restar
     kill()
     start([])
     expect entries(tess.open_tab("/book")) == expected
+  })
+}
+
+test "each puzzle lists its own neighbors and pets alphabetically, for any reader"
+    with scenarios, test_tabs {
+  play(() => {
+    SolvedPuzzle { id, ann, bo, tess } = solved_puzzle(clues: tight)
+    long_id = ann.send(Server.writing.publish(long_street(), long_answer()))
+    expect tried(bo, long_id, long_answer()) == :solved
+    accept_puzzle(tess, id, worded(tight))
+    accept_puzzle(tess, long_id, long_street())
+    for reader in [tess, joined("Cy")] {
+      expect reader.open_tab("/book").texts(css(".book-page p.muted")) == [
+        "Neighbors: Ada, Ben, Cleo, Dev, Elsa. Pets: bird, cat, dog, fish, rabbit.",
+        "Neighbors: Ada, Ben, Cleo. Pets: cat, dog, fish.",
+      ]
+    }
   })
 }
 

@@ -2,27 +2,18 @@
 import calls { Edit }
 import sim { Seed }
 import tasks
-import test_tabs { BrowserTab, css }
+import test_tabs { css }
 import server/scenarios { TestClient, becomes_true, kill, start }
 import ../account
 import ../helpers/accounts { invited, joined, signed_in }
 import ../helpers/clubs { solved_puzzle, SolvedPuzzle }
 import ../helpers/puzzles { loose, rival, tight, worded }
 import ../helpers/requests { accept_puzzle, published, send_back_puzzle, sheet_for, tried }
-import ../helpers/screens { board_rows, status }
+import ../helpers/screens { board_rows, correct_name, status }
 import ../main { play }
 import ../people { Person }
 import ../roles { Role }
 import ../state { UserName }
-
-const name_field = css("dialog input")
-
-fn correct(office: BrowserTab, email: Str, name: Str) {
-  office.click("Manage {email}")
-  office.click("Correct name")
-  office.type(name_field, name)
-  office.click("Save name")
-}
 
 test "a corrected name shows on the puzzle, in the book and on the board, and after a restart"
     with scenarios, test_tabs {
@@ -30,8 +21,8 @@ test "a corrected name shows on the puzzle, in the book and on the board, and af
     SolvedPuzzle { id, ann, bo, tess } = solved_puzzle(clues: tight)
     accept_puzzle(tess, id, worded(tight))
     office = tess.open_tab("/people")
-    correct(office, "ann@example.com", "Anne")
-    correct(office, "bo@example.com", "Beau")
+    correct_name(office, "ann@example.com", "Anne")
+    correct_name(office, "bo@example.com", "Beau")
     expect office.is_visible("Anne")
       and office.is_visible("Beau")
       and office.count(css("dialog")) == 0
@@ -97,7 +88,7 @@ test "People corrects your own name and any that you manage, and changes nothing
       }
 
       before = me.send(Server.people.list())
-      correct(office, person.email, "Zoë {i}")
+      correct_name(office, person.email, "Zoë {i}")
       expect office.is_visible("Zoë {i}")
       expect me.send(Server.people.list()) == with_name(before, person.id, "Zoë {i}")
     }
@@ -141,13 +132,13 @@ test "a corrected name has up to 100 characters, and isn't blank" with scenarios
         .post("/_calls/people/rename", body.replace("NAME", name))
       expect reply.status() == 400 and reply.body.contains(reason)
 
-      correct(office, "bo@example.com", name)
+      correct_name(office, "bo@example.com", name)
       expect office.is_visible(reason)
       office.click("Cancel")
     }
 
     expect bo.send(Server.account.my_name()) == "Bo"
-    correct(office, "bo@example.com", "é".repeat(100))
+    correct_name(office, "bo@example.com", "é".repeat(100))
     expect bo.send(Server.account.my_name()) == "é".repeat(100)
   })
 }

@@ -3,9 +3,10 @@ import server/scenarios { becomes_true, wait }
 import ../../share/streets { Street }
 import ../board
 import ../helpers/accounts { joined }
+import ../helpers/clubs { solved_puzzle, SolvedPuzzle }
 import ../helpers/puzzles { answer, loose, rival, tight, wrong }
 import ../helpers/requests { published, repair_clues, sheet_for, tried }
-import ../helpers/screens { drawn, fill_in }
+import ../helpers/screens { board_rows, drawn, fill_in, status }
 import ../main { play }
 import ../testing
 
@@ -89,6 +90,26 @@ test "a classmate's challenge is refused as a copy only while it fits, and is ot
     expect sheet.challenges.map(it => it.tester) == ["Cy"]
     expect ann.send(Server.board.totals()).map(it => "{it.name} {it.challenged}")
       == ["Ann 0", "Cy 1"]
+  })
+}
+
+test "a miss that a repair lets through is no challenge until it's entered again"
+    with scenarios, test_tabs {
+  play(() => {
+    SolvedPuzzle { id, ann, .. } = solved_puzzle(clues: tight)
+    cy = joined("Cy")
+    expect tried(cy, id, rival()) == :missed
+    repair_clues(ann, id, tight, loose)
+    tab = cy.open_tab("/puzzles/{id}")
+    expect status(tab) == "Ready to accept"
+    expect tab.texts(css(".attempt header .badge")) == ["Not quite"]
+    expect board_rows(ann.open_tab("/board")).sorted() == ["A Ann 0 0 1 0", "B Bo 1 0 0 0"]
+
+    check_answer(tab, rival())
+    expect status(tab) == "Challenged"
+    expect tab.texts(css(".attempt header .badge")) == ["Challenge", "Not quite"]
+    expect board_rows(ann.open_tab("/board")).sorted()
+      == ["A Ann 0 0 1 0", "B Bo 1 0 0 0", "C Cy 0 1 0 0"]
   })
 }
 
