@@ -1,6 +1,7 @@
 // Why a teacher sent a puzzle back. The server tests each revision against these, and the repair
 // screen tests what isn't saved yet.
 import bytes { Bytes }
+import json { Json }
 import unicode
 import ./clues { Clue, fits }
 import ./streets { Street }
@@ -10,25 +11,39 @@ import ./wording { Wording }
 pub type Note = Text
   where not it.is_blank() and it.char_count() <= 400, "Enter a note of up to 400 characters."
 
-// A street that the clues shouldn't allow, or else the words that were sent back.
-//
-// Only earlier releases saved an `exact_wording`, which even a space answers. It stays that way, or
-// a puzzle that was accepted after such an answer would have to leave the book.
-pub type Objection = street(Street) | exact_wording(Wording) | words(Wording)
+pub type Objection =
+  | street(Street)  // that the clues shouldn't allow
 
-pub Objection is Bytes { exact_wording as "wording" }
+  // Today's send-back with no street, which spacing alone doesn't answer.
+  | wording_however_spaced(Wording)
+
+  // Only earlier releases saved this one, which even a space answers. It stays that way, or a
+  // puzzle that was accepted after such an answer would have to leave the book.
+  | legacy_exact_wording(Wording)
+
+// These are the names that saved data and the server's replies already have.
+pub Objection is Bytes {
+  wording_however_spaced as "words", legacy_exact_wording as "wording"
+}
+
+pub Objection is Json {
+  wording_however_spaced as "words", legacy_exact_wording as "exact_wording"
+}
+
+// A street is a second solution, so only a repair can end that objection.
+pub fn Objection.can_be_canceled(self) -> Bool { self is not :street(_) }
 
 // It doesn't take a Wording, since a draft's title may be blank or too long.
 pub fn Objection.applies_to(self, title: Str, story: Str, clues: [Clue]) -> Bool {
   claim if self is :street(street) { result == fits(street, clues) }
-  claim if self is :words(sent) {
+  claim if self is :wording_however_spaced(sent) {
     result
-      == (tidied(sent.title) == tidied(title)
-        and tidied(sent.story) == tidied(story)
+      == (spacing_tidied(sent.title) == spacing_tidied(title)
+        and spacing_tidied(sent.story) == spacing_tidied(story)
         and every clue: Clue { sent.clues.has(clue) == clues.has(clue) })
   }
 
-  claim if self is :exact_wording(sent) {
+  claim if self is :legacy_exact_wording(sent) {
     result
       == (sent.title == title
         and sent.story == story
@@ -37,17 +52,17 @@ pub fn Objection.applies_to(self, title: Str, story: Str, clues: [Clue]) -> Bool
 
   match self {
     :street(street) => fits(street, clues)
-    :words(sent) => tidied(sent.title) == tidied(title)
-      and tidied(sent.story) == tidied(story)
+    :wording_however_spaced(sent) => spacing_tidied(sent.title) == spacing_tidied(title)
+      and spacing_tidied(sent.story) == spacing_tidied(story)
       and are_same(sent.clues, clues)
-    :exact_wording(sent) =>
+    :legacy_exact_wording(sent) =>
       sent.title == title and sent.story == story and are_same(sent.clues, clues)
   }
 }
 
 // Drops the white space at each end, and makes each run of spaces one. Puzzle's claims call this,
 // and the proofs about the store get stuck if it splits the text or builds a Text.
-pub fn tidied(text: Str) -> List<u8> {
+pub fn spacing_tidied(text: Str) -> List<u8> {
   var tidy = List<u8>()
   for byte in unicode.trim(text).bytes {
     if byte != ' ' or tidy.last() != ' ' { tidy.push(byte) }

@@ -121,8 +121,8 @@ pub fn are_send_backs_true(was: Puzzle?, now: Puzzle) -> Bool {
   new_send_backs(was, now).all(it => {
     it.revision == now.revision() and it.canceled_by is none and match it.objection {
       :street(street) => fits(street, now.latest.clues) and cast_of(street) == cast_of(now.answer)
-      :words(wording) => wording == now.wording()
-      :exact_wording(_) => false  // A space would answer it.
+      :wording_however_spaced(wording) => wording == now.wording()
+      :legacy_exact_wording(_) => false  // A space would answer it.
     }
   })
 }

@@ -4,7 +4,7 @@ must not panic
 import calls
 import server/store
 import ../share/clues { Clue, fits }
-import ../share/objections { Note, Objection, tidied }
+import ../share/objections { Note, Objection, spacing_tidied }
 import ../share/refusals
 import ../share/streets { cast_of, Street }
 import ../share/wording { can_publish, problem_with, Story, Title, Wording }
@@ -64,21 +64,33 @@ pub type Puzzle {
   claim if @stage == :accepted {
     every sent in @send_backs { not sent.stands(@title, @story, @latest.clues) }
   }
-  // Whatever `stands` says, the book never has a second solution that a teacher pointed out, or
-  // words that one objected to, however they're spaced.
+  // The next three spell that out for each kind of objection, and don't call `stands`, so that they
+  // don't share its mistakes.
+  //
+  // No second solution that a teacher pointed out fits an accepted puzzle.
   claim every sent in @send_backs {
-    match sent.objection {
-      :street(street) =>
-        sent.canceled_by is none and (@stage != :accepted or not fits(street, @latest.clues))
-      :words(wording) => @stage != :accepted
-        or sent.canceled_by is not none
-        or tidied(wording.title) != tidied(@title)
-        or tidied(wording.story) != tidied(@story)
+    if @stage == :accepted and sent.objection is :street(street) { not fits(street, @latest.clues) }
+  }
+  // Unless the send-back was canceled, an accepted puzzle differs from the wording that was sent
+  // back by more than spacing.
+  claim every sent in @send_backs {
+    if @stage == :accepted and sent.objection is :wording_however_spaced(wording) {
+      sent.canceled_by is not none
+        or spacing_tidied(wording.title) != spacing_tidied(@title)
+        or spacing_tidied(wording.story) != spacing_tidied(@story)
         or wording.clues != @latest.clues
-      :exact_wording(wording) => @stage != :accepted
-        or sent.canceled_by is not none
+    }
+  }
+  // If an earlier release saved that send-back, any difference will do, even a space.
+  claim every sent in @send_backs {
+    if @stage == :accepted and sent.objection is :legacy_exact_wording(wording) {
+      sent.canceled_by is not none
         or wording != Wording { title: @title, story: @story, clues: @latest.clues }
     }
+  }
+  // A send-back with a street is never canceled, whatever the puzzle's stage.
+  claim every sent in @send_backs {
+    if sent.objection is :street(_) { sent.canceled_by is none }
   }
   // No repair could rule out the answer itself.
   claim every sent in @send_backs { sent.objection != :street(@answer) }
@@ -313,7 +325,12 @@ pub fn Puzzle.send_back(edit self, teacher_id: Str, note: Note, street: Street?,
   claim if succeeds { @status() == :sent_back }
 
   // It adds just what the teacher sent, and no challenge.
-  spec objection = if street is some(it) { Objection.street(it) } else { :words(old @wording()) }
+  spec objection = if street is some(it) {
+    Objection.street(it)
+  } else {
+    :wording_however_spaced(old @wording())
+  }
+
   spec made = SendBack { teacher_id, note, objection, revision: old @revision(), at: now }
   claim if succeeds { @send_backs == (old @send_backs) + [made] }
   claim identical(self, Puzzle { ..old self, stage: @stage, send_backs: @send_backs })
@@ -328,7 +345,11 @@ pub fn Puzzle.send_back(edit self, teacher_id: Str, note: Note, street: Street?,
   @send_backs.push(SendBack {
     teacher_id,
     note,
-    objection: if street is some(attached) { :street(attached) } else { :words(@wording()) },
+    objection: if street is some(attached) {
+      :street(attached)
+    } else {
+      :wording_however_spaced(@wording())
+    },
     revision: @revision(),
     at: now,
   })
@@ -349,7 +370,7 @@ pub fn Puzzle.cancel_send_back(edit self, teacher_id: Str, number: Int) {
   @check_not_withdrawn()
   if not (1 <= number <= @send_backs.size) { fail calls.invalid("There's no such send-back.") }
   edit sent = @send_backs[number - 1]
-  if sent.objection is :street(_) {
+  if not sent.objection.can_be_canceled() {
     fail calls.invalid("A send-back with a street can't be canceled.")
   }
 

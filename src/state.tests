@@ -393,8 +393,8 @@ test "adding a send-back that's about another revision, wording or cast, or that
   forged = each(
     SendBack { ..from_tess(), revision: 2 },
     SendBack { ..from_tess(), canceled_by: "tess" },
-    SendBack { ..from_tess(), objection: :words(worded(tight)) },
-    SendBack { ..from_tess(), objection: :exact_wording(worded(loose)) },
+    SendBack { ..from_tess(), objection: :wording_however_spaced(worded(tight)) },
+    SendBack { ..from_tess(), objection: :legacy_exact_wording(worded(loose)) },
     SendBack { ..from_tess(), objection: :street(wrong()) },
     SendBack { ..from_tess(), objection: :street(extended(rival(), 1)) },
   )

@@ -14,7 +14,7 @@ pub view SendBacks(sheet: Sheet, title: Str, story: Str, clues: [Clue]) {
       for sent in reverse sheet.send_backs {
         <SendBackCard sent={sent} applies={sent.objection.applies_to(title, story, clues)}>
           if sheet.allowed.has(:cancel)
-              and sent.objection is not :street(_)
+              and sent.objection.can_be_canceled()
               and not sent.is_canceled {
             <CancelButton id={sheet.summary.id} number={sent.number}/>
           }

@@ -4,6 +4,7 @@ import test_tabs { BrowserTab, css }
 import server/scenarios { TestClient, kill, start }
 import ../../share/wording { Wording }
 import ../catalog
+import ../catalog
 import ../helpers/clubs { solved_puzzle, SolvedPuzzle }
 import ../helpers/old_data { old_member, restart_on_old_data, saved_spacing, start_on_old_data }
 import ../helpers/puzzles { tight, worded }
@@ -86,6 +87,10 @@ test "a puzzle that was accepted after a space stays in the book, until it's sen
     restart_on_old_data()
     later = ann.open_tab("/puzzles/{id}")
     expect status(later) == "Sent back" and verdicts(later) == ["Stands", "Answered"]
+
+    // A page that's still open from an earlier release knows the two kinds by these names.
+    reply = ann.post_call(Server.catalog.sheet(id))
+    expect reply.contains(`"objection":{"exact_wording"`) and reply.contains(`"objection":{"words"`)
   })
 }
 
