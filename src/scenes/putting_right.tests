@@ -63,6 +63,34 @@ test "a refusal is scrolled into view, and doesn't come back when a change is un
   })
 }
 
+test "a refusal goes at the next press, even one that a field stops" with scenarios, test_tabs {
+  play(() => {
+    ann = joined("Ann")
+    tab = ann.open_tab("/puzzles/{published(ann)}/repair")
+    for _ in loose { tab.click("Remove clue 1") }
+    tab.click("Save changes")
+    tab.type("Title", "t".repeat(61))
+    expect refusals(tab) == ["Add at least one clue."]
+    tab.click("Save changes")
+    expect refusals(tab).is_empty() and tab.is_visible("Enter a title of up to 60 characters.")
+  })
+}
+
+test "a refusal that comes after its street has changed isn't shown" with scenarios, test_tabs {
+  play(() => {
+    (ann, bo) = (joined("Ann"), joined("Bo"))
+    id = published(ann)
+    bo.send(Server.testing.give_up(id))
+    tab = bo.open_tab("/puzzles/{id}")
+    fill_in(tab, answer())
+    tab.set_network(:late_request(5s))
+    tab.click("Check my answer")
+    tab.type("Pet in the red house", "cat")
+    wait(20s)
+    expect refusals(tab).is_empty()
+  })
+}
+
 // ## Each refusal, and each change
 
 table Mistake    | words: Str {
