@@ -12,6 +12,8 @@ pub type Story = Text where it.char_count() <= 400, "Keep the story to 400 chara
 
 pub data Wording { title: Title, story: Story, clues: List<Clue> }
 
+pub const too_many_clues = "A puzzle can have up to {max_clues} clues."
+
 pub const repeated_answer = "You've already published a puzzle with this answer. "
   + "Repair that one if it's still open, or choose a different answer."
 
@@ -27,7 +29,7 @@ pub fn problem_with(clues: [Clue], answer: Street) -> Text? {
   claim (result is none) == can_publish(clues, answer)
 
   if clues.is_empty() { return "Add at least one clue." }
-  if clues.size > max_clues { return "A puzzle can have up to {max_clues} clues." }
+  if clues.size > max_clues { return too_many_clues }
   if clues.first_where(it => not it.makes_sense()) is some(clue) {
     return "“{clue.sentence()}” isn't one of the club's kinds of clue."
   }

@@ -9,7 +9,7 @@ import ../../src/writing
 import ./history { Challenges }
 import ./houses { StreetPicture }
 import ./layout { Shell }
-import ./refusal_note { Refusal, RefusalNote, Work }
+import ./refusal_note { last_refusal, RefusalNote, StreetAndClues }
 import ./send_backs { SendBacks }
 import ./slots
 import ./wording_fields { ClueFields, TitleFields }
@@ -35,21 +35,15 @@ view RepairForm(sheet: Sheet, answer: Street) {
   var draft = Draft.of(sheet.summary.wording)
   live clues = @draft.clues.value() else []
   live ruled_out = sheet.challenges.count(it => not fits(it.street, @clues))
-  live work = Work { street: slots.of(answer), clues: @clues }
-  var refusal: Refusal? = none
+  live refusal = last_refusal(StreetAndClues { street: slots.of(answer), clues: @clues })
 
   <form
     class="full-width"
     edits={edit @draft}
     key={@id}
     on.submit={
-      @refusal = none
-      sent = copy @work
-      await Server.writing.repair(@id, form) catch e {
-        @refusal = Refusal(e, sent)
-        return
-      }
-
+      sending = @refusal.start_sending()
+      await Server.writing.repair(@id, form) catch e { return @refusal.show(e, sending) }
       router.push("/puzzles/{@id}")
     }
   >
@@ -90,6 +84,6 @@ view RepairForm(sheet: Sheet, answer: Street) {
       </div>
     </div>
     <drafts.Autosave name="repair"/>
-    <RefusalNote refusal={edit @refusal} work={@work}/>
+    <RefusalNote refusal={@refusal}/>
   </form>
 }

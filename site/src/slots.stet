@@ -1,5 +1,6 @@
 // A street that's still being filled in.
 import json { Json }
+import ../../share/refusals
 import ../../share/streets { Home, Neighbor, Pet, Street }
 
 pub data Slot { neighbor: Neighbor? = none, pet: Pet? = none }
@@ -20,6 +21,10 @@ pub fn street(slots: [Slot]) -> Street? {
   }
 
   Street.of(homes)
+}
+
+pub fn street_to_send(slots: [Slot]) -> Street {
+  street(slots) else fail refusals.about(:street, "Put a neighbor and a pet in every house first.")
 }
 
 // Whoever is taken from another house swaps with the one who was here, so nobody is in two.

@@ -2,12 +2,11 @@
 import storage
 import widgets/dialog
 import ../../share/clues { Clue }
-import ../../share/refusals
 import ../../src/catalog { Sheet, ShownAttempt }
 import ../../src/testing
 import ./clue_list { ClueList }
 import ./houses { CastList, StreetPicker }
-import ./refusal_note { Refusal, RefusalNote, Work }
+import ./refusal_note { last_refusal, RefusalNote, StreetAndClues }
 import ./scratchpad { Scratchpad }
 import ./slots { Slot }
 
@@ -26,13 +25,10 @@ pub view Solver(sheet: Sheet, children: view()) {
     it.revision == @puzzle.revision and slots.of(it.street) == @chosen
   })
 
-  live work = Work { street: @chosen, clues: @puzzle.wording.clues }
-  var refusal: Refusal? = none
+  live refusal = last_refusal(StreetAndClues { street: @chosen, clues: @puzzle.wording.clues })
 
   fn check() {
-    street = slots.street(@chosen)
-      else fail refusals.about(:street, "Put a neighbor and a pet in every house first.")
-    _ = await Server.testing.attempt(@puzzle.id, @puzzle.revision, street)
+    _ = await Server.testing.attempt(@puzzle.id, @puzzle.revision, slots.street_to_send(@chosen))
   }
 
   <div class="bench">
@@ -46,9 +42,8 @@ pub view Solver(sheet: Sheet, children: view()) {
     <div class="card stack">
       <form
         on.submit={
-          @refusal = none
-          sent = copy @work
-          await check() catch e { @refusal = Refusal(e, sent) }
+          sending = @refusal.start_sending()
+          await check() catch e { @refusal.show(e, sending) }
         }
       >
         <h2>
@@ -73,7 +68,7 @@ pub view Solver(sheet: Sheet, children: view()) {
           </button>
           if sheet.answer is none { <GiveUpButton id={@puzzle.id}/> }
         </div>
-        <RefusalNote refusal={edit @refusal} work={@work}/>
+        <RefusalNote refusal={@refusal}/>
       </form>
       <Scratchpad puzzle_id={@puzzle.id} cast={@puzzle.cast}/>
     </div>

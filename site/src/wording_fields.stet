@@ -3,7 +3,7 @@ import editing { Draft }
 import icons { Icon }
 import ../../share/clues { Clue, ClueKind }
 import ../../share/streets { cast_of, House, Street, Thing }
-import ../../share/wording { max_clues, Wording }
+import ../../share/wording { max_clues, too_many_clues, Wording }
 import ./layout { Field }
 
 pub view TitleFields(edit wording: Draft<Wording>) {
@@ -119,7 +119,7 @@ fn pick<T: Equal + Copy + Owned>(options: [T], wanted: T?) -> T {
 }
 
 fn obstacle_to(clue: Clue, clues: [Clue], answer: Street, has_chosen: Bool) -> Text? {
-  if clues.size >= max_clues { return "A puzzle can have up to {max_clues} clues." }
+  if clues.size >= max_clues { return too_many_clues }
   if clues.has(clue) { return "You have that clue." }
   if clue.holds(answer) { return none }
   if has_chosen { "That isn't true of your answer." } else { "Choose a clue to add." }

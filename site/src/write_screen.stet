@@ -5,14 +5,13 @@ import icons { Icon }
 import random
 import router
 import widgets/toasts
-import ../../share/refusals
 import ../../share/streets { Cast, max_houses, min_houses, Neighbor, Pet, Street }
 import ../../share/wording { repeated_answer, Wording }
 import ../../src/account
 import ../../src/writing
 import ./houses { StreetPicker }
 import ./layout { Shell }
-import ./refusal_note { Refusal, RefusalNote, Work }
+import ./refusal_note { last_refusal, RefusalNote, StreetAndClues }
 import ./slots { Slot }
 import ./wording_fields { ClueFields, TitleFields }
 
@@ -32,30 +31,23 @@ view WriteScreen() at "/write" in Shell {
 data NewPuzzle { wording: Wording, answer: List<Slot> }
 
 fn publish(puzzle: NewPuzzle) -> Text {
-  answer = slots.street(puzzle.answer)
-    else fail refusals.about(:street, "Put a neighbor and a pet in every house first.")
-  await Server.writing.publish(puzzle.wording, answer)
+  await Server.writing.publish(puzzle.wording, slots.street_to_send(puzzle.answer))
 }
 
 view NewPuzzleForm(used_answers: [Street]) {
   var draft = Draft<NewPuzzle>.blank().preset((edit new) => new.answer.set(slots.empty(min_houses)))
   live answer = @draft.answer.value() else []
   live is_used = slots.street(@answer) is some(street) and used_answers.has(street)
-  live work = Work { street: @answer, clues: @draft.wording.clues.value() else [] }
-  var refusal: Refusal? = none
+  live clues = @draft.wording.clues.value() else []
+  live refusal = last_refusal(StreetAndClues { street: @answer, clues: @clues })
 
   <form
     class="full-width"
     edits={edit @draft}
     key={1}
     on.submit={
-      @refusal = none
-      sent = copy @work
-      id = await publish(form) catch e {
-        @refusal = Refusal(e, sent)
-        return
-      }
-
+      sending = @refusal.start_sending()
+      id = await publish(form) catch e { return @refusal.show(e, sending) }
       form.reset()
       toasts.show("Published. Your classmates can test it now.", kind: :success)
       router.push("/puzzles/{id}")
@@ -75,7 +67,7 @@ view NewPuzzleForm(used_answers: [Street]) {
     </div>
     <drafts.Autosave name="new puzzle"/>
     <footer><button class="primary">"Publish for testing"</button></footer>
-    <RefusalNote refusal={edit @refusal} work={@work}/>
+    <RefusalNote refusal={@refusal}/>
   </form>
 }
 
