@@ -9,7 +9,7 @@ import ../share/streets { Cast, cast_of, Street }
 import ../share/wording { Wording }
 import ./puzzle { Attempt, Challenge, Finish, Puzzle, Revision, SendBack, Stage, Status }
 import ./roles { is_teacher, Role }
-import ./state { State }
+import ./state { opened, State }
 
 // What someone is to a puzzle. A pupil who becomes a teacher is still their own puzzles' author.
 pub type Relation = author | teacher | classmate
@@ -22,11 +22,6 @@ fn relation(user_id: Str, rank: Int, puzzle: Puzzle) -> Relation {
 // The rule as NOTES.md gives it, which the claims below hold the code to.
 spec fn may_see_puzzle(user_id: Str, rank: Int, puzzle: Puzzle) -> Bool {
   puzzle.stage != :withdrawn or rank >= 1 or user_id == puzzle.author_id
-}
-
-// main.stet lists the functions that may reach this.
-fn opened<T: Copy + Owned>(row: Private<T>) -> T {
-  row.read(private_rows.read_as(row.owner)) else never
 }
 
 pub const no_such_puzzle = "There's no such puzzle. It may have been withdrawn."
@@ -77,15 +72,13 @@ fn answers_by(db: State, author_id: Str) -> List<Street> {
   claim every answer: Street { result.has(answer) == is_answer_by(db, author_id, answer) }
 
   db.puzzle_ids_by(author_id).map(id => {
-    opened(db.puzzles.get(id) else panic("its id was just listed")).answer
+    (opened(db.puzzles.get(id)) else panic("its id was just listed")).answer
   })
 }
 
 spec fn is_answer_by(db: State, author_id: Str, answer: Street) -> Bool {
   any id: Text {
-    db.puzzles.row(id) is some(row)
-      and opened(row).author_id == author_id
-      and opened(row).answer == answer
+    db.puzzle_at(id) is some(saved) and saved.author_id == author_id and saved.answer == answer
   }
 }
 
@@ -93,7 +86,7 @@ spec fn is_answer_by(db: State, author_id: Str, answer: Street) -> Bool {
 pub fn puzzle_to(db: State, tx: Tx, action: Action, id: Str) -> Puzzle {
   claim if succeeds { may_see_puzzle(tx.user_id, tx.role, result) }
 
-  puzzle = opened(db.puzzles.get(id) else fail calls.not_found(no_such_puzzle))
+  puzzle = opened(db.puzzles.get(id)) else fail calls.not_found(no_such_puzzle)
   who = relation(tx.user_id, tx.role, puzzle)
   if refusal(action, who, puzzle.stage) is some(reason) { fail calls.forbidden(reason) }
 
@@ -108,7 +101,7 @@ pub fn own_attempts(db: State, tx: Tx, id: Str) -> List<Attempt> {
     any key, row in db.all_attempts().contents() { key.1 == tx.user_id and opened(row) == made }
   }
 
-  db.all_attempts().all().under((id, tx.user_id)).values().map(row => opened(row))
+  db.all_attempts().all().under((id, tx.user_id)).values().map(row => opened(row) else never)
 }
 
 // ## Accounts
@@ -164,12 +157,12 @@ fn may_see_answer(user: User, puzzle: Puzzle) -> Bool {
 
 pub fn visible_puzzle(db: State, user: User, id: Str) -> Visible? {
   claim (result is not none)
-    == (db.puzzles.get(id) is some(row) and may_see_puzzle(user.id, user.role, opened(row)))
+    == (db.puzzle_at(id) is some(saved) and may_see_puzzle(user.id, user.role, saved))
 
   // Only its author and the teachers see a puzzle's send-backs, and they see them all.
-  claim if result is some(shown) and db.puzzles.get(id) is some(row) {
-    if user.role >= 1 or user.id == opened(row).author_id {
-      shown.send_backs == opened(row).send_backs
+  claim if result is some(shown) and db.puzzle_at(id) is some(saved) {
+    if user.role >= 1 or user.id == saved.author_id {
+      shown.send_backs == saved.send_backs
     } else {
       shown.send_backs.is_empty()
     }
@@ -180,7 +173,7 @@ pub fn visible_puzzle(db: State, user: User, id: Str) -> Visible? {
 
 // Returns the whole puzzle, or none if the user may see no part of it.
 fn puzzle_for(db: State, user: User, id: Str) -> Puzzle? {
-  puzzle = opened(try db.puzzles.get(id))
+  puzzle = try opened(db.puzzles.get(id))
   is_hidden = puzzle.stage == :withdrawn and relation(user.id, user.role, puzzle) == :classmate
   if is_hidden { none } else { puzzle }
 }
@@ -224,9 +217,9 @@ pub data VisibleAttempt { id: Text, tester_id: Text, attempt: Attempt }
 
 pub fn visible_attempts(db: State, user: User, id: Str) -> List<VisibleAttempt> {
   claim every made in result {
-    db.puzzles.get(id) is some(row)
-      and may_see_puzzle(user.id, user.role, opened(row))
-      and (made.tester_id == user.id or may_see_answer(user, opened(row)))
+    db.puzzle_at(id) is some(saved)
+      and may_see_puzzle(user.id, user.role, saved)
+      and (made.tester_id == user.id or may_see_answer(user, saved))
   }
 
   visible_attempt_keys(db, user, id).map(key => visible_attempt(key, db.all_attempts().get(key)))
@@ -239,5 +232,5 @@ pub fn visible_attempt_keys(db: State, user: User, id: Str) -> List<(Text, Text,
 
 fn visible_attempt(key: (Text, Text, Text), row: Private<Attempt>?) -> VisibleAttempt {
   (_, tester_id, id) = key
-  VisibleAttempt { id, tester_id, attempt: opened(row else panic("its key was just listed")) }
+  VisibleAttempt { id, tester_id, attempt: opened(row) else panic("its key was just listed") }
 }

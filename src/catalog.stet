@@ -7,7 +7,6 @@ import ../share/streets { Cast, Street }
 import ../share/wording { Wording }
 import ./access { Action, Relation, Visible, VisibleAttempt }
 import ./account { name_of }
-import ./privacy { puzzle_in }
 import ./puzzle { Ending, Outcome, Puzzle, SendBack, Status }
 import ./solutions { Solutions }
 import ./state { Names, State }
@@ -82,7 +81,7 @@ export query book(user: User, db: State) -> List<BookPuzzle> {
   // It has just the accepted puzzles, in order, and numbered with no gaps.
   claim if succeeds {
     every id: Text {
-      result.any(it => it.id == id) == (puzzle_in(db, id)?.stage == :accepted)
+      result.any(it => it.id == id) == (db.puzzle_at(id)?.stage == :accepted)
     }
   }
 
@@ -217,7 +216,7 @@ fn attempts(names: Names, user: User, made: [VisibleAttempt]) -> List<ShownAttem
 // ## For the book's claims
 
 spec fn is_true_to_its_puzzle(entry: BookPuzzle, user: User, db: State) -> Bool {
-  saved = puzzle_in(db, entry.id) else return false
+  saved = db.puzzle_at(entry.id) else return false
   entry.summary.id == entry.id
     and entry.summary.wording == saved.wording()
     and entry.summary.author == name_of(db.names, saved.author_id)
@@ -243,20 +242,20 @@ spec fn is_as_saved(shown: Visible?, user: User, saved: Puzzle?) -> Bool {
 }
 
 proof fn shown_as_saved(db: State, user: User, id: Text) {
-  claim is_as_saved(access.visible_puzzle(db, user, id), user, puzzle_in(db, id))
+  claim is_as_saved(access.visible_puzzle(db, user, id), user, db.puzzle_at(id))
 }
 
 proof fn listed_as_saved(db: State, user: User) {
   spec puzzles = access.visible_puzzles(db, user)
   claim puzzles.strictly_sorted((a, b) => a.0 < b.0)
-  claim every id: Text { puzzle_in(db, id) is none or puzzles.any(it => it.0 == id) }
-  claim every it in puzzles { is_as_saved(it.1, user, puzzle_in(db, it.0)) }
+  claim every id: Text { db.puzzle_at(id) is none or puzzles.any(it => it.0 == id) }
+  claim every it in puzzles { is_as_saved(it.1, user, db.puzzle_at(it.0)) }
 
   ids = db.puzzles.keys_in(:all)
   prove puzzles.size == ids.size and every i in 0..ids.size { puzzles[i].0 == ids[i] }
   prove ids.strictly_sorted((a, b) => a < b)
   prove every it in puzzles { identical(it.1, access.visible_puzzle(db, user, it.0)) }
-  prove every it in puzzles { is_as_saved(it.1, user, puzzle_in(db, it.0)) } by {
+  prove every it in puzzles { is_as_saved(it.1, user, db.puzzle_at(it.0)) } by {
     shown_as_saved(db, user, it.0)
   }
 }

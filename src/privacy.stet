@@ -1,7 +1,6 @@
 // Proves that what a classmate reads doesn't depend on what's hidden from them. Nothing calls this
 // code. Each query that reads puzzles or attempts needs a function here.
 import server/backend { Tx, User }
-import server/private_rows
 import ../share/clues { Clue, fits }
 import ../share/streets { cast_of, Street }
 import ../share/wording { Wording }
@@ -99,12 +98,10 @@ fn reply<T, E>(ask: fn() -> T fails E) -> Reply<T, E> {
 // Others may have made any attempts at all at the puzzles that the user is kept out of.
 spec fn states_alike(user: User, one: State, other: State) -> Bool {
   identical(one.names, other.names)
-    and (every id: Text {
-      puzzles_alike(user, puzzle_in(one, id), puzzle_in(other, id))
-    })
+    and (every id: Text { puzzles_alike(user, one.puzzle_at(id), other.puzzle_at(id)) })
     and every key: (Text, Text, Text) {
       identical(one.all_attempts().row(key), other.all_attempts().row(key))
-        or (key.1 != user.id and puzzle_in(one, key.0) is some(it) and is_kept_out(user, it))
+        or (key.1 != user.id and one.puzzle_at(key.0) is some(it) and is_kept_out(user, it))
     }
 }
 
@@ -112,7 +109,7 @@ spec fn states_alike(user: User, one: State, other: State) -> Bool {
 spec fn own_puzzles_alike(user_id: Str, one: State, other: State) -> Bool {
   every id: Text {
     identical(one.puzzles.row(id), other.puzzles.row(id))
-      or (puzzle_in(one, id)?.author_id != user_id and puzzle_in(other, id)?.author_id != user_id)
+      or (one.puzzle_at(id)?.author_id != user_id and other.puzzle_at(id)?.author_id != user_id)
   }
 }
 
@@ -175,11 +172,6 @@ spec fn is_kept_out(user: User, puzzle: Puzzle) -> Bool {
     or (puzzle.stage == :withdrawn and user.role < 1 and user.id != puzzle.author_id)
 }
 
-pub spec fn puzzle_in(db: State, id: Str) -> Puzzle? {
-  row = try db.puzzles.row(id)
-  row.read(private_rows.read_as(row.owner))
-}
-
 // ## Lemmas
 
 proof fn challenges_agree(these: [Challenge], those: [Challenge], user_id: Str, clues: [Clue]) {
@@ -208,9 +200,9 @@ proof fn puzzle_agrees(user: User, one: State, other: State, id: Text) {
   require states_alike(user, one, other)
   claim identical(access.visible_puzzle(one, user, id), access.visible_puzzle(other, user, id))
 
-  prove puzzles_alike(user, puzzle_in(one, id), puzzle_in(other, id))
+  prove puzzles_alike(user, one.puzzle_at(id), other.puzzle_at(id))
 
-  if puzzle_in(one, id) is some(a) and puzzle_in(other, id) is some(b) and not identical(a, b) {
+  if one.puzzle_at(id) is some(a) and other.puzzle_at(id) is some(b) and not identical(a, b) {
     parts_agree(user, a, b)
   }
 }
@@ -223,7 +215,7 @@ proof fn puzzles_agree(user: User, one: State, other: State) {
   prove every id: Text {
     (one.puzzles.row(id) is none) == (other.puzzles.row(id) is none)
   } by {
-    prove puzzles_alike(user, puzzle_in(one, id), puzzle_in(other, id))
+    prove puzzles_alike(user, one.puzzle_at(id), other.puzzle_at(id))
   }
 
   same_members_sorted(these, those, (a, b) => a < b)
@@ -249,7 +241,7 @@ proof fn attempts_agree(user: User, one: State, other: State, id: Text) {
   require states_alike(user, one, other)
   claim identical(access.visible_attempts(one, user, id), access.visible_attempts(other, user, id))
 
-  prove puzzles_alike(user, puzzle_in(one, id), puzzle_in(other, id))
+  prove puzzles_alike(user, one.puzzle_at(id), other.puzzle_at(id))
 
   these = access.visible_attempt_keys(one, user, id)
   those = access.visible_attempt_keys(other, user, id)

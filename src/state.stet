@@ -39,10 +39,22 @@ pub PuzzleIndexes is store.Indexes<Text, Private<Puzzle>> {
   }
 }
 
+// How code looks inside a saved puzzle or attempt. main.stet lists the functions that may reach
+// this, and the compiler refuses any other.
+pub fn opened<T: Copy + Owned>(row: Private<T>?) -> T? {
+  stored = try row
+  stored.read(private_rows.read_as(stored.owner))
+}
+
+// How a claim looks inside a saved puzzle. It doesn't call `opened`, so that it doesn't share its
+// mistakes.
+pub spec fn State.puzzle_at(self, id: Str) -> Puzzle? {
+  row = try @puzzles.row(id)
+  row.read(private_rows.read_as(row.owner))
+}
+
 pub fn State.puzzle_ids_by(self, author_id: Str) -> List<Text> {
-  claim every id: Text {
-    result.has(id) == (opened(@puzzles.row(id))?.author_id == author_id)
-  }
+  claim every id: Text { result.has(id) == (@puzzle_at(id)?.author_id == author_id) }
 
   claim result.strictly_sorted((a, b) => a < b)
 
@@ -337,8 +349,6 @@ fn State.has_copy_of(self, id: Str, puzzle: Puzzle) -> Bool {
   })
 }
 
-pub spec fn State.puzzle_at(self, id: Str) -> Puzzle? { opened(@puzzles.row(id)) }
-
 // Takes publishing from what it has tested to what the rule against copies asks.
 pub proof fn is_no_copy(db: State, id: Str, puzzle: Puzzle) {
   require every other_id: Text {
@@ -370,9 +380,4 @@ fn State.streets_tried(self, id: Str, tester_id: Str, revision: Int) -> List<Str
 fn street_at(row: Private<Attempt>, revision: Int) -> Street? {
   made = try opened(row)
   if made.revision == revision { made.street } else { none }
-}
-
-fn opened<T: Copy + Owned>(row: Private<T>?) -> T? {
-  stored = try row
-  stored.read(private_rows.read_as(stored.owner))
 }
