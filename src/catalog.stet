@@ -7,7 +7,8 @@ import ../share/streets { Cast, Street }
 import ../share/wording { Wording }
 import ./access { Action, Relation, Visible, VisibleAttempt }
 import ./account { name_of }
-import ./puzzle { Ending, Outcome, Puzzle, SendBack, Status }
+import ./book_lemmas
+import ./puzzle { Ending, Outcome, SendBack, Status }
 import ./solutions { Solutions }
 import ./state { Names, State }
 
@@ -97,8 +98,16 @@ export query book(user: User, db: State) -> List<BookPuzzle> {
     every entry in result { is_true_to_its_puzzle(entry, user, db) }
   }
 
-  proof listed_as_saved(db, user)
+  proof book_lemmas.listed_as_saved(db, user)
   book_of(db.names, user, access.visible_puzzles(db, user))
+}
+
+spec fn is_true_to_its_puzzle(entry: BookPuzzle, user: User, db: State) -> Bool {
+  saved = db.puzzle_at(entry.id) else return false
+  entry.summary.id == entry.id
+    and entry.summary.wording == saved.wording()
+    and entry.summary.author == name_of(db.names, saved.author_id)
+    and book_lemmas.is_answer_for(user, saved, entry.answer)
 }
 
 // These helpers aren't given the State, so privacy.stet's proofs needn't look inside them.
@@ -211,51 +220,4 @@ fn attempts(names: Names, user: User, made: [VisibleAttempt]) -> List<ShownAttem
     outcome: it.attempt.outcome,
     at: it.attempt.at,
   })
-}
-
-// ## For the book's claims
-
-spec fn is_true_to_its_puzzle(entry: BookPuzzle, user: User, db: State) -> Bool {
-  saved = db.puzzle_at(entry.id) else return false
-  entry.summary.id == entry.id
-    and entry.summary.wording == saved.wording()
-    and entry.summary.author == name_of(db.names, saved.author_id)
-    and is_answer_for(user, saved, entry.answer)
-}
-
-// This doesn't call access.stet, so that it doesn't share its mistakes.
-spec fn is_answer_for(user: User, saved: Puzzle, shown: Street?) -> Bool {
-  if user.role >= 1 or user.id == saved.author_id or saved.finishes.has(user.id) {
-    shown == saved.answer
-  } else {
-    shown is none
-  }
-}
-
-spec fn is_as_saved(shown: Visible?, user: User, saved: Puzzle?) -> Bool {
-  puzzle = saved else return shown is none
-  part = shown else return puzzle.stage != :accepted
-  (part.status == :accepted) == (puzzle.stage == :accepted)
-    and part.wording == puzzle.wording()
-    and part.author_id == puzzle.author_id
-    and is_answer_for(user, puzzle, part.answer)
-}
-
-proof fn shown_as_saved(db: State, user: User, id: Text) {
-  claim is_as_saved(access.visible_puzzle(db, user, id), user, db.puzzle_at(id))
-}
-
-proof fn listed_as_saved(db: State, user: User) {
-  spec puzzles = access.visible_puzzles(db, user)
-  claim puzzles.strictly_sorted((a, b) => a.0 < b.0)
-  claim every id: Text { db.puzzle_at(id) is none or puzzles.any(it => it.0 == id) }
-  claim every it in puzzles { is_as_saved(it.1, user, db.puzzle_at(it.0)) }
-
-  ids = db.puzzles.keys_in(:all)
-  prove puzzles.size == ids.size and every i in 0..ids.size { puzzles[i].0 == ids[i] }
-  prove ids.strictly_sorted((a, b) => a < b)
-  prove every it in puzzles { identical(it.1, access.visible_puzzle(db, user, it.0)) }
-  prove every it in puzzles { is_as_saved(it.1, user, db.puzzle_at(it.0)) } by {
-    shown_as_saved(db, user, it.0)
-  }
 }
