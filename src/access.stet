@@ -8,7 +8,7 @@ import ../share/clues { fits }
 import ../share/streets { Cast, cast_of, Street }
 import ../share/wording { Wording }
 import ./puzzle { Attempt, Challenge, Finish, Puzzle, Revision, SendBack, Stage, Status }
-import ./roles { is_teacher, Role }
+import ./roles { has_teachers_rank, is_teacher, Role }
 import ./state { opened, State }
 
 // What someone is to a puzzle. A pupil who becomes a teacher is still their own puzzles' author.
@@ -21,7 +21,7 @@ fn relation(user_id: Str, rank: Int, puzzle: Puzzle) -> Relation {
 
 // The rule as NOTES.md gives it, which the claims below hold the code to.
 spec fn may_see_puzzle(user_id: Str, rank: Int, puzzle: Puzzle) -> Bool {
-  puzzle.stage != :withdrawn or rank >= 1 or user_id == puzzle.author_id
+  puzzle.stage != :withdrawn or has_teachers_rank(rank) or user_id == puzzle.author_id
 }
 
 pub const no_such_puzzle = "There's no such puzzle. It may have been withdrawn."
@@ -150,7 +150,8 @@ pub data Visible {
 }
 
 fn may_see_answer(user: User, puzzle: Puzzle) -> Bool {
-  claim result == (user.role >= 1 or user.id == puzzle.author_id or puzzle.finishes.has(user.id))
+  claim result
+    == (has_teachers_rank(user.role) or user.id == puzzle.author_id or puzzle.finishes.has(user.id))
 
   relation(user.id, user.role, puzzle) != :classmate or puzzle.finishes.has(user.id)
 }
@@ -161,7 +162,7 @@ pub fn visible_puzzle(db: State, user: User, id: Str) -> Visible? {
 
   // Only its author and the teachers see a puzzle's send-backs, and they see them all.
   claim if result is some(shown) and db.puzzle_at(id) is some(saved) {
-    if user.role >= 1 or user.id == saved.author_id {
+    if has_teachers_rank(user.role) or user.id == saved.author_id {
       shown.send_backs == saved.send_backs
     } else {
       shown.send_backs.is_empty()

@@ -4,11 +4,12 @@ import server/backend { User }
 import ../share/streets { Street }
 import ./access { Visible }
 import ./puzzle { Puzzle }
+import ./roles { has_teachers_rank }
 import ./state { State }
 
 // This doesn't call access.stet, so that it doesn't share its mistakes.
 pub spec fn is_answer_for(user: User, saved: Puzzle, shown: Street?) -> Bool {
-  if user.role >= 1 or user.id == saved.author_id or saved.finishes.has(user.id) {
+  if has_teachers_rank(user.role) or user.id == saved.author_id or saved.finishes.has(user.id) {
     shown == saved.answer
   } else {
     shown is none

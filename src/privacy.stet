@@ -8,6 +8,7 @@ import ./access
 import ./board
 import ./catalog
 import ./puzzle { Challenge, Puzzle }
+import ./roles { has_teachers_rank }
 import ./state { State }
 import ./writing
 
@@ -122,7 +123,7 @@ spec fn puzzles_alike(user: User, one: Puzzle?, other: Puzzle?) -> Bool {
 
 // Even a classmate who has finished only learns whether any send-back stands.
 spec fn differ_in_send_backs(user: User, one: Puzzle, other: Puzzle) -> Bool {
-  user.role < 1
+  not has_teachers_rank(user.role)
     and user.id != one.author_id
     and look_alike(one, other)
     and identical(one.answer, other.answer)
@@ -164,12 +165,16 @@ spec fn challenges_alike(
 }
 
 spec fn is_still_trying(user: User, puzzle: Puzzle) -> Bool {
-  user.role < 1 and user.id != puzzle.author_id and not puzzle.finishes.has(user.id)
+  not has_teachers_rank(user.role)
+    and user.id != puzzle.author_id
+    and not puzzle.finishes.has(user.id)
 }
 
 spec fn is_kept_out(user: User, puzzle: Puzzle) -> Bool {
   is_still_trying(user, puzzle)
-    or (puzzle.stage == :withdrawn and user.role < 1 and user.id != puzzle.author_id)
+    or (puzzle.stage == :withdrawn
+      and not has_teachers_rank(user.role)
+      and user.id != puzzle.author_id)
 }
 
 // ## Lemmas

@@ -20,3 +20,8 @@ pub fn check_at_least(rank: Int, least: Role) {
 }
 
 pub fn is_teacher(rank: Int) -> Bool { rank >= Role.teacher.rank() }
+
+// What claims mean by a teacher or a lead teacher. 1 is the rank that a teacher's account is saved
+// with. It's written out, and not taken from `Role.rank` or `is_teacher`, so that a slip in those
+// fails the proofs and doesn't change what they say.
+pub spec fn has_teachers_rank(rank: Int) -> Bool { rank >= 1 }
