@@ -56,7 +56,7 @@ Testing:
 - An attempt has to fill every house. It's refused if the clues have changed since they were shown, or if you've already tried it on this revision.
 - A miss is judged only by the clues that it was made against. If later ones let it through, it's no challenge until someone enters it again.
 - Until a classmate finishes, a puzzle's tabs are named "Your attempts" and "Your challenges".
-- Totals are public: everyone sees how many solves and challenges each puzzle and each pupil has, and how many of a puzzle's challenges still fit, but not what was entered. Misses aren't counted. The club board counts puzzles, so several challenges to one puzzle count once.
+- Totals are public: everyone sees how many solves and challenges each puzzle and each pupil has, but not what was entered. Misses aren't counted. The club board counts puzzles, so several challenges to one puzzle count once.
 
 Accepting and withdrawing:
 - A solve of an earlier revision counts toward acceptance. The teacher is told when nobody has solved the latest.
