@@ -3,7 +3,7 @@ import server/scenarios { anonymous, checkpoint }
 import ./helpers/accounts { id_of, invited, joined, mailed_code, sign_in_by_form, signed_in }
 import ./helpers/puzzles { answer, tight, worded }
 import ./helpers/requests { tried }
-import ./helpers/screens { board_rows, correct_name, status }
+import ./helpers/screens { board_rows, correct_name, invite_by_form, status }
 import ./main { play }
 import ./people
 import ./reset
@@ -48,12 +48,6 @@ test "a lead teacher can disable another, even the first, but not themselves" wi
     expect first.send(Server.people.list()) fails e and e.kind is :signed_out
     expect ann.send(Server.people.set_disabled(ann_id, true)) fails e and e.kind is :forbidden
   })
-}
-
-fn invite_by_form(office: BrowserTab, name: Str, email: Str) {
-  office.type("Their name", name)
-  office.type("Their email", email)
-  office.click("Invite")
 }
 
 fn use_link(code: Str) -> BrowserTab {

@@ -51,6 +51,11 @@ pub fn write_puzzle(tab: BrowserTab) {
 
 // ## Solving
 
+pub fn check_answer(tab: BrowserTab, street: Street) {
+  fill_in(tab, street)
+  tab.click("Check my answer")
+}
+
 pub fn cross_out_fish(tab: BrowserTab) {
   tab.click("Scratchpad: cross out what can't be true")
   tab.click(css(".pad .paint-red button", text: "fish"))
@@ -79,6 +84,12 @@ pub fn board_rows(tab: BrowserTab) -> List<Text> {
 }
 
 // ## People
+
+pub fn invite_by_form(office: BrowserTab, name: Str, email: Str) {
+  office.type("Their name", name)
+  office.type("Their email", email)
+  office.click("Invite")
+}
 
 pub fn correct_name(office: BrowserTab, email: Str, name: Str) {
   office.click("Manage {email}")

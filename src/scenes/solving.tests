@@ -1,19 +1,13 @@
 import test_tabs { BrowserTab, css }
 import server/scenarios { becomes_true, wait }
-import ../../share/streets { Street }
 import ../board
 import ../helpers/accounts { joined }
 import ../helpers/clubs { solved_puzzle, SolvedPuzzle }
 import ../helpers/puzzles { answer, loose, rival, tight, wrong }
 import ../helpers/requests { published, repair_clues, sheet_for, tried }
-import ../helpers/screens { board_rows, drawn, fill_in, status }
+import ../helpers/screens { board_rows, check_answer, drawn, fill_in, status }
 import ../main { play }
 import ../testing
-
-fn check_answer(tab: BrowserTab, street: Street) {
-  fill_in(tab, street)
-  tab.click("Check my answer")
-}
 
 fn marks(tab: BrowserTab) -> List<Text> { tab.texts(css(".bench .clues .badge")) }
 
